@@ -1,0 +1,3 @@
+# heatnet
+
+Solves the steady flows, pressures and temperatures of a looped district heating network.

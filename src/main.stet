@@ -1,0 +1,41 @@
+// heatnet FILE
+//
+// Solves the district heating network that the file describes.
+import cli
+import io
+import system
+import ./network_file
+
+// Finds the steady flows, pressures and temperatures of a district heating network.
+data Options {
+  file: cli.FileOrDash,  // the network's file, or - for standard input
+}
+
+Options is cli.Cli { file as "FILE" }
+
+const exit_bad_input: u8 = 2
+const exit_output_lost: u8 = 3
+
+// Prints the message on standard error, with any control characters escaped, and returns the code.
+fn report_error(exit_code: u8, message: Str) -> u8 {
+  io.report(exit_code, "heatnet: {system.unquoted_line(message)}")
+}
+
+fn main() -> u8 {
+  options = cli.read<Options>("heatnet") catch e { return cli.report(e) }
+  bytes = io.reader_or_stdin(options.file.path()).read_all() catch e {
+    return report_error(exit_bad_input, "{e}")
+  }
+
+  text = bytes.utf8() else return report_error(exit_bad_input, "the file isn't UTF-8 text")
+  network = network_file.parse(text) catch mistake {
+    place = if mistake.line is some(line) { "line {line}: " } else { "" }
+    return report_error(exit_bad_input, "{place}{mistake.message}")
+  }
+
+  io.with_stdout(add => add("read {network.junctions.size} junctions\n")) catch e {
+    return report_error(exit_output_lost, "the output is incomplete: {e}")
+  }
+
+  0
+}

@@ -1,0 +1,50 @@
+// A district heating network, as its file describes it. Throughout the program, flows are in kg/s,
+// pressures in kPa, temperatures in °C and heat in kW.
+
+pub type Finite = F64 where it.is_finite()
+pub type Positive = F64 where it.is_finite() and it > 0.0
+pub type NonNegative = F64 where it.is_finite() and it >= 0.0
+pub type Celsius = F64 where it.is_finite() and it >= -273.15
+
+// A position in a network's list of junctions.
+pub type Junction = Size
+
+// A pipe's flow is positive when it runs from `from` to `to`.
+pub data Pipe {
+  name: Text,
+  from: Junction,
+  to: Junction,
+  resistance: Positive,    // The pressure drop, in kPa, is this times the square of the flow.
+  heat_loss: NonNegative,  // kW for each kelvin that the water is above the ground's temperature
+}
+
+// A plant either holds both of its pressures, or only the difference between them.
+pub type Pressures = held(at_supply: Finite, at_return: Finite) | lift(Positive)
+
+// A plant takes water from its return junction, heats it and sends it to its supply junction.
+pub data Plant {
+  name: Text,
+  supply_junction: Junction,
+  return_junction: Junction,
+  temperature: Celsius,
+  pressures: Pressures,
+}
+
+// A building draws as much water from its supply junction as it takes to get its heat.
+pub data Building {
+  name: Text,
+  supply_junction: Junction,
+  return_junction: Junction,
+  heat: NonNegative,
+  return_temperature: Celsius,
+}
+
+// No junction belongs to two plants, and nothing has both ends at one junction.
+pub data Network {
+  heat_capacity: Positive,  // kJ/(kg·K)
+  ground_temperature: Celsius,
+  junctions: List<Text>,
+  pipes: List<Pipe>,
+  plants: List<Plant>,
+  buildings: List<Building>,
+}

@@ -1,0 +1,108 @@
+const start = "water heat_capacity=4.2\nground temperature=-2\njunctions a b c\n"
+
+const whole = """
+  # Lines may come in any order.
+  pipe main to=a from=c resistance=2.5e-1 heat_loss=0  # So may settings.
+  plant works supply=a return=b temperature=90 supply_pressure=600 return_pressure=200
+  plant east supply=c return=d temperature=80 lift=350
+  building école supply=c return=b heat=500 return_temperature=45
+
+  junctions a b
+  junctions c\td
+  water heat_capacity=4.2
+  ground temperature=-2
+  """
+
+test "reads every kind of line" {
+  network = parse(whole)
+  expect network.heat_capacity == 4.2 and network.ground_temperature == -2.0
+  expect network.junctions == ["a", "b", "c", "d"]
+  expect network.pipes == [Pipe { name: "main", from: 2, to: 0, resistance: 0.25, heat_loss: 0.0 }]
+  expect network.plants == [
+    Plant {
+      name: "works",
+      supply_junction: 0,
+      return_junction: 1,
+      temperature: 90.0,
+      pressures: :held(600.0, 200.0),
+    },
+    Plant {
+      name: "east",
+      supply_junction: 2,
+      return_junction: 3,
+      temperature: 80.0,
+      pressures: :lift(350.0),
+    },
+  ]
+  expect network.buildings == [
+    Building {
+      name: "école",
+      supply_junction: 2,
+      return_junction: 1,
+      heat: 500.0,
+      return_temperature: 45.0,
+    },
+  ]
+}
+
+expect parse("\u{feff}" + whole.replace("\n", "\r\n")) == parse(whole)
+
+// Returns what's wrong with the last of these lines, which follow a valid start.
+fn mistake_in(lines: Str) -> Text {
+  _ = parse(start + lines) catch mistake {
+    expect mistake.line == 3 + lines.lines().size
+    return mistake.message
+  }
+
+  "no mistake"
+}
+
+test "refuses a line that's malformed" {
+  expect mistake_in("valve v")
+    == `expected water, ground, junctions, pipe, plant or building, but found "valve"`
+  expect mistake_in("pipe") == "a pipe needs a name"
+  expect mistake_in("pipe from=a") == `expected a pipe's name, but found "from=a"`
+  expect mistake_in("pipe p\u{1b}") == "a name can't have a control character"
+  expect mistake_in("pipe p from a") == `expected key=value, but found "from"`
+  expect mistake_in("pipe p length=3")
+    == `pipe has no setting "length". It takes from, to, resistance, heat_loss`
+  expect mistake_in("pipe p from=a from=b") == "from is given twice"
+  expect mistake_in("pipe p from=a to=b resistance=1") == "heat_loss is missing"
+}
+
+test "refuses a name that's unknown or used twice" {
+  expect mistake_in("pipe p from=a to=x") == `no junctions line lists "x"`
+  expect mistake_in("pipe p from=a to=a") == "from and to are the same junction"
+  expect mistake_in("junctions d a") == "junction a is already on line 3"
+  expect mistake_in("pipe a from=a to=b resistance=1 heat_loss=0\npipe a")
+    == "pipe a is already on line 4"
+  expect mistake_in("ground temperature=5") == "ground is already on line 2"
+  expect mistake_in("plant x supply=a return=b temperature=90 lift=1\nplant y supply=c return=b")
+    == "plant y shares a junction with plant x. Put a pipe between them"
+}
+
+test "refuses a number that's out of range" {
+  word = each("nan", "inf", "1e999", "1,5", "")
+  expect mistake_in("pipe p from=a to=b resistance={word}")
+    == "resistance must be a number, but is \"{word}\""
+  expect mistake_in("pipe p from=a to=b resistance=0") == "resistance must be above 0"
+  expect mistake_in("pipe p from=a to=b resistance=1 heat_loss=-1") == "heat_loss can't be negative"
+  expect mistake_in("building h supply=a return=b heat=-1") == "heat can't be negative"
+  expect mistake_in("plant x supply=a return=b temperature=-274")
+    == "temperature is below absolute zero"
+}
+
+test "a plant has two pressures or a lift" {
+  plant = "plant x supply=a return=b temperature=90"
+  expect mistake_in(plant) == "supply_pressure is missing"
+  expect mistake_in("{plant} lift=0") == "lift must be above 0"
+  expect mistake_in("{plant} lift=1 return_pressure=2")
+    == "give either lift, or supply_pressure and return_pressure"
+  expect mistake_in("{plant} supply_pressure=2 return_pressure=2")
+    == "supply_pressure must be above return_pressure"
+}
+
+expect parse("") fails Mistake {
+  line: none,
+  message: `the line "water heat_capacity=..." is missing`,
+}
