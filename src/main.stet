@@ -4,6 +4,7 @@
 import cli
 import io
 import system
+import ./connectivity
 import ./network_file
 
 // Finds the steady flows, pressures and temperatures of a district heating network.
@@ -13,6 +14,7 @@ data Options {
 
 Options is cli.Cli { file as "FILE" }
 
+const exit_no_solution: u8 = 1
 const exit_bad_input: u8 = 2
 const exit_output_lost: u8 = 3
 
@@ -31,6 +33,11 @@ fn main() -> u8 {
   network = network_file.parse(text) catch mistake {
     place = if mistake.line is some(line) { "line {line}: " } else { "" }
     return report_error(exit_bad_input, "{place}{mistake.message}")
+  }
+
+  connectivity.check(network) catch diagnosis {
+    io.print_error("heatnet: {diagnosis.message()}")
+    return exit_no_solution
   }
 
   io.with_stdout(add => add("read {network.junctions.size} junctions\n")) catch e {

@@ -23,6 +23,19 @@ test "reads a file or standard input" with scenarios {
   })
 }
 
+test "a disconnected network exits with 1, and prints only a diagnosis" with scenarios {
+  with_tool(() => {
+    expect run_command("-", input: street + "\njunctions x") == CommandResult {
+      exit_code: 1,
+      stderr: """
+        heatnet: no solution: the network is disconnected
+          no pipes join junction x to a plant that holds its pressures
+
+        """,
+    }
+  })
+}
+
 test "input that can't be read exits with 2" with scenarios {
   with_tool(() => {
     expect run_command("x")

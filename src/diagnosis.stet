@@ -1,0 +1,17 @@
+// Why a network has no solution.
+
+pub table Fault  | headline: Str {
+  disconnected   | "the network is disconnected"
+  unmet_demand   | "the network can't meet demand"
+  backward_plant | "a plant would run backward"
+  no_convergence | "the calculation didn't converge"
+}
+
+// Each reason is a sentence that names the parts of the network to look at.
+pub data Diagnosis { fault: Fault, reasons: List<Text> }
+
+pub fn Diagnosis.message(self) -> Text {
+  var message = "no solution: {@fault.headline}"
+  for reason in @reasons { message.add("\n  {reason}") }
+  message
+}
