@@ -73,6 +73,8 @@ pub fn Plan.new(node_count: Size, links: [(Size, Size)]) -> Plan {
   Plan { order, later, earlier, links: onward }
 }
 
+pub fn Plan.node_count(self) -> Size { @later.size }
+
 // For each node, the conductances to its neighbors when it's eliminated, and their total.
 pub type Factors { conductances: List<List<F64>>, totals: List<F64> }
 

@@ -1,0 +1,204 @@
+// Finds the flows and pressures that result when each building draws a given flow.
+//
+// This is Newton's method on all the pipes' flows and junctions' pressures at once, known as the
+// global gradient algorithm. Each step treats the pipes as a linear network. It solves for
+// corrections, so a flow stays accurate even if its pressure drop is lost in a pressure's rounding.
+import ./linear_network { Factors, Plan }
+import ./network { Network }
+
+const max_steps = 200
+
+// These are fractions of the network's largest flow, or of 1 kg/s if that's more.
+const flow_tolerance = 1e-12
+const stagnant_flow = 1e-11
+
+// Each list is in the network's order. `sent` and `received` are the plants'.
+pub data Flows { pipes: List<F64>, buildings: List<F64>, sent: List<F64>, received: List<F64> }
+
+// A junction's pressure is its offset plus its node's potential. Held junctions all belong to the
+// reference node, and the two junctions of a plant with a lift share a node.
+pub type Hydraulics { nodes: List<Size>, offsets: List<F64>, plan: Plan }
+
+pub fn Hydraulics.new(network: Network) -> Hydraulics {
+  count = network.junctions.size
+  var offsets = List.filled(count, 0.0), assigned = Map<Size, Size>(), node_count: Size = 1
+  for plant in network.plants {
+    var node: Size = 0
+    match plant.pressures {
+      :held(at_supply, at_return) => {
+        offsets[plant.supply_junction] = at_supply
+        offsets[plant.return_junction] = at_return
+      }
+      :lift(lift) => {
+        offsets[plant.supply_junction] = lift
+        node = node_count
+        node_count += 1
+      }
+    }
+
+    assigned[plant.supply_junction] = node
+    assigned[plant.return_junction] = node
+  }
+
+  var nodes = List<Size>()
+  for junction in 0..count {
+    nodes.push(assigned.get(junction) else node_count)
+    if not assigned.has(junction) { node_count += 1 }
+  }
+
+  links = network.pipes.map(pipe => (nodes[pipe.from], nodes[pipe.to]))
+  Hydraulics { nodes, offsets, plan: Plan.new(node_count, links) }
+}
+
+// The pipes as a linear network, whose conductances are the slopes of flow against pressure drop.
+type Linearized { conductances: List<F64>, factors: Factors }
+
+// A pipe with no flow would conduct infinitely well, so each is taken to have at least
+// `least_flow`.
+fn Hydraulics.linearize(self, network: Network, flows: [F64], least_flow: F64) -> Linearized {
+  conductances = List.filled_by(flows.size, i => {
+    0.5 / (network.pipes[i].resistance * max(flows[i].abs(), least_flow))
+  })
+
+  Linearized { factors: @plan.factor(conductances), conductances }
+}
+
+// Returns the flow that pipes and buildings bring to each junction, less what they take away.
+fn surpluses(network: Network, pipe_flows: [F64], draws: [F64]) -> List<F64> {
+  var surplus = List.filled(network.junctions.size, 0.0)
+  for i, pipe in network.pipes {
+    surplus[pipe.from] -= pipe_flows[i]
+    surplus[pipe.to] += pipe_flows[i]
+  }
+
+  for i, building in network.buildings {
+    surplus[building.supply_junction] -= draws[i]
+    surplus[building.return_junction] += draws[i]
+  }
+
+  surplus
+}
+
+fn Hydraulics.node_surpluses(self, network: Network, pipe_flows: [F64], draws: [F64]) -> List<F64> {
+  var totals = List.filled(@plan.node_count(), 0.0)
+  for junction, surplus in surpluses(network, pipe_flows, draws) {
+    totals[@nodes[junction]] += surplus
+  }
+
+  totals
+}
+
+// The plants make up the balance at their own junctions.
+fn with_plants(network: Network, take pipes: List<F64>, draws: [F64]) -> Flows {
+  surplus = surpluses(network, pipes, draws)
+  sent = network.plants.map(plant => -surplus[plant.supply_junction])
+  received = network.plants.map(plant => {
+    if plant.pressures is :lift(_) {
+      -surplus[plant.supply_junction]
+    } else {
+      surplus[plant.return_junction]
+    }
+  })
+
+  Flows { pipes, buildings: copy draws, sent, received }
+}
+
+fn Hydraulics.pressures(self, potentials: [F64]) -> List<F64> {
+  List.filled_by(@nodes.size, junction => @offsets[junction] + potentials[@nodes[junction]])
+}
+
+// A stagnant pipe's flow is exactly 0 here, and so is an idle plant's.
+pub type Settled {
+  pub readonly flows: Flows,
+  pub readonly pressures: List<F64>,
+  potentials: List<F64>,
+  linearized: Linearized,
+}
+
+fn largest(values: [F64]) -> F64 {
+  var size = 0.0
+  for value in values { size = max(size, value.abs()) }
+  size
+}
+
+fn drop_stagnant(edit flows: [F64], scale: F64) {
+  for edit flow in flows {
+    if flow.abs() <= stagnant_flow * scale { flow = 0.0 }
+  }
+}
+
+// Takes Newton steps from a guess. Returns none if they don't converge.
+fn Hydraulics.iterate(
+  self,
+  network: Network,
+  draws: [F64],
+  take guessed_flows: List<F64>,
+  take guessed_potentials: List<F64>,
+) -> Settled? {
+  var flows = guessed_flows, potentials = guessed_potentials
+  for _ in 0..max_steps {
+    scale = max(max(largest(flows), largest(draws)), 1.0)
+    if not scale.is_finite() { return none }
+    tolerance = flow_tolerance * scale
+    linearized = @linearize(network, flows, if largest(flows) == 0.0 { scale } else { tolerance })
+    imbalance = largest(@node_surpluses(network, flows, draws)[1..])
+
+    // These changes would match each pipe's flow to its pressure drop, if the pressures stood
+    // still.
+    pressures = @pressures(potentials)
+    var changes = List.filled_by(flows.size, i => {
+      pipe = network.pipes[i]
+      unused_drop =
+        pressures[pipe.from] - pressures[pipe.to] - pipe.resistance * flows[i] * flows[i].abs()
+      linearized.conductances[i] * unused_drop
+    })
+
+    // The pressures then have to rise by this much to balance every junction.
+    unbalanced = List.filled_by(flows.size, i => flows[i] + changes[i])
+    rises = @plan.potentials(linearized.factors, @node_surpluses(network, unbalanced, draws))
+    for i, pipe in network.pipes {
+      changes[i] += linearized.conductances[i] * (rises[@nodes[pipe.from]] - rises[@nodes[pipe.to]])
+      flows[i] += changes[i]
+    }
+
+    for node, rise in rises { potentials[node] += rise }
+    if largest(changes) <= tolerance and imbalance <= tolerance {
+      drop_stagnant(edit flows, scale)
+      var all = with_plants(network, flows, draws)
+      drop_stagnant(edit all.sent, scale)
+      drop_stagnant(edit all.received, scale)
+      return Settled { flows: all, pressures: @pressures(potentials), potentials, linearized }
+    }
+  }
+
+  none
+}
+
+// `draws` has each building's flow. Returns none if the calculation doesn't converge.
+pub fn Hydraulics.settle(self, network: Network, draws: [F64]) -> Settled? {
+  @iterate(
+    network,
+    draws,
+    List.filled(network.pipes.size, 0.0),
+    List.filled(@plan.node_count(), 0.0),
+  )
+}
+
+// Does the same in fewer steps, given the answer for similar draws.
+pub fn Hydraulics.resettle(self, network: Network, draws: [F64], nearby: Settled) -> Settled? {
+  @iterate(network, draws, nearby.flows.pipes, nearby.potentials)
+}
+
+// Returns how all the flows change, to first order, when the buildings' draws change.
+pub fn Hydraulics.response(self, network: Network, settled: Settled, draw_changes: [F64]) -> Flows {
+  var changes = List.filled(network.pipes.size, 0.0)
+  rises =
+    @plan.potentials(settled.linearized.factors, @node_surpluses(network, changes, draw_changes))
+  for i, pipe in network.pipes {
+    if settled.flows.pipes[i] == 0.0 { continue }  // Its huge conductance would amplify rounding.
+    changes[i] =
+      settled.linearized.conductances[i] * (rises[@nodes[pipe.from]] - rises[@nodes[pipe.to]])
+  }
+
+  with_plants(network, changes, draw_changes)
+}

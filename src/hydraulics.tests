@@ -1,0 +1,91 @@
+import ./helpers { are_near, with_plant }
+
+fn settled(network: Network, draws: [F64]) -> Settled {
+  Hydraulics.new(network).settle(network, draws) else panic("it didn't converge")
+}
+
+const parallel = """
+  junctions a
+  pipe wide from=s0 to=a resistance=1 heat_loss=0
+  pipe narrow from=a to=s0 resistance=4 heat_loss=0
+  building house supply=a return=r0 heat=1 return_temperature=40
+
+  """
+
+test "parallel pipes share a flow so that their pressure drops match" {
+  answer = settled(with_plant(parallel), [6.0])
+  expect are_near(answer.flows.pipes, [4.0, -2.0])
+  expect are_near(answer.pressures, [600.0, 200.0, 584.0])
+  expect are_near(answer.flows.sent, [6.0]) and are_near(answer.flows.received, [6.0])
+}
+
+test "they do so even if the drop is too small to show in the pressures" {
+  network = with_plant(parallel.replace("=1 heat", "=1e-9 heat").replace("=4 heat", "=4e-9 heat"))
+  expect are_near(settled(network, [0.003]).flows.pipes, [0.002, -0.001], 1e-12)
+}
+
+test "a bypass carries water when no building does" {
+  answer =
+    settled(with_plant(parallel + "pipe bypass from=s0 to=r0 resistance=100 heat_loss=0"), [0.0])
+  expect answer.flows.pipes[..2] == [0.0, 0.0] and are_near(answer.flows.sent, [2.0])
+}
+
+test "a balanced bridge and a dead-end ring are exactly stagnant" {
+  network = with_plant("""
+    junctions a b c x y
+    pipe bridge from=a to=b resistance=0.3 heat_loss=0
+    pipe ring1 from=c to=x resistance=1 heat_loss=0
+    pipe ring2 from=x to=y resistance=2 heat_loss=0
+    pipe ring3 from=y to=c resistance=3 heat_loss=0
+    pipe sa from=s0 to=a resistance=1 heat_loss=0
+    pipe sb from=s0 to=b resistance=4 heat_loss=0
+    pipe ac from=a to=c resistance=3 heat_loss=0
+    pipe bc from=b to=c resistance=12 heat_loss=0
+    building house supply=c return=r0 heat=1 return_temperature=40
+    """)
+  flows = settled(network, [3.0]).flows.pipes
+  expect flows[..4] == [0.0, 0.0, 0.0, 0.0] and are_near(flows[4..], [2.0, 1.0, 2.0, 1.0])
+}
+
+const second_plant = """
+  junctions a s1 r1
+  pipe west from=s0 to=a resistance=1 heat_loss=0
+  pipe east from=s1 to=a resistance=3 heat_loss=0
+  pipe back from=r0 to=r1 resistance=1 heat_loss=0
+  building house supply=a return=r0 heat=1 return_temperature=40
+  plant east supply=s1 return=r1 temperature=70
+  """
+
+test "a plant with a lift gets back what it sends" {
+  answer = settled(with_plant("{second_plant} lift=400"), [6.0])
+  expect are_near(answer.flows.sent, [4.0, 2.0]) and are_near(answer.flows.received, [4.0, 2.0])
+  expect are_near(answer.pressures, [600.0, 200.0, 584.0, 596.0, 196.0])
+}
+
+test "plants that both hold their pressures need not" {
+  answer = settled(with_plant("{second_plant} supply_pressure=596 return_pressure=199"), [6.0])
+  expect are_near(answer.flows.sent, [4.0, 2.0]) and are_near(answer.flows.received, [5.0, 1.0])
+}
+
+test "the response predicts a small change in a draw" {
+  network = with_plant("{second_plant} lift=410")
+  hydraulics = Hydraulics.new(network)
+  before = settled(network, [6.0])
+  after = hydraulics.resettle(network, [6.001], before) else panic("it didn't converge")
+  response = hydraulics.response(network, before, [0.001])
+  expect are_near(
+    List.filled_by(3, i => after.flows.pipes[i] - before.flows.pipes[i]),
+    response.pipes,
+    1e-7,
+  )
+  expect are_near(
+    List.filled_by(2, i => after.flows.sent[i] - before.flows.sent[i]),
+    response.sent,
+    1e-7,
+  )
+}
+
+test "flows that overflow don't converge" {
+  network = with_plant(parallel)
+  expect Hydraulics.new(network).settle(network, [1e200]) is none
+}
