@@ -1,0 +1,191 @@
+// Checks a finished solution against the physical laws. This deliberately shares no arithmetic with
+// the solver, so that one slip can't get into both. A number that isn't finite fails its check.
+import math
+import ./network { Building, Network, Pipe, Plant }
+import ./solution { BuildingState, JunctionState, PipeState, PlantState, Solution }
+
+pub const pressure_tolerance = 1e-6  // kPa
+const temperature_tolerance = 1e-6   // K
+const flow_tolerance = 1e-9          // a fraction of the largest flow, or of 1 kg/s if that's more
+
+fn allowed_flow_error(solution: Solution) -> F64 {
+  var largest = 1.0
+  for pipe in solution.pipes { largest = max(largest, pipe.flow.abs()) }
+  for building in solution.buildings { largest = max(largest, building.flow) }
+  flow_tolerance * largest
+}
+
+// Heat is as exact as the temperature of the flow that carries it.
+fn is_same_heat(network: Network, a: F64, b: F64, flow: F64) -> Bool {
+  a.is_finite() and a.is_near(b, network.heat_capacity * flow * temperature_tolerance)
+}
+
+fn is_same_temperature(a: F64, b: F64) -> Bool { a.is_near(b, temperature_tolerance) }
+
+fn is_same_pressure(a: F64, b: F64) -> Bool { a.is_near(b, pressure_tolerance) }
+
+fn pipe_is_right(
+  network: Network,
+  pipe: Pipe,
+  state: PipeState,
+  junctions: [JunctionState],
+  flow_error: F64,
+) -> Bool {
+  (inlet, outlet) = if state.flow < 0.0 {
+    (junctions[pipe.to], junctions[pipe.from])
+  } else {
+    (junctions[pipe.from], junctions[pipe.to])
+  }
+
+  flow = state.flow.abs()
+  drop = inlet.pressure - outlet.pressure
+  ground = network.ground_temperature
+  if flow == 0.0 {
+    return drop.abs() <= pressure_tolerance + pipe.resistance * flow_error * flow_error
+      and is_same_pressure(state.pressure_drop, drop.abs())
+      and state.inlet_temperature == ground
+      and state.outlet_temperature == ground
+      and state.heat_loss == 0.0
+  }
+
+  capacity = network.heat_capacity * flow
+  cooled = ground + (inlet.temperature - ground) * (-pipe.heat_loss / capacity).exp()
+  is_same_pressure(drop, pipe.resistance * flow * flow)
+    and is_same_pressure(state.pressure_drop, drop)
+    and is_same_temperature(state.inlet_temperature, inlet.temperature)
+    and is_same_temperature(state.outlet_temperature, cooled)
+    and is_same_heat(network, state.heat_loss, capacity * (inlet.temperature - cooled), flow)
+}
+
+fn plant_is_right(
+  network: Network,
+  plant: Plant,
+  state: PlantState,
+  junctions: [JunctionState],
+) -> Bool {
+  outlet = junctions[plant.supply_junction]
+  inlet = junctions[plant.return_junction]
+  holds_pressures = match plant.pressures {
+    :held(at_supply, at_return) => outlet.pressure == at_supply and inlet.pressure == at_return
+    :lift(lift) =>
+      is_same_pressure(outlet.pressure - inlet.pressure, lift) and state.sent == state.received
+  }
+
+  heat_out = network.heat_capacity * state.sent * (plant.temperature - network.ground_temperature)
+  heat_in =
+    network.heat_capacity * state.received * (inlet.temperature - network.ground_temperature)
+  drained = if state.received > state.sent {
+    heat_in * (1.0 - state.sent / state.received)
+  } else {
+    0.0
+  }
+
+  flow = state.sent + state.received
+  holds_pressures
+    and state.sent >= 0.0
+    and state.received >= 0.0
+    and is_same_heat(network, state.drained_heat, drained, flow)
+    and is_same_heat(network, state.heat, heat_out - heat_in + drained, flow)
+}
+
+fn building_is_right(
+  network: Network,
+  building: Building,
+  state: BuildingState,
+  junctions: [JunctionState],
+) -> Bool {
+  if building.heat == 0.0 { return state.flow == 0.0 and state.heat == 0.0 }
+
+  inlet = junctions[building.supply_junction]
+  outlet = junctions[building.return_junction]
+  taken = network.heat_capacity * state.flow * (inlet.temperature - building.return_temperature)
+  state.flow > 0.0
+    and inlet.temperature > building.return_temperature
+    and inlet.pressure - outlet.pressure >= -pressure_tolerance
+    and is_same_heat(network, taken, building.heat, state.flow)
+    and is_same_heat(network, state.heat, taken, state.flow)
+}
+
+// The water that passes through one junction. `carried` adds up each arrival's flow times its
+// temperature.
+type Traffic { arriving: F64 = 0.0, leaving: F64 = 0.0, carried: F64 = 0.0 }
+
+fn Traffic.arrive(edit self, flow: F64, temperature: F64) {
+  @arriving += flow
+  @carried += flow * temperature
+}
+
+fn traffic(network: Network, solution: Solution) -> List<Traffic> {
+  var at = List.filled(network.junctions.size, Traffic {})
+  for i, pipe in network.pipes {
+    state = solution.pipes[i]
+    at[if state.flow < 0.0 { pipe.to } else { pipe.from }].leaving += state.flow.abs()
+    at[if state.flow < 0.0 { pipe.from } else { pipe.to }].arrive(
+      state.flow.abs(),
+      state.outlet_temperature,
+    )
+  }
+
+  for i, plant in network.plants {
+    at[plant.return_junction].leaving += solution.plants[i].received
+    at[plant.supply_junction].arrive(solution.plants[i].sent, plant.temperature)
+  }
+
+  for i, building in network.buildings {
+    at[building.supply_junction].leaving += solution.buildings[i].flow
+    at[building.return_junction].arrive(solution.buildings[i].flow, building.return_temperature)
+  }
+
+  at
+}
+
+fn junction_is_right(
+  network: Network,
+  state: JunctionState,
+  water: Traffic,
+  flow_error: F64,
+) -> Bool {
+  is_stagnant = water.arriving == 0.0
+  mixed = if is_stagnant { network.ground_temperature } else { water.carried / water.arriving }
+  water.arriving.is_near(water.leaving, flow_error)
+    and state.is_stagnant == is_stagnant
+    and is_same_temperature(state.temperature, mixed)
+}
+
+fn heat_is_accounted_for(network: Network, solution: Solution) -> Bool {
+  totals = solution.totals()
+  flow = max(math.sum_of(solution.plants, plant => plant.sent), 1.0)
+  is_same_heat(network, totals.produced, totals.delivered + totals.lost + totals.drained, flow)
+}
+
+// Names the first part of the network where the solution breaks a law, or returns none if it's
+// right.
+pub fn first_breach(network: Network, solution: Solution) -> Text? {
+  flow_error = allowed_flow_error(solution)
+  for i, pipe in network.pipes {
+    if not pipe_is_right(network, pipe, solution.pipes[i], solution.junctions, flow_error) {
+      return "pipe {pipe.name}"
+    }
+  }
+
+  for i, plant in network.plants {
+    if not plant_is_right(network, plant, solution.plants[i], solution.junctions) {
+      return "plant {plant.name}"
+    }
+  }
+
+  for i, building in network.buildings {
+    if not building_is_right(network, building, solution.buildings[i], solution.junctions) {
+      return "building {building.name}"
+    }
+  }
+
+  for i, water in traffic(network, solution) {
+    if not junction_is_right(network, solution.junctions[i], water, flow_error) {
+      return "junction {network.junctions[i]}"
+    }
+  }
+
+  if not heat_is_accounted_for(network, solution) { return "the total heat" }
+  none
+}
