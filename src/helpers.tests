@@ -1,4 +1,5 @@
 // Networks and comparisons that several modules' tests share.
+import random { Rng }
 import ./network { Network }
 import ./network_file
 
@@ -18,4 +19,57 @@ pub fn with_plant(lines: Str) -> Network {
 pub fn are_near(actual: [F64], expected: [F64], tolerance: F64 = 1e-9) -> Bool {
   actual.size == expected.size
     and every i in 0..actual.size { actual[i].is_near(expected[i], tolerance) }
+}
+
+// Each order of magnitude in the range is as likely as another.
+pub fn spread(edit rng: Rng, low: F64, high: F64) -> F64 { low * (high / low).pow(rng.float()) }
+
+// Returns a looped network with unlike supply and return sides, and a load anywhere from a winter's
+// to one so light that most of the heat is lost. Its pressures are ample, and every plant is hot
+// enough for every building, though one plant may overpower another.
+pub fn random_town(
+  seed: Int,
+  plant_count: Int,
+  least_resistance: F64 = 0.01,
+  most_resistance: F64 = 10.0,
+) -> Network {
+  var rng = random.new(seed)
+  size = plant_count + 1 + rng.below(20)
+  var streets = List<(Int, Int)>(), lines = ""
+  for i in 1..size {
+    lines.add("junctions s{i} r{i}\n")
+    streets.push((i, rng.below(i)))
+    if rng.chance(0.5) { streets.push((rng.below(i), i)) }
+  }
+
+  for i, (a, b) in streets {
+    for side in ["s", "r"] {
+      resistance = spread(edit rng, least_resistance, most_resistance)
+      heat_loss = if rng.chance(0.1) { 0.0 } else { spread(edit rng, 0.005, 0.5) }
+      lines.add(
+        "pipe {side}{i} from={side}{a} to={side}{b} resistance={resistance} heat_loss={heat_loss}\n"
+      )
+    }
+  }
+
+  for i in 1..plant_count {
+    at = size - i
+    temperature = 66.0 + 50.0 * rng.float()
+    lines.add(
+      "plant p{i} supply=s{at} return=r{at} temperature={temperature} lift={1e6 + 0.01 * rng.normal()}\n"
+    )
+  }
+
+  load = spread(edit rng, 0.001, 1.0)
+  for i in 0..1 + rng.below(size) {
+    at = rng.below(size)
+    heat = load * spread(edit rng, 10.0, 1000.0)
+    lines.add(
+      "building b{i} supply=s{at} return=r{at} heat={heat} return_temperature={25.0 + 40.0 * rng.float()}\n"
+    )
+  }
+
+  var town = with_plant(lines)
+  town.plants[0].pressures = :held(1e6 + 200.0, 200.0)
+  town
 }

@@ -8,6 +8,10 @@ import ./network { Network }
 
 const max_steps = 200
 
+// A nearly stagnant pipe's huge conductance magnifies the rounding in a pass, which the next
+// removes.
+const balancing_passes = 3
+
 // These are fractions of the network's largest flow, or of 1 kg/s if that's more.
 const flow_tolerance = 1e-12
 const stagnant_flow = 1e-11
@@ -88,6 +92,22 @@ fn Hydraulics.node_surpluses(self, network: Network, pipe_flows: [F64], draws: [
   totals
 }
 
+// Adds the flows that balance every node, and returns the rise in pressure that drives them.
+fn Hydraulics.balance(
+  self,
+  network: Network,
+  linearized: Linearized,
+  edit flows: [F64],
+  draws: [F64],
+) -> List<F64> {
+  rises = @plan.potentials(linearized.factors, @node_surpluses(network, flows, draws))
+  for i, pipe in network.pipes {
+    flows[i] += linearized.conductances[i] * (rises[@nodes[pipe.from]] - rises[@nodes[pipe.to]])
+  }
+
+  rises
+}
+
 // The plants make up the balance at their own junctions.
 fn with_plants(network: Network, take pipes: List<F64>, draws: [F64]) -> Flows {
   surplus = surpluses(network, pipes, draws)
@@ -103,17 +123,27 @@ fn with_plants(network: Network, take pipes: List<F64>, draws: [F64]) -> Flows {
   Flows { pipes, buildings: copy draws, sent, received }
 }
 
-fn Hydraulics.pressures(self, potentials: [F64]) -> List<F64> {
-  List.filled_by(@nodes.size, junction => @offsets[junction] + potentials[@nodes[junction]])
+// A pressure, with what rounding has left out of it. The drop along a wide, slow pipe can be far
+// below a plain float's rounding, which would then keep that pipe's flow from settling.
+type Pressure { rounded: F64, rest: F64 = 0.0 }
+
+// This is Knuth's two-sum, whose terms mustn't be simplified.
+fn Pressure.raise(edit self, rise: F64) {
+  added = @rest + rise
+  sum = @rounded + added
+  taken = sum - @rounded
+  @rest = (@rounded - (sum - taken)) + (added - taken)
+  @rounded = sum
+}
+
+fn Pressure.above(self, other: Pressure) -> F64 {
+  (@rounded - other.rounded) + (@rest - other.rest)
 }
 
 // A stagnant pipe's flow is exactly 0 here, and so is an idle plant's.
-pub type Settled {
-  pub readonly flows: Flows,
-  pub readonly pressures: List<F64>,
-  potentials: List<F64>,
-  linearized: Linearized,
-}
+pub type Settled { pub readonly flows: Flows, precise: List<Pressure>, linearized: Linearized }
+
+pub fn Settled.pressures(self) -> List<F64> { @precise.map(pressure => pressure.rounded) }
 
 fn largest(values: [F64]) -> F64 {
   var size = 0.0
@@ -133,9 +163,9 @@ fn Hydraulics.iterate(
   network: Network,
   draws: [F64],
   take guessed_flows: List<F64>,
-  take guessed_potentials: List<F64>,
+  take guessed_pressures: List<Pressure>,
 ) -> Settled? {
-  var flows = guessed_flows, potentials = guessed_potentials
+  var flows = guessed_flows, pressures = guessed_pressures
   for _ in 0..max_steps {
     scale = max(max(largest(flows), largest(draws)), 1.0)
     if not scale.is_finite() { return none }
@@ -143,31 +173,25 @@ fn Hydraulics.iterate(
     linearized = @linearize(network, flows, if largest(flows) == 0.0 { scale } else { tolerance })
     imbalance = largest(@node_surpluses(network, flows, draws)[1..])
 
-    // These changes would match each pipe's flow to its pressure drop, if the pressures stood
-    // still.
-    pressures = @pressures(potentials)
-    var changes = List.filled_by(flows.size, i => {
-      pipe = network.pipes[i]
-      unused_drop =
-        pressures[pipe.from] - pressures[pipe.to] - pipe.resistance * flows[i] * flows[i].abs()
-      linearized.conductances[i] * unused_drop
-    })
-
-    // The pressures then have to rise by this much to balance every junction.
-    unbalanced = List.filled_by(flows.size, i => flows[i] + changes[i])
-    rises = @plan.potentials(linearized.factors, @node_surpluses(network, unbalanced, draws))
+    // Match each pipe's flow to its pressure drop, and then move the pressures to restore balance.
+    before = flows
     for i, pipe in network.pipes {
-      changes[i] += linearized.conductances[i] * (rises[@nodes[pipe.from]] - rises[@nodes[pipe.to]])
-      flows[i] += changes[i]
+      drop = pressures[pipe.from].above(pressures[pipe.to])
+      flows[i] += linearized.conductances[i] * (drop - pipe.resistance * flows[i] * flows[i].abs())
     }
 
-    for node, rise in rises { potentials[node] += rise }
-    if largest(changes) <= tolerance and imbalance <= tolerance {
+    for _ in 0..balancing_passes {
+      rises = @balance(network, linearized, edit flows, draws)
+      for junction, node in @nodes { pressures[junction].raise(rises[node]) }
+    }
+
+    change = largest(List.filled_by(flows.size, i => flows[i] - before[i]))
+    if change <= tolerance and imbalance <= tolerance {
       drop_stagnant(edit flows, scale)
       var all = with_plants(network, flows, draws)
       drop_stagnant(edit all.sent, scale)
       drop_stagnant(edit all.received, scale)
-      return Settled { flows: all, pressures: @pressures(potentials), potentials, linearized }
+      return Settled { flows: all, precise: pressures, linearized }
     }
   }
 
@@ -180,24 +204,20 @@ pub fn Hydraulics.settle(self, network: Network, draws: [F64]) -> Settled? {
     network,
     draws,
     List.filled(network.pipes.size, 0.0),
-    List.filled(@plan.node_count(), 0.0),
+    @offsets.map(offset => Pressure { rounded: offset }),
   )
 }
 
 // Does the same in fewer steps, given the answer for similar draws.
 pub fn Hydraulics.resettle(self, network: Network, draws: [F64], nearby: Settled) -> Settled? {
-  @iterate(network, draws, nearby.flows.pipes, nearby.potentials)
+  @iterate(network, draws, nearby.flows.pipes, nearby.precise)
 }
 
 // Returns how all the flows change, to first order, when the buildings' draws change.
 pub fn Hydraulics.response(self, network: Network, settled: Settled, draw_changes: [F64]) -> Flows {
   var changes = List.filled(network.pipes.size, 0.0)
-  rises =
-    @plan.potentials(settled.linearized.factors, @node_surpluses(network, changes, draw_changes))
-  for i, pipe in network.pipes {
-    if settled.flows.pipes[i] == 0.0 { continue }  // Its huge conductance would amplify rounding.
-    changes[i] =
-      settled.linearized.conductances[i] * (rises[@nodes[pipe.from]] - rises[@nodes[pipe.to]])
+  for _ in 0..balancing_passes {
+    _ = @balance(network, settled.linearized, edit changes, draw_changes)
   }
 
   with_plants(network, changes, draw_changes)

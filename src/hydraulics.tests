@@ -1,4 +1,4 @@
-import ./helpers { are_near, with_plant }
+import ./helpers { are_near, random_town, with_plant }
 
 fn settled(network: Network, draws: [F64]) -> Settled {
   Hydraulics.new(network).settle(network, draws) else panic("it didn't converge")
@@ -15,7 +15,7 @@ const parallel = """
 test "parallel pipes share a flow so that their pressure drops match" {
   answer = settled(with_plant(parallel), [6.0])
   expect are_near(answer.flows.pipes, [4.0, -2.0])
-  expect are_near(answer.pressures, [600.0, 200.0, 584.0])
+  expect are_near(answer.pressures(), [600.0, 200.0, 584.0])
   expect are_near(answer.flows.sent, [6.0]) and are_near(answer.flows.received, [6.0])
 }
 
@@ -59,7 +59,7 @@ const second_plant = """
 test "a plant with a lift gets back what it sends" {
   answer = settled(with_plant("{second_plant} lift=400"), [6.0])
   expect are_near(answer.flows.sent, [4.0, 2.0]) and are_near(answer.flows.received, [4.0, 2.0])
-  expect are_near(answer.pressures, [600.0, 200.0, 584.0, 596.0, 196.0])
+  expect are_near(answer.pressures(), [600.0, 200.0, 584.0, 596.0, 196.0])
 }
 
 test "plants that both hold their pressures need not" {
@@ -88,4 +88,11 @@ test "the response predicts a small change in a draw" {
 test "flows that overflow don't converge" {
   network = with_plant(parallel)
   expect Hydraulics.new(network).settle(network, [1e200]) is none
+}
+
+test "flows settle between plants, and among resistances that differ by 14 orders of magnitude" {
+  network = random_town(each(0..200), 3, 1e-9, 1e5)
+  expect Hydraulics.new(network)
+      .settle(network, network.buildings.map(building => building.heat / 200.0))
+    is not none
 }

@@ -1,0 +1,165 @@
+// Finds the flow that each building draws. That depends on how warm its water arrives, which in
+// turn depends on every building's flow.
+//
+// Recomputing each flow from its temperature diverges under a light load, when most of the water's
+// warmth is lost on the way. Plain Newton steps can cycle, because in a loop, drawing more may
+// bring in cold water from a pipe that was nearly stagnant. So this imitates thermostats, which
+// open a valve while its building is cold, by implicit steps in the logarithms of the flows. As the
+// steps prove predictable their damping falls away, and they become Newton's. This is known as
+// pseudo-transient continuation.
+import ./draw_limits { Limits }
+import ./gmres
+import ./hydraulics { Hydraulics, Settled }
+import ./network { Network }
+import ./thermal { Mixed }
+
+const temperature_tolerance = 1e-9  // K
+
+const first_damping = 0.1
+const least_damping_after_miss = 0.01
+const hopeless_damping = 1e12
+
+const linear_tolerance = 1e-3
+const max_linear_steps = 100
+
+// How one building fares at its present flow.
+pub data Intake {
+  cooling: F64,      // how far it has to cool that flow to get its heat
+  excess: F64,       // how much warmer its water arrives than that requires
+  is_starved: Bool,  // whether it's short of heat at the most flow that it could have
+}
+
+pub fn Intake.is_settled(self) -> Bool { @is_starved or @excess.abs() <= temperature_tolerance }
+
+// The whole network's state for one choice of the buildings' flows.
+pub data Trial { settled: Settled, mixed: Mixed, intakes: List<Intake> }
+
+pub fn Trial.is_settled(self) -> Bool { @intakes.all(intake => intake.is_settled()) }
+
+type Search { network: read Network, pipes: Hydraulics, limits: List<Limits> }
+
+fn Search.trial(self, take settled: Settled) -> Trial? {
+  mixed = try thermal.mix(@network, settled.flows)
+  intakes = List.filled_by(@network.buildings.size, i => {
+    building = @network.buildings[i]
+    if building.heat == 0.0 {
+      return Intake { cooling: 0.0, excess: 0.0, is_starved: false }
+    }
+
+    draw = settled.flows.buildings[i]
+    cooling = building.heat / (@network.heat_capacity * draw)
+    arriving = @network.ground_temperature + mixed.warmths[building.supply_junction]
+    excess = arriving - building.return_temperature - cooling
+    is_starved = draw >= @limits[i].most and excess < -temperature_tolerance
+    Intake { cooling, excess, is_starved }
+  })
+
+  Trial { settled, mixed, intakes }
+}
+
+// A building whose flow a step may change.
+type Valve {
+  building: Size,
+  scale: F64,  // roughly the kelvins of excess that it gains when its flow grows by a factor of e
+  drag: F64,   // the same measure of how much the step is held back
+}
+
+fn Search.valves(self, current: Trial, damping: F64) -> List<Valve> {
+  sensitivities = current.mixed.sensitivities()
+  var valves = List<Valve>()
+  for i, building in @network.buildings {
+    intake = current.intakes[i]
+    if building.heat == 0.0 or intake.is_starved { continue }
+    warming = current.settled.flows.buildings[i] * sensitivities[building.supply_junction]
+
+    // Counting the excess in both keeps a building that's far from its answer from leaping.
+    scale = intake.cooling + warming + intake.excess.abs()
+    valves.push(Valve { building: i, scale, drag: damping * scale + intake.excess.abs() })
+  }
+
+  valves
+}
+
+// Returns the growth in the logarithm of each valve's flow, after which the linearized network's
+// excess is what the drag holds back.
+fn Search.step(self, current: Trial, valves: [Valve]) -> List<F64> {
+  flows = current.settled.flows
+  target = valves.map(valve => -current.intakes[valve.building].excess / valve.scale)
+  gmres.solve(target, linear_tolerance, max_linear_steps, growths => {
+    var draw_changes = List.filled(flows.buildings.size, 0.0)
+    for i, valve in valves {
+      draw_changes[valve.building] = growths[i] * flows.buildings[valve.building]
+    }
+
+    changes = @pipes.response(@network, current.settled, draw_changes)
+    rises = current.mixed.response(@network, flows, changes)
+    List.filled_by(valves.size, i => {
+      valve = valves[i]
+      own = (current.intakes[valve.building].cooling + valve.drag) * growths[i]
+      (own + rises[@network.buildings[valve.building].supply_junction]) / valve.scale
+    })
+  })
+}
+
+fn Search.after(self, current: Trial, valves: [Valve], growths: [F64]) -> Trial? {
+  var draws = current.settled.flows.buildings
+  for i, valve in valves {
+    if growths[i].is_nan() { return none }
+    limits = @limits[valve.building]
+    wanted = draws[valve.building] * growths[i].clamp(-1.0, 1.0).exp()
+    draws[valve.building] = min(max(wanted, limits.least), limits.most)
+  }
+
+  @trial(try @pipes.resettle(@network, draws, current.settled))
+}
+
+// What a step's outcome does to the damping.
+table Verdict | damping_factor: F64 {
+  converging  | 0.25
+  predictable | 0.5
+  tolerable   | 1.0
+  missed      | 4.0
+}
+
+// A step may make the excesses worse, as thermostats do while they get past a cold pipe, provided
+// that it moves the valves their way and the linearized network foresaw the outcome.
+fn judge(current: Trial, next: Trial, valves: [Valve], growths: [F64]) -> Verdict {
+  var before = 0.0, after = 0.0, surprise = 0.0, agreement = 0.0
+  for i, valve in valves {
+    old_excess = current.intakes[valve.building].excess / valve.scale
+    new_excess = next.intakes[valve.building].excess / valve.scale
+    before += old_excess.powi(2)
+    after += new_excess.powi(2)
+    surprise += (new_excess + growths[i] * valve.drag / valve.scale).powi(2)
+    agreement -= old_excess * growths[i]
+  }
+
+  if after < 0.25 * before and surprise < 0.25 * before { return :converging }
+  if agreement > 0.0 and surprise < 0.5 * before { return :predictable }
+  if agreement > 0.0 and surprise < 2.0 * before { return :tolerable }
+  :missed
+}
+
+// Starts from the least flows, and returns the first settled trial, or else the last one that it
+// reached. Returns none if even the first can't be worked out.
+pub fn search(network: Network, max_steps: Size) -> Trial? {
+  state = Search { network, pipes: Hydraulics.new(network), limits: draw_limits.limits(network) }
+  least = state.limits.map(limits => limits.least)
+  var current = try state.trial(try state.pipes.settle(network, least)), damping = first_damping
+  for _ in 0..max_steps {
+    if current.is_settled() or damping > hopeless_damping { break }
+
+    valves = state.valves(current, damping)
+    growths = state.step(current, valves)
+    var verdict = Verdict.missed
+    if state.after(current, valves, growths) is some(next) {
+      verdict = judge(current, next, valves, growths)
+      if verdict != :missed { current = next }
+    }
+
+    damping *= verdict.damping_factor
+    if verdict == :missed { damping = max(damping, least_damping_after_miss) }
+  }
+
+  current
+}
