@@ -1,0 +1,94 @@
+import ./helpers { with_plant }
+
+fn diagnosis_of(lines: Str, max_steps: Size = 500) -> Diagnosis? {
+  network = with_plant(lines)
+  {
+    check_temperatures(network)
+    check_outcome(network, draws.search(network, max_steps) else panic("it couldn't start"))
+  } catch diagnosis {
+    return diagnosis
+  }
+
+  none
+}
+
+fn street(resistance: F64, heat_loss: F64 = 0.0) -> Text {
+  """
+    junctions s1
+    pipe main from=s0 to=s1 resistance={resistance} heat_loss={heat_loss}
+    building school supply=s1 return=r0 heat=400 return_temperature=40
+
+    """
+}
+
+fn unmet(take reason: Text) -> Diagnosis { Diagnosis { fault: :unmet_demand, reasons: [reason] } }
+
+test "a building has to return its water cooler than a plant sends it, unless it takes no heat" {
+  expect diagnosis_of("building sauna supply=s0 return=r0 heat=1 return_temperature=90")
+    == unmet("building sauna returns water at 90 °C, but no water is hotter than 90 °C")
+  expect diagnosis_of("building sauna supply=s0 return=r0 heat=0 return_temperature=95") is none
+  expect diagnosis_of("building sauna supply=s0 return=r0 heat=1 return_temperature=89.999") is none
+}
+
+test "a building may use up all the pressure, but no more" {
+  expect diagnosis_of(street(100.0)) is none
+  expect diagnosis_of(street(100.25))
+    == unmet("building school needs 2 kg/s, but its supply would then be 1 kPa below its return")
+}
+
+test "a building with its junctions swapped is short of pressure" {
+  expect diagnosis_of("building school supply=r0 return=s0 heat=400 return_temperature=40")
+    == Diagnosis {
+      fault: :unmet_demand,
+      reasons: [
+        "building school needs 2 kg/s, but its supply would then be 400 kPa below its return",
+        "2 kg/s would be pushed into plant works at its supply junction",
+      ],
+    }
+}
+
+test "water may cool too much on the way, at any flow that the pipe could carry" {
+  expect diagnosis_of(street(100.0, heat_loss: 32.0)) == unmet(
+    "building school can't get 400 kW: even at 8 kg/s, its water would arrive at 39.4304 °C, and it returns water at 40 °C"
+  )
+}
+
+fn east(settings: Str) -> Text {
+  """
+    junctions s1 r1
+    plant east supply=s1 return=r1 {settings}
+    pipe out from=s0 to=s1 resistance=1 heat_loss=0
+    pipe back from=r0 to=r1 resistance=1 heat_loss=0
+
+    """
+}
+
+test "a building at a plant that's too cool for it is starved, though no pipe limits its flow" {
+  building = "building school supply=s1 return=r1 heat=400 return_temperature=60"
+  expect diagnosis_of(east("temperature=50 lift=400") + building) == unmet(
+    "building school can't get 400 kW: even at 4e+08 kg/s, its water would arrive at 50 °C, and it returns water at 60 °C"
+  )
+}
+
+test "a plant that's overpowered would run backward" {
+  expect diagnosis_of(east("temperature=90 lift=392")) == Diagnosis {
+    fault: :backward_plant,
+    reasons: ["2 kg/s would be pushed into plant east at its supply junction"],
+  }
+
+  expect diagnosis_of(east("temperature=90 supply_pressure=600 return_pressure=209")) == Diagnosis {
+    fault: :backward_plant,
+    reasons: ["3 kg/s would be drawn out of plant east at its return junction"],
+  }
+
+  expect diagnosis_of(east("temperature=90 lift=400")) is none
+}
+
+test "a search that runs out of steps names the building that's furthest off" {
+  expect diagnosis_of(street(1.0, heat_loss: 8.0 * 2.0.ln()), max_steps: 0) == Diagnosis {
+    fault: :no_convergence,
+    reasons: [
+      "when the search stopped, building school drew 2 kg/s at 50 °C, but that flow gives its heat at 90 °C",
+    ],
+  }
+}
