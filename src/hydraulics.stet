@@ -174,7 +174,7 @@ fn Hydraulics.iterate(
     imbalance = largest(@node_surpluses(network, flows, draws)[1..])
 
     // Match each pipe's flow to its pressure drop, and then move the pressures to restore balance.
-    before = flows
+    before = copy flows
     for i, pipe in network.pipes {
       drop = pressures[pipe.from].above(pressures[pipe.to])
       flows[i] += linearized.conductances[i] * (drop - pipe.resistance * flows[i] * flows[i].abs())

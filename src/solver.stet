@@ -4,6 +4,7 @@ import ./connectivity
 import ./diagnosis { Diagnosis }
 import ./draws { Trial }
 import ./network { Network, Pipe }
+import ./orientation
 import ./shortfalls
 import ./solution { BuildingState, JunctionState, PipeState, PlantState, Solution }
 import ./thermal
@@ -97,7 +98,27 @@ pub fn solve(network: Network) -> Solution {
   // Only an answer that has passed the audit is a solution.
   claim if succeeds { audit.first_breach(network, result) is none }
 
-  answer = steady_state(network)
+  // No building is said to be heated by water that's too cool, or that would have to run uphill.
+  claim if succeeds {
+    every i, building in network.buildings {
+      if building.heat > 0.0 {
+        inlet = result.junctions[building.supply_junction]
+        outlet = result.junctions[building.return_junction]
+        result.buildings[i].flow > 0.0
+          and inlet.temperature > building.return_temperature
+          and inlet.pressure - outlet.pressure >= -1e-6
+      }
+    }
+  }
+
+  // No plant is said to run backward.
+  claim if succeeds {
+    every i in 0..network.plants.size {
+      result.plants[i].sent >= 0.0 and result.plants[i].received >= 0.0
+    }
+  }
+
+  answer = orientation.as_drawn(network, steady_state(orientation.drawn_forward(network)))
   if audit.first_breach(network, answer) is some(place) {
     fail Diagnosis {
       fault: :no_convergence,

@@ -128,6 +128,34 @@ test "finds the answer that a looped network with two plants was built from" (se
   expect are_near(answer.junctions.map(junction => junction.temperature), known.temperatures, 1e-7)
 }
 
+fn diagnosis_of(network: Network) -> Diagnosis? {
+  _ = solve(network) catch diagnosis { return diagnosis }
+  none
+}
+
+test "redrawing pipes changes only their flows' signs, to the last bit" (seed: u32) {
+  var rng = random.new(seed)
+  network = random_town(Int(seed), 1 + rng.below(2))
+  is_redrawn = List.filled_by(network.pipes.size, _ => rng.chance(0.5))
+  var redrawn = copy network
+  for i, pipe in network.pipes {
+    if is_redrawn[i] {
+      redrawn.pipes[i] = Pipe { ..pipe, from: pipe.to, to: pipe.from }
+    }
+  }
+
+  var expected = solve(network) catch diagnosis {
+    expect diagnosis_of(redrawn) == diagnosis
+    return
+  }
+
+  for i, is_flipped in is_redrawn {
+    if is_flipped { expected.pipes[i].flow = -expected.pipes[i].flow }
+  }
+
+  expect solve(redrawn) == expected
+}
+
 test "numbers of any size get a solution or a diagnosis" {
   extreme = each(5e-324, 1e-300, 1e-30, 1e30, 1e300, F64.max_value())
   var network = random_town(each(0..3), 2)
