@@ -4,8 +4,14 @@
 import cli
 import io
 import system
-import ./connectivity
 import ./network_file
+import ./report
+import ./solver
+
+// Nothing but the help goes to standard output unless the network was solved.
+claim before io.with_stdout(_) { solver.solve returned _ }
+claim never uses Stdout except [io.with_stdout, cli.read, cli.report]
+claim never uses Console except [io.with_stdout, cli.read, cli.report]
 
 // Finds the steady flows, pressures and temperatures of a district heating network.
 data Options {
@@ -35,12 +41,12 @@ fn main() -> u8 {
     return report_error(exit_bad_input, "{place}{mistake.message}")
   }
 
-  connectivity.check(network) catch diagnosis {
+  solution = solver.solve(network) catch diagnosis {
     io.print_error("heatnet: {diagnosis.message()}")
     return exit_no_solution
   }
 
-  io.with_stdout(add => add("read {network.junctions.size} junctions\n")) catch e {
+  io.with_stdout(add => add(report.tables(network, solution))) catch e {
     return report_error(exit_output_lost, "the output is incomplete: {e}")
   }
 

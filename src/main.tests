@@ -11,13 +11,35 @@ const street = """
   building school supply=s1 return=r1 heat=400 return_temperature=40
   """
 
+// The school cools 2 kg/s by 50 K, and the return pipe is drawn against its flow.
+const street_report = """
+  Solved: 400.00 kW produced, 400.00 kW delivered, 0.00 kW lost from pipes.
+
+  Plant  Sent kg/s  Received kg/s  Lift kPa  Supply °C  Return °C  Heat kW
+  works     2.0000         2.0000    400.00      90.00      40.00   400.00
+
+  Building  Flow kg/s  Drop kPa  Supply °C  Return °C  Heat kW
+  school       2.0000    340.00      90.00      40.00   400.00
+
+  Pipe  From  To  Flow kg/s  Drop kPa  In °C  Out °C  Loss kW
+  out   s0    s1     2.0000     40.00  90.00   90.00     0.00
+  back  r0    r1    -2.0000     20.00  40.00   40.00     0.00
+
+  Junction  Pressure kPa  Temperature °C
+  s0              600.00           90.00
+  s1              560.00           90.00
+  r0              200.00           40.00
+  r1              220.00           40.00
+
+  """
+
 fn with_tool(scene: fn()) {
   scenarios.run(main, autostart: false, files: [("street", street)], scene)
 }
 
-test "reads a file or standard input" with scenarios {
+test "solves a file or standard input" with scenarios {
   with_tool(() => {
-    expect run_command("street") == CommandResult { stdout: "read 4 junctions\n" }
+    expect run_command("street") == CommandResult { stdout: street_report }
     expect run_command("-", input: street) == run_command("street")
     expect run_command("--help").stdout.contains("usage")
   })
@@ -30,6 +52,28 @@ test "a disconnected network exits with 1, and prints only a diagnosis" with sce
       stderr: """
         heatnet: no solution: the network is disconnected
           no pipes join junction x to a plant that holds its pressures
+
+        """,
+    }
+  })
+}
+
+test "so does one that can't meet demand, or won't converge" with scenarios {
+  with_tool(() => {
+    expect run_command("-", input: street.replace("heat=400", "heat=1200")) == CommandResult {
+      exit_code: 1,
+      stderr: """
+        heatnet: no solution: the network can't meet demand
+          building school needs 6 kg/s, but its supply would then be 140 kPa below its return
+
+        """,
+    }
+
+    expect run_command("-", input: street.replace("heat=400", "heat=1e300")) == CommandResult {
+      exit_code: 1,
+      stderr: """
+        heatnet: no solution: the calculation didn't converge
+          the pipes' flows didn't settle. Look for a resistance, heat or pressure that's far too large or small
 
         """,
     }
