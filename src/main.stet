@@ -1,9 +1,10 @@
-// heatnet FILE
+// heatnet [--json] FILE
 //
 // Solves the district heating network that the file describes.
 import cli
 import io
 import system
+import ./json_report
 import ./network_file
 import ./report
 import ./solver
@@ -16,6 +17,7 @@ claim never uses Console except [io.with_stdout, cli.read, cli.report]
 // Finds the steady flows, pressures and temperatures of a district heating network.
 data Options {
   file: cli.FileOrDash,  // the network's file, or - for standard input
+  json: Bool,            // print JSON with every digit, in place of tables
 }
 
 Options is cli.Cli { file as "FILE" }
@@ -46,7 +48,13 @@ fn main() -> u8 {
     return exit_no_solution
   }
 
-  io.with_stdout(add => add(report.tables(network, solution))) catch e {
+  output = if options.json {
+    json_report.document(network, solution)
+  } else {
+    report.tables(network, solution)
+  }
+
+  io.with_stdout(add => add(output)) catch e {
     return report_error(exit_output_lost, "the output is incomplete: {e}")
   }
 

@@ -1,4 +1,5 @@
 // These tests run the real main on a simulated machine.
+import json
 import server/scenarios { CommandResult, run_command, start_command, write_file }
 
 const street = """
@@ -42,6 +43,22 @@ test "solves a file or standard input" with scenarios {
     expect run_command("street") == CommandResult { stdout: street_report }
     expect run_command("-", input: street) == run_command("street")
     expect run_command("--help").stdout.contains("usage")
+  })
+}
+
+test "--json prints the solution by name, or nothing if there's none" with scenarios {
+  with_tool(() => {
+    result = run_command("--json street")
+    expect result.exit_code == 0
+    document = json.parse(result.stdout)
+    expect document.at("heat").at("delivered").float() == 400.0
+    expect document.at("plants").at("works").at("sent").float() == 2.0
+    expect document.at("buildings").at("school").at("flow").float() == 2.0
+    expect document.at("pipes").at("back").at("flow").float() == -2.0
+    expect document.at("junctions").at("r1").at("pressure").float() == 220.0
+
+    refused = run_command("--json -", input: street + "\njunctions x")
+    expect refused.exit_code == 1 and refused.stdout == ""
   })
 }
 
