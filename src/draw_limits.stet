@@ -29,8 +29,9 @@ fn pressure_span(network: Network) -> F64 {
 // more than its pipes could carry, or where no pipe limits it, more than could be of any use.
 pub data Limits { least: F64, most: F64 }
 
-// A flow that gives up less than this many kelvins is of no use.
-const negligible_cooling = 1e-6
+// A flow that gives up less than this many kelvins is of no use. Much less would allow flows so
+// large that a small building's would count as stagnant beside them.
+const negligible_cooling = 1e-3
 
 // Each building that takes heat has to return its water below the hottest temperature.
 pub fn limits(network: Network) -> List<Limits> {

@@ -92,13 +92,14 @@ fn furthest_building(network: Network, trial: Trial) -> Text {
 
 // Fails unless the search ended in a state that's settled, and that a real network could be in.
 pub fn check_outcome(network: Network, trial: Trial) {
+  // A starved building draws an impossible flow, so the state of the rest means nothing, and may
+  // not even have settled.
+  starved = starved_buildings(network, trial)
+  if not starved.is_empty() { fail Diagnosis { fault: :unmet_demand, reasons: starved } }
+
   if not trial.is_settled() {
     fail Diagnosis { fault: :no_convergence, reasons: [furthest_building(network, trial)] }
   }
-
-  // A starved building draws an impossible flow, so the pressures around it mean nothing.
-  starved = starved_buildings(network, trial)
-  if not starved.is_empty() { fail Diagnosis { fault: :unmet_demand, reasons: starved } }
 
   short = buildings_short_of_pressure(network, trial)
   backward = backward_plants(network, trial)

@@ -66,8 +66,32 @@ fn east(settings: Str) -> Text {
 test "a building at a plant that's too cool for it is starved, though no pipe limits its flow" {
   building = "building school supply=s1 return=r1 heat=400 return_temperature=60"
   expect diagnosis_of(east("temperature=50 lift=400") + building) == unmet(
-    "building school can't get 400 kW: even at 4e+08 kg/s, its water would arrive at 50 °C, and it returns water at 60 °C"
+    "building school can't get 400 kW: even at 400000 kg/s, its water would arrive at 50 °C, and it returns water at 60 °C"
   )
+}
+
+test "a starved building's huge flow doesn't drown a small one's" {
+  diagnosis = diagnosis_of(
+    east("temperature=50 lift=400") + """
+      junctions s2
+      pipe service from=s0 to=s2 resistance=1 heat_loss=0
+      building shed supply=s2 return=r0 heat=0.1 return_temperature=40
+      building school supply=s1 return=r1 heat=400 return_temperature=60
+      """
+  ) else panic("it was solved")
+  expect diagnosis.fault == :unmet_demand
+  expect diagnosis.reasons.size == 1 and diagnosis.reasons[0].starts_with("building school")
+}
+
+test "a starved building is diagnosed even if another hasn't settled" {
+  lines = street(100.0, heat_loss: 100.0) + """
+    junctions s2
+    pipe service from=s0 to=s2 resistance=1 heat_loss=1
+    building shed supply=s2 return=r0 heat=0.0001 return_temperature=40
+    """
+  trial = draws.search(with_plant(lines), 6) else panic("it couldn't start")
+  expect not trial.is_settled()
+  expect diagnosis_of(lines, max_steps: 6)?.fault == :unmet_demand
 }
 
 test "a plant that's overpowered would run backward" {

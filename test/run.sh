@@ -18,6 +18,15 @@ expect_text() {
   grep -qF -- "$2" "$1" || { echo "expected '$2' in $1, but got: $(cat "$1")"; exit 1; }
 }
 
+example=$(dirname "$0")/../examples/ring.net
+expect_exit 0 "$PROGRAM" "$example"
+expect_text out 'Solved: 1548.09 kW produced, 1500.00 kW delivered, 48.09 kW lost from pipes.'
+
+sed 's/heat=1200/heat=6000/' "$example" > overloaded.net
+expect_exit 1 "$PROGRAM" - < overloaded.net
+expect_text err "the network can't meet demand"
+test ! -s out
+
 expect_exit 2 "$PROGRAM" missing
 expect_text err 'no such file or folder'
 
