@@ -6,12 +6,13 @@ import ./solution { BuildingState, JunctionState, PipeState, PlantState, Solutio
 
 pub const pressure_tolerance = 1e-6  // kPa
 const temperature_tolerance = 1e-6   // K
-const flow_tolerance = 1e-9          // a fraction of the largest flow, or of 1 kg/s if that's more
+
+// This is a fraction of the buildings' total flow, the largest pipe's or 1 kg/s, whichever is most.
+const flow_tolerance = 1e-9
 
 fn allowed_flow_error(solution: Solution) -> F64 {
-  var largest = 1.0
+  var largest = max(math.sum_of(solution.buildings, building => building.flow), 1.0)
   for pipe in solution.pipes { largest = max(largest, pipe.flow.abs()) }
-  for building in solution.buildings { largest = max(largest, building.flow) }
   flow_tolerance * largest
 }
 

@@ -3,6 +3,7 @@
 // This is Newton's method on all the pipes' flows and junctions' pressures at once, known as the
 // global gradient algorithm. Each step treats the pipes as a linear network. It solves for
 // corrections, so a flow stays accurate even if its pressure drop is lost in a pressure's rounding.
+import math
 import ./linear_network { Factors, Plan }
 import ./network { Network }
 
@@ -12,7 +13,8 @@ const max_steps = 200
 // removes.
 const balancing_passes = 3
 
-// These are fractions of the network's largest flow, or of 1 kg/s if that's more.
+// These are fractions of the buildings' total flow, the largest pipe's or 1 kg/s, whichever is
+// most.
 const flow_tolerance = 1e-12
 const stagnant_flow = 1e-11
 
@@ -167,7 +169,7 @@ fn Hydraulics.iterate(
 ) -> Settled? {
   var flows = guessed_flows, pressures = guessed_pressures
   for _ in 0..max_steps {
-    scale = max(max(largest(flows), largest(draws)), 1.0)
+    scale = max(max(largest(flows), math.sum(draws)), 1.0)
     if not scale.is_finite() { return none }
     tolerance = flow_tolerance * scale
     linearized = @linearize(network, flows, if largest(flows) == 0.0 { scale } else { tolerance })

@@ -1,3 +1,4 @@
+import random
 import ./helpers { are_near, random_town, with_plant }
 
 fn settled(network: Network, draws: [F64]) -> Settled {
@@ -95,4 +96,25 @@ test "flows settle between plants, and among resistances that differ by 14 order
   expect Hydraulics.new(network)
       .settle(network, network.buildings.map(building => building.heat / 200.0))
     is not none
+}
+
+test "rounding in a sum of many small flows doesn't start an idle plant" {
+  var lines = """
+    junctions s r
+    plant east supply=s return=r temperature=90 lift=400
+    pipe link from=r0 to=r resistance=1 heat_loss=0
+
+    """
+  var rng = random.new(each(0..3)), order = List.filled_by(10_000, i => i)
+  for i in order {
+    lines.add("junctions j{i}\npipe {i} from=s to=j{i} resistance=1 heat_loss=0\n")
+  }
+
+  rng.shuffle(edit order)
+  for i in order {
+    lines.add("building {i} supply=j{i} return=r heat=1 return_temperature=40\n")
+  }
+
+  flows = settled(with_plant(lines), List.filled_by(order.size, _ => rng.float())).flows
+  expect flows.pipes[0] == 0.0 and flows.received[0] == 0.0
 }
