@@ -29,9 +29,10 @@ fn pressure_span(network: Network) -> F64 {
 // more than its pipes could carry, or where no pipe limits it, more than could be of any use.
 pub data Limits { least: F64, most: F64 }
 
-// A flow that gives up less than this many kelvins is of no use. Much less would allow flows so
-// large that a small building's would count as stagnant beside them.
-const negligible_cooling = 1e-3
+// Where no pipe limits a flow, it may grow until it's beyond any real network's and also gives up
+// next to no warmth. Far beyond that, a small building's flow would count as stagnant beside it.
+const enormous_flow = 1e5        // kg/s
+const negligible_cooling = 1e-3  // K
 
 // Each building that takes heat has to return its water below the hottest temperature.
 pub fn limits(network: Network) -> List<Limits> {
@@ -60,7 +61,7 @@ pub fn limits(network: Network) -> List<Limits> {
     most = if carried.is_finite() {
       carried
     } else {
-      flow_for(network, building, negligible_cooling)
+      max(enormous_flow, flow_for(network, building, negligible_cooling))
     }
 
     // The margin lets a building that's merely short of pressure settle, and show how short it is.

@@ -45,6 +45,29 @@ test "plants that both hold their pressures add and drain water" {
   expect are_near([totals.produced, totals.delivered, totals.drained], [520.0, 400.0, 120.0])
 }
 
+test "a small building may need a large flow, to draw in a hot plant's water" {
+  // The cool plant pushes 10 kg/s at 50 °C into s0, where the hot one has to add 10 more.
+  answer = solve(with_plant("""
+    junctions s1 r1
+    plant cool supply=s1 return=r1 temperature=50 supply_pressure=700 return_pressure=100
+    pipe out from=s1 to=s0 resistance=1 heat_loss=0
+    pipe back from=r0 to=r1 resistance=1 heat_loss=0
+    building shed supply=s0 return=r0 heat=0.001 return_temperature=70
+    """))
+  expect answer.buildings[0].flow.is_near(20.0, 1e-4)
+}
+
+test "a plant that gets back hotter water than it sends has negative heat" {
+  answer = solve(with_plant("""
+    junctions s1 r1
+    plant cool supply=s1 return=r1 temperature=50 lift=401
+    pipe out from=s1 to=s0 resistance=0.5 heat_loss=0
+    pipe back from=r0 to=r1 resistance=0.5 heat_loss=0
+    building school supply=s0 return=r0 heat=200 return_temperature=60
+    """))
+  expect are_near(answer.plants.map(plant => plant.heat), [240.0, -40.0], 1e-6)
+}
+
 test "a town with one plant and ample pressure is always solved" {
   answer = solve(random_town(each(0..300), 1))
   expect answer.plants[0].sent > 0.0
