@@ -118,3 +118,20 @@ test "a reader that goes away ends the tool with 141" with scenarios {
     expect process.wait_for_exit(1m) == 141
   })
 }
+
+test "a damaged file gets a solution or a message, and never both" (position: u16, new_byte: u8?)
+    with scenarios {
+  var damaged = copy street.bytes
+  index = Int(position) % damaged.size
+  if new_byte is some(byte) { damaged[index] = byte } else { damaged.truncate(index) }
+  with_tool(() => {
+    write_file("damaged", damaged)
+    result = run_command("damaged")
+    if result.exit_code == 0 {
+      expect result.stdout.starts_with("Solved: ") and result.stderr == ""
+    } else {
+      expect result.exit_code is 1 | 2
+      expect result.stdout == "" and result.stderr.starts_with("heatnet: ")
+    }
+  })
+}
