@@ -20,3 +20,17 @@
 6. A network that's disconnected, can't meet demand or won't converge gets a diagnosis, and never
    anything that looks like a solution.
 7. A network that works isn't refused just because it's looped, lightly loaded or partly stagnant.
+
+## Other rules
+- A building with `heat=0` draws nothing, and needs neither pressure nor warm water.
+- A building needs no pressure drop of its own: its supply only mustn't be below its return.
+- A building may be fed from the return side, and a pipe may join the two sides, as a bypass.
+- Two plants can't share a junction, and nothing can have both ends at one junction.
+- A plant's water mixes with whatever else arrives at its supply junction.
+- A plant that gets back hotter water than it sends is shown with negative heat.
+- Make-up water comes in at the ground's temperature, and drained water's heat is counted above it.
+- Water that's colder than the ground gains heat, which is shown as a negative loss.
+- Water is never taken to freeze or boil, and pressures may be negative.
+- If a building can't get its heat at any flow, the diagnosis leaves out other buildings' shortages of
+  pressure. Otherwise those are listed with the worst first.
+- A building whose flow is small enough to count as stagnant can get "didn't converge".

@@ -1,3 +1,87 @@
 # heatnet
 
-Solves the steady flows, pressures and temperatures of a looped district heating network.
+Solves the steady flows, pressures and temperatures of a looped district heating network. It works
+out which way each pipe flows, and prints either a solution in which mass and energy balance, or a
+diagnosis of why there's none.
+
+    stet build -o tmp/heatnet
+    tmp/heatnet examples/ring.net           # tables
+    tmp/heatnet --json examples/ring.net    # JSON, with every digit
+    sed 's/heat=1200/heat=6000/' examples/ring.net | tmp/heatnet -    # a diagnosis
+
+It exits with 0 for a solution, 1 for a diagnosis, 2 for a mistake in the file or the command line,
+and 3 if the output couldn't be written. Diagnoses and mistakes go to standard error.
+
+## The file
+
+Describe both the supply side and the return side. This is a whole network:
+
+    water heat_capacity=4.19
+    ground temperature=8
+    junctions s0 s1 r0 r1
+    plant works supply=s0 return=r0 temperature=90 supply_pressure=600 return_pressure=200
+    pipe out  from=s0 to=s1 resistance=2 heat_loss=0.12
+    pipe back from=r1 to=r0 resistance=2 heat_loss=0.12
+    building school supply=s1 return=r1 heat=500 return_temperature=45
+
+Lines and settings may come in any order, and `#` begins a comment. A name is one word. Every
+junction has to be on a `junctions` line, so that a misspelling can't silently break a loop.
+
+| Setting | Unit | Meaning |
+|-|-|-|
+| `heat_capacity` | kJ/(kg·K) | Water's heat capacity, c |
+| `temperature` | °C | The ground's, or that of the water that a plant sends |
+| `supply_pressure`, `return_pressure` | kPa | What a plant holds at its two junctions |
+| `lift` | kPa | In place of those two, just their difference |
+| `resistance` | kPa/(kg/s)² | A flow of m kg/s loses `resistance` × m² of pressure. It has to be above 0 |
+| `heat_loss` | kW/K | What the whole pipe loses for each kelvin above the ground. Water keeps exp(−`heat_loss` / (c × m)) of its warmth |
+| `heat` | kW | What a building takes. It draws whatever flow gives it that |
+| `return_temperature` | °C | The temperature of the water that a building gives back |
+
+At least one plant has to hold both pressures. Give the others a `lift` to keep the network closed.
+If several hold both, one may send more water than it gets back, and the report says how much.
+
+## The answer
+
+A pipe's flow, in kg/s, is positive from `from` to `to`. Its pressure drop, and its in and out
+temperatures, go the way that the water does. A stagnant pipe has no flow and loses no heat, and its
+water is at the ground's temperature. So is a junction's, if nothing arrives there.
+
+| Diagnosis | When |
+|-|-|
+| The network is disconnected | It's in separate pieces, or no pipes join a junction to a plant that holds its pressures |
+| The network can't meet demand | A building's water would be too cool, or its supply pressure would be below its return's |
+| A plant would run backward | Other plants overpower it. Raise its pressure, or take it out |
+| The calculation didn't converge | The search didn't settle, or its answer failed the final check |
+
+A looped network can have more than one steady state, mostly under a light load. The program reports
+or diagnoses the one that it reaches by opening the buildings' valves from their least flows.
+
+The method is Newton's, for the pipes' flows (src/hydraulics.stet) and with damping for the
+buildings' (src/draws.stet). A grid of 25,000 pipes takes a few seconds, and one of 250,000 takes
+about a minute and 300 MB.
+
+## How sure it is
+
+**Checked on every run,** by src/audit.stet, which shares no arithmetic with the solver:
+- Mass balances at every junction, and water leaves at the flow-weighted temperature of what arrives.
+- Every pipe's pressure drop and heat loss follow the laws above, every plant holds its settings and
+  runs forward, and the heat that's produced is all accounted for.
+- Every building gets its heat, from water that's warmer than it returns, with enough pressure.
+
+The tolerances are 10⁻⁶ kPa, 10⁻⁶ K, and for heat, what 10⁻⁶ K makes of the flow that carries it. For
+mass it's 10⁻⁹ of the buildings' total flow, the largest pipe's or 1 kg/s, whichever is most. A flow
+under 10⁻¹¹ of that is stagnant.
+
+**Proved:**
+- The solver returns only answers that have passed that check, and nothing but `--help` is written to
+  standard output unless it returned one.
+- The calculation is given exactly the same network however the pipes were drawn. When its answer is
+  turned back to the way they were drawn, redrawn pipes' flows change sign, and nothing else changes.
+
+**Only tested:**
+- That the check itself is right, by answers worked out by hand and spoiled one number at a time.
+- That a solution is found when there is one, and that diagnoses are true. The tests use random
+  looped networks, ones built backward from a known answer, and a grid of 14,000 pipes.
+- That redrawing pipes changes only their signs from end to end, to the last bit.
+- Reading the file, and printing the tables and the JSON.
