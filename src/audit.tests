@@ -1,4 +1,6 @@
 import ./helpers { with_plant }
+import ./network { Pressures }
+import ./worked_example { village, village_answer }
 
 // The main halves the warmth of 2 kg/s, and is drawn against its flow.
 fn street() -> Network {
@@ -40,27 +42,29 @@ fn worked_by_hand() -> Solution {
 }
 
 expect first_breach(street(), worked_by_hand()) is none
+expect first_breach(village(), village_answer()) is none
 
 test "an error in any one number is caught" {
+  (network, right) = each((street(), worked_by_hand()), (village(), village_answer()))
   error = each(1e-4, -1e-4, F64.nan(), F64.infinity())
-  var wrong = worked_by_hand()
+  var wrong = copy right
   match each(0..13) {
-    0 => wrong.junctions[each(0..4)].pressure += error
-    1 => wrong.junctions[each(0..4)].temperature += error
-    2 => wrong.pipes[each(0..2)].flow += error
-    3 => wrong.pipes[each(0..2)].pressure_drop += error
-    4 => wrong.pipes[each(0..2)].inlet_temperature += error
-    5 => wrong.pipes[each(0..2)].outlet_temperature += error
-    6 => wrong.pipes[each(0..2)].heat_loss += error
-    7 => wrong.plants[0].sent += error
-    8 => wrong.plants[0].received += error
-    9 => wrong.plants[0].heat += error
-    10 => wrong.plants[0].drained_heat += error
-    11 => wrong.buildings[0].flow += error
-    else => wrong.buildings[0].heat += error
+    0 => wrong.junctions[each(0..right.junctions.size)].pressure += error
+    1 => wrong.junctions[each(0..right.junctions.size)].temperature += error
+    2 => wrong.pipes[each(0..right.pipes.size)].flow += error
+    3 => wrong.pipes[each(0..right.pipes.size)].pressure_drop += error
+    4 => wrong.pipes[each(0..right.pipes.size)].inlet_temperature += error
+    5 => wrong.pipes[each(0..right.pipes.size)].outlet_temperature += error
+    6 => wrong.pipes[each(0..right.pipes.size)].heat_loss += error
+    7 => wrong.plants[each(0..right.plants.size)].sent += error
+    8 => wrong.plants[each(0..right.plants.size)].received += error
+    9 => wrong.plants[each(0..right.plants.size)].heat += error
+    10 => wrong.plants[each(0..right.plants.size)].drained_heat += error
+    11 => wrong.buildings[each(0..right.buildings.size)].flow += error
+    else => wrong.buildings[each(0..right.buildings.size)].heat += error
   }
 
-  expect first_breach(street(), wrong) is not none
+  expect first_breach(network, wrong) is not none
 }
 
 test "a flow with the wrong sign is caught" {
@@ -86,4 +90,128 @@ test "a building whose water would have to run uphill is caught" {
   network.plants[0].pressures = :held(600.0, 570.0)
   uphill.junctions[1].pressure = 570.0
   expect first_breach(network, uphill) == "building school"
+}
+
+// Each test below breaks one law and keeps the others, so that no other check can stand in for it.
+// Where there's a tolerance, `share` is the error as a fraction of the one in README.md.
+fn breach_if_over(share: F64, take place: Text) -> Text? {
+  if share.abs() > 1.0 { place } else { none }
+}
+
+fn any_share() -> F64 { each(0.9, -0.9, 1.1, -1.1) }
+
+test "a pipe's pressure drop has to follow from its resistance" {
+  share = any_share()
+  var network = village()
+  network.pipes[1].resistance += share * 1e-6
+  expect first_breach(network, village_answer()) == breach_if_over(share, "pipe narrow")
+}
+
+test "a pipe's cooling has to follow from its heat loss" {
+  share = any_share()
+  var network = village()
+  network.pipes[1].heat_loss = 4.0 * (80.0 / (40.0 + share * 1e-6)).ln()
+  expect first_breach(network, village_answer()) == breach_if_over(share, "pipe narrow")
+}
+
+test "a stagnant pipe can't have a pressure across it" {
+  share = any_share()
+  var answer = village_answer()
+  answer.junctions[8].pressure += share * 1e-6
+  answer.pipes[7].pressure_drop = share.abs() * 1e-6
+  expect first_breach(village(), answer) == breach_if_over(share, "pipe stub")
+}
+
+test "a plant has to hold both of its pressures exactly" {
+  var network = village()
+  network.plants[2].pressures =
+    each(Pressures.held(572.0 + 1e-9, 218.0), :held(572.0, 218.0 + 1e-9))
+  expect first_breach(network, village_answer()) == "plant north"
+}
+
+test "a plant with a lift has to hold it" {
+  share = any_share()
+  var network = village()
+  network.plants[1].pressures = :lift(336.0 + share * 1e-6)
+  expect first_breach(network, village_answer()) == breach_if_over(share, "plant east")
+}
+
+test "a plant with a lift can't add or drain water" {
+  (plant, lift, place) = each((0, 400.0, "plant works"), (2, 354.0, "plant north"))
+  var network = village()
+  network.plants[plant].pressures = :lift(lift)
+  expect first_breach(network, village_answer()) == place
+}
+
+test "drained water's heat can't be left out, or taken off its plant's" {
+  var wrong = village_answer()
+  wrong.plants[2].heat = -40.0
+  wrong.plants[2].drained_heat = each(0.0, 120.0)
+  expect first_breach(village(), wrong) == "plant north"
+}
+
+test "a plant can't run backward, even if its heat adds up" {
+  var wrong = village_answer()
+  wrong.plants[0] = each(
+    PlantState { sent: -1.0, received: 3.0, heat: -200.0, drained_heat: 480.0 },
+    PlantState { sent: 4.0, received: -1.0, heat: 1400.0, drained_heat: 0.0 },
+  )
+  expect first_breach(village(), wrong) == "plant works"
+}
+
+test "a building has to get its stated heat" {
+  share = any_share()
+  var network = village()
+  network.buildings[0].heat += share * 4.0 * 8.0 * 1e-6
+  expect first_breach(network, village_answer()) == breach_if_over(share, "building school")
+}
+
+test "a building that takes no heat can't draw water" {
+  var network = village(), wrong = village_answer()
+  network.buildings[0].heat = 0.0
+  wrong.buildings[0].heat = 0.0
+  expect first_breach(network, wrong) == "building school"
+}
+
+test "a building can't be heated by water that's no warmer than it returns, however little it needs" {
+  var network = village(), wrong = village_answer()
+  network.buildings[0].heat = 1e-9
+  network.buildings[0].return_temperature = 70.0
+  wrong.buildings[0].heat = 0.0
+  expect first_breach(network, wrong) == "building school"
+}
+
+test "mass has to balance, to a billionth of the largest flow" {
+  share = any_share()
+  var answer = village_answer()
+  answer.plants[0].received += share * 8.0 * 1e-9
+  expect first_breach(village(), answer) == breach_if_over(share, "junction r0")
+}
+
+test "streams have to mix by their flows" {
+  // The north plant's water is a quarter of what arrives at a.
+  share = any_share()
+  rise = 4.0 * share * 1e-6
+  var network = village(), answer = village_answer()
+  network.plants[2].temperature += rise
+  answer.plants[2].heat += 8.0 * rise
+  answer.junctions[4].temperature += rise
+  answer.pipes[3].inlet_temperature += rise
+  answer.pipes[3].outlet_temperature += rise
+  expect first_breach(network, answer) == breach_if_over(share, "junction a")
+}
+
+test "a junction is called stagnant only if nothing arrives, and always then" {
+  network = village()
+  at = each(0..network.junctions.size)
+  var wrong = village_answer()
+  wrong.junctions[at].is_stagnant = not wrong.junctions[at].is_stagnant
+  expect first_breach(network, wrong) == "junction {network.junctions[at]}"
+}
+
+test "errors that each plant is allowed can't add up to more than the total is" {
+  share = any_share()
+  var answer = village_answer()
+  for edit plant in answer.plants { plant.heat += share * 4.0 * plant.sent * 1e-6 }
+  expect first_breach(village(), answer) == breach_if_over(share, "the total heat")
 }
