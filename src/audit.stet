@@ -1,6 +1,7 @@
 // Checks a finished solution against the physical laws. This deliberately shares no arithmetic with
 // the solver, so that one slip can't get into both. A number that isn't finite fails its check.
 import math
+import ./laws
 import ./network { Building, Network, Pipe, Plant }
 import ./solution { BuildingState, JunctionState, PipeState, PlantState, Solution }
 
@@ -11,8 +12,17 @@ const temperature_tolerance = 1e-6   // K
 const flow_tolerance = 1e-9
 
 fn allowed_flow_error(solution: Solution) -> F64 {
-  var largest = max(math.sum_of(solution.buildings, building => building.flow), 1.0)
-  for pipe in solution.pipes { largest = max(largest, pipe.flow.abs()) }
+  claim identical(result, laws.flow_error(solution))
+
+  var largest = max(math.exact_sum(solution.buildings.map(building => building.flow)), 1.0)
+  spec start = largest
+  spec flows = solution.pipes.map(pipe => pipe.flow.abs())
+  for i, pipe in solution.pipes {
+    invariant identical(largest, laws.largest(start, flows[..i]))
+
+    largest = max(largest, pipe.flow.abs())
+  }
+
   flow_tolerance * largest
 }
 
@@ -32,6 +42,8 @@ fn pipe_is_right(
   junctions: [JunctionState],
   flow_error: F64,
 ) -> Bool {
+  claim result == laws.pipe_obeys(network, pipe, state, junctions, flow_error)
+
   (inlet, outlet) = if state.flow < 0.0 {
     (junctions[pipe.to], junctions[pipe.from])
   } else {
@@ -64,6 +76,8 @@ fn plant_is_right(
   state: PlantState,
   junctions: [JunctionState],
 ) -> Bool {
+  claim result == laws.plant_obeys(network, plant, state, junctions)
+
   outlet = junctions[plant.supply_junction]
   inlet = junctions[plant.return_junction]
   holds_pressures = match plant.pressures {
@@ -95,6 +109,8 @@ fn building_is_right(
   state: BuildingState,
   junctions: [JunctionState],
 ) -> Bool {
+  claim result == laws.building_obeys(network, building, state, junctions)
+
   if building.heat == 0.0 { return state.flow == 0.0 and state.heat == 0.0 }
 
   inlet = junctions[building.supply_junction]
@@ -116,10 +132,29 @@ fn Traffic.arrive(edit self, flow: F64, temperature: F64) {
   @carried += flow * temperature
 }
 
+spec fn Traffic.water(self) -> laws.Water {
+  laws.Water { leaving: @leaving, arriving: @arriving, carried: @carried }
+}
+
+// Says that each junction has had just its share of the first `count` streams.
+spec fn adds_up(at: [Traffic], streams: [laws.Stream?], count: Int) -> Bool {
+  every junction, passing in at {
+    identical(passing.water(), laws.water_at(junction, streams, count))
+  }
+}
+
 fn traffic(network: Network, solution: Solution) -> List<Traffic> {
+  proved require laws.fits(network, solution)
+
+  spec streams = laws.streams(network, solution)
+  claim result.size == network.junctions.size and adds_up(result, streams, streams.size)
+
   var at = List.filled(network.junctions.size, Traffic {})
   for i, pipe in network.pipes {
+    invariant adds_up(at, streams, i)
+
     state = solution.pipes[i]
+    if state.flow == 0.0 { continue }
     at[if state.flow < 0.0 { pipe.to } else { pipe.from }].leaving += state.flow.abs()
     at[if state.flow < 0.0 { pipe.from } else { pipe.to }].arrive(
       state.flow.abs(),
@@ -128,11 +163,15 @@ fn traffic(network: Network, solution: Solution) -> List<Traffic> {
   }
 
   for i, plant in network.plants {
+    invariant adds_up(at, streams, network.pipes.size + i)
+
     at[plant.return_junction].leaving += solution.plants[i].received
     at[plant.supply_junction].arrive(solution.plants[i].sent, plant.temperature)
   }
 
   for i, building in network.buildings {
+    invariant adds_up(at, streams, network.pipes.size + network.plants.size + i)
+
     at[building.supply_junction].leaving += solution.buildings[i].flow
     at[building.return_junction].arrive(solution.buildings[i].flow, building.return_temperature)
   }
@@ -146,6 +185,8 @@ fn junction_is_right(
   water: Traffic,
   flow_error: F64,
 ) -> Bool {
+  claim result == laws.junction_obeys(network, state, water.water(), flow_error)
+
   is_stagnant = water.arriving == 0.0
   mixed = if is_stagnant { network.ground_temperature } else { water.carried / water.arriving }
   water.arriving.is_near(water.leaving, flow_error)
@@ -154,34 +195,63 @@ fn junction_is_right(
 }
 
 fn heat_is_accounted_for(network: Network, solution: Solution) -> Bool {
+  claim result == laws.heat_adds_up(network, solution)
+
   totals = solution.totals()
-  flow = max(math.sum_of(solution.plants, plant => plant.sent), 1.0)
+  flow = max(math.exact_sum(solution.plants.map(plant => plant.sent)), 1.0)
   is_same_heat(network, totals.produced, totals.delivered + totals.lost + totals.drained, flow)
 }
 
 // Names the first part of the network where the solution breaks a law, or returns none if it's
 // right.
 pub fn first_breach(network: Network, solution: Solution) -> Text? {
+  // It lets no wrong answer through, and refuses no right one.
+  claim (result is none) == laws.is_steady_state(network, solution)
+
+  if solution.junctions.size != network.junctions.size
+      or solution.pipes.size != network.pipes.size
+      or solution.plants.size != network.plants.size
+      or solution.buildings.size != network.buildings.size {
+    return "the number of parts"
+  }
+
   flow_error = allowed_flow_error(solution)
   for i, pipe in network.pipes {
+    invariant every k in 0..i {
+      laws.pipe_obeys(network, network.pipes[k], solution.pipes[k], solution.junctions, flow_error)
+    }
+
     if not pipe_is_right(network, pipe, solution.pipes[i], solution.junctions, flow_error) {
       return "pipe {pipe.name}"
     }
   }
 
   for i, plant in network.plants {
+    invariant every k in 0..i {
+      laws.plant_obeys(network, network.plants[k], solution.plants[k], solution.junctions)
+    }
+
     if not plant_is_right(network, plant, solution.plants[i], solution.junctions) {
       return "plant {plant.name}"
     }
   }
 
   for i, building in network.buildings {
+    invariant every k in 0..i {
+      laws.building_obeys(network, network.buildings[k], solution.buildings[k], solution.junctions)
+    }
+
     if not building_is_right(network, building, solution.buildings[i], solution.junctions) {
       return "building {building.name}"
     }
   }
 
-  for i, water in traffic(network, solution) {
+  waters = traffic(network, solution)
+  for i, water in waters {
+    invariant every k in 0..i {
+      laws.junction_obeys(network, solution.junctions[k], waters[k].water(), flow_error)
+    }
+
     if not junction_is_right(network, solution.junctions[i], water, flow_error) {
       return "junction {network.junctions[i]}"
     }

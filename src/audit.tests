@@ -215,3 +215,15 @@ test "errors that each plant is allowed can't add up to more than the total is" 
   for edit plant in answer.plants { plant.heat += share * 4.0 * plant.sent * 1e-6 }
   expect first_breach(village(), answer) == breach_if_over(share, "the total heat")
 }
+
+test "an answer has one state for each part of the network" {
+  var wrong = village_answer()
+  match each(0..4) {
+    0 => wrong.junctions.truncate(8)
+    1 => wrong.pipes.push(wrong.pipes[7])
+    2 => wrong.plants.truncate(2)
+    else => wrong.buildings.push(wrong.buildings[1])
+  }
+
+  expect first_breach(village(), wrong) == "the number of parts"
+}

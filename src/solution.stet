@@ -32,9 +32,9 @@ pub data HeatTotals { produced: F64, delivered: F64, lost: F64, drained: F64 }
 
 pub fn Solution.totals(self) -> HeatTotals {
   HeatTotals {
-    produced: math.sum_of(@plants, plant => plant.heat),
-    delivered: math.sum_of(@buildings, building => building.heat),
-    lost: math.sum_of(@pipes, pipe => pipe.heat_loss),
-    drained: math.sum_of(@plants, plant => plant.drained_heat),
+    produced: math.exact_sum(@plants.map(plant => plant.heat)),
+    delivered: math.exact_sum(@buildings.map(building => building.heat)),
+    lost: math.exact_sum(@pipes.map(pipe => pipe.heat_loss)),
+    drained: math.exact_sum(@plants.map(plant => plant.drained_heat)),
   }
 }

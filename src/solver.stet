@@ -3,6 +3,7 @@ import ./audit
 import ./connectivity
 import ./diagnosis { Diagnosis }
 import ./draws { Trial }
+import ./laws
 import ./network { Network, Pipe }
 import ./orientation
 import ./shortfalls
@@ -97,6 +98,9 @@ fn steady_state(network: Network) -> Solution {
 pub fn solve(network: Network) -> Solution {
   // Only an answer that has passed the audit is a solution.
   claim if succeeds { audit.first_breach(network, result) is none }
+
+  // It obeys the laws at every junction, pipe, plant and building.
+  claim if succeeds { laws.is_steady_state(network, result) }
 
   // No building is said to be heated by water that's too cool, or that would have to run uphill.
   claim if succeeds {
