@@ -54,8 +54,9 @@ fn pipe_is_right(
   drop = inlet.pressure - outlet.pressure
   ground = network.ground_temperature
   if flow == 0.0 {
-    return drop.abs() <= pressure_tolerance + pipe.resistance * flow_error * flow_error
-      and is_same_pressure(state.pressure_drop, drop.abs())
+    across = max(drop, outlet.pressure - inlet.pressure)
+    return across <= pressure_tolerance + pipe.resistance * flow_error * flow_error
+      and is_same_pressure(state.pressure_drop, across)
       and state.inlet_temperature == ground
       and state.outlet_temperature == ground
       and state.heat_loss == 0.0

@@ -47,7 +47,8 @@ pub spec fn pipe_obeys(
   if state.flow > 0.0 { return carries(network, pipe, state, from, to) }
   if state.flow < 0.0 { return carries(network, pipe, state, to, from) }
 
-  drop = (from.pressure - to.pressure).abs()
+  // Unlike `abs`, this lets the prover see that it's the same from either end.
+  drop = max(from.pressure - to.pressure, to.pressure - from.pressure)
   state.flow == 0.0
     and drop <= 1e-6 + pipe.resistance * allowed * allowed
     and same_pressure(state.pressure_drop, drop)

@@ -81,7 +81,20 @@ fn solution_of(network: Network, trial: Trial) -> Solution {
   }
 }
 
+fn audited(network: Network, take answer: Solution) -> Solution {
+  if audit.first_breach(network, answer) is some(place) {
+    fail Diagnosis {
+      fault: :no_convergence,
+      reasons: ["the best answer found is out of tolerance at {place}"],
+    }
+  }
+
+  answer
+}
+
 fn steady_state(network: Network) -> Solution {
+  claim if succeeds { laws.is_steady_state(network, result) }
+
   connectivity.check(network)
   shortfalls.check_temperatures(network)
   trial = draws.search(network, max_steps) else fail Diagnosis {
@@ -92,7 +105,7 @@ fn steady_state(network: Network) -> Solution {
   }
 
   shortfalls.check_outcome(network, trial)
-  solution_of(network, trial)
+  audited(network, solution_of(network, trial))
 }
 
 pub fn solve(network: Network) -> Solution {
@@ -122,13 +135,21 @@ pub fn solve(network: Network) -> Solution {
     }
   }
 
-  answer = orientation.as_drawn(network, steady_state(orientation.drawn_forward(network)))
-  if audit.first_breach(network, answer) is some(place) {
-    fail Diagnosis {
-      fault: :no_convergence,
-      reasons: ["the best answer found is out of tolerance at {place}"],
-    }
-  }
+  forward = steady_state(orientation.drawn_forward(network))
+  proof orientation.laws_hold_as_drawn(network, forward)
+  orientation.as_drawn(network, forward)
+}
 
-  answer
+// Redrawing pipes never decides whether a network is solved. It changes the signs of their flows,
+// and not a bit of anything else in a solution or a diagnosis.
+pub proof fn redrawing_changes_only_signs(a: Network, b: Network) {
+  require orientation.is_redrawing(a, b)
+
+  claim if solve(a) returns first { orientation.differ_by_signs(a, b, first, solve(b)) }
+  claim if solve(a) fails diagnosis { solve(b) fails other and other == diagnosis }
+
+  orientation.drawing_is_hidden(a, b)
+  if steady_state(orientation.drawn_forward(a)) returns forward {
+    orientation.only_signs_change(a, b, forward)
+  }
 }

@@ -1,6 +1,7 @@
 import random
 import ./helpers { are_near, random_town, spread, with_plant }
 import ./network { Building }
+import ./worked_example { village, village_answer }
 
 test "a stagnant stub is at the ground's temperature, and loses no heat" {
   answer = solve(with_plant("""
@@ -201,4 +202,13 @@ test "numbers of any size get a solution or a diagnosis" {
   expect answer.junctions.all(
     junction => junction.pressure.is_finite() and junction.temperature.is_finite()
   )
+}
+
+test "an answer that fails the audit gets a diagnosis" {
+  var wrong = village_answer()
+  wrong.buildings[0].heat += 1.0
+  expect audited(village(), wrong) fails Diagnosis {
+    fault: :no_convergence,
+    reasons: ["the best answer found is out of tolerance at building school"],
+  }
 }
