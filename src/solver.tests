@@ -1,6 +1,7 @@
 import random
 import ./helpers { are_near, random_town, spread, with_plant }
 import ./network { Building }
+import ./planned_town { PlannedTown, planned_town }
 import ./worked_example { village, village_answer }
 
 test "a stagnant stub is at the ground's temperature, and loses no heat" {
@@ -210,5 +211,72 @@ test "an answer that fails the audit gets a diagnosis" {
   expect audited(village(), wrong) fails Diagnosis {
     fault: :no_convergence,
     reasons: ["the best answer found is out of tolerance at building school"],
+  }
+}
+
+test "finds the village's answer that was worked out by hand" {
+  answer = solve(village())
+  right = village_answer()
+  expect are_near(answer.pipes.map(pipe => pipe.flow), right.pipes.map(pipe => pipe.flow))
+  expect are_near(
+    answer.plants.map(plant => plant.heat),
+    right.plants.map(plant => plant.heat),
+    1e-6,
+  )
+}
+
+fn expect_as_planned(town: PlannedTown) {
+  answer = solve(town.network)
+  expect are_near(answer.pipes.map(pipe => pipe.flow), town.flows, 1e-7)
+  expect answer.pipes.map(pipe => pipe.flow == 0.0) == town.flows.map(flow => flow == 0.0)
+  expect are_near(answer.junctions.map(junction => junction.pressure), town.pressures, 1e-6)
+  expect are_near(answer.junctions.map(junction => junction.temperature), town.temperatures, 1e-7)
+  expect are_near(answer.buildings.map(building => building.flow), town.draws, 1e-7)
+  expect are_near(answer.plants.map(plant => plant.sent), town.sent, 1e-7)
+  expect are_near(answer.plants.map(plant => plant.received), town.received, 1e-7)
+}
+
+// The seeds are fixed, since a rare town has a second steady state that's just as right.
+test "finds the answer that a whole town was planned from" {
+  expect_as_planned(planned_town(each(0..150), each(0.02, 0.3), each(false, true)))
+}
+
+test "planned towns have lifts, make-up water, stagnant pipes and pipes drawn either way" {
+  towns = List.filled_by(20, seed => planned_town(seed, 0.02))
+  expect towns.any(town => town.network.plants.any(plant => plant.pressures is :lift(_)))
+  expect towns.any(town => (town.sent[0] - town.received[0]).abs() > 0.01)
+  expect towns.any(town => town.flows.has(0.0))
+  expect towns.any(
+    town => town.flows.any(flow => flow < 0.0) and town.flows.any(flow => flow > 0.0)
+  )
+}
+
+// With no bypass, this lowers the whole supply side's pressure and changes no flow.
+fn with_less_lift(take network: Network, by: F64) -> Network {
+  for edit plant in network.plants {
+    plant.pressures = match plant.pressures {
+      :held(at_supply, at_return) => :held(at_supply - by, at_return)
+      :lift(lift) => :lift(lift - by)
+    }
+  }
+
+  network
+}
+
+test "a planned town is refused just when a building runs out of pressure, and that one is named" {
+  town = planned_town(each(0..100), 0.1)
+  drops = town.network.buildings.map(building => {
+    town.pressures[building.supply_junction] - town.pressures[building.return_junction]
+  })
+
+  least = drops.min_by(drop => drop) else panic("it has no building")
+  expect solve(with_less_lift(town.network, least - 1e-5)) succeeds
+
+  diagnosis = diagnosis_of(with_less_lift(town.network, least + 1e-5)) else panic("it was solved")
+  expect diagnosis.fault == :unmet_demand
+  expect diagnosis.reasons.size == drops.count(drop => drop == least)
+  for i, building in town.network.buildings {
+    is_named = diagnosis.reasons.any(reason => reason.starts_with("building {building.name} needs"))
+    expect is_named == (drops[i] == least)
   }
 }
