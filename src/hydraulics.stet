@@ -18,6 +18,10 @@ const balancing_passes = 3
 const flow_tolerance = 1e-12
 const stagnant_flow = 1e-11
 
+// What's left of the error in the buildings' draws can seem to push an idle plant backward by more
+// than a stagnant flow. This much is ignored, which is half of what the audit allows a junction.
+const negligible_backflow = 5e-10
+
 // Each list is in the network's order. `sent` and `received` are the plants'.
 pub data Flows { pipes: List<F64>, buildings: List<F64>, sent: List<F64>, received: List<F64> }
 
@@ -159,6 +163,12 @@ fn drop_stagnant(edit flows: [F64], scale: F64) {
   }
 }
 
+fn drop_idle(edit plant_flows: [F64], scale: F64) {
+  for edit flow in plant_flows {
+    if -negligible_backflow * scale <= flow <= stagnant_flow * scale { flow = 0.0 }
+  }
+}
+
 // Takes Newton steps from a guess. Returns none if they don't converge.
 fn Hydraulics.iterate(
   self,
@@ -191,8 +201,8 @@ fn Hydraulics.iterate(
     if change <= tolerance and imbalance <= tolerance {
       drop_stagnant(edit flows, scale)
       var all = with_plants(network, flows, draws)
-      drop_stagnant(edit all.sent, scale)
-      drop_stagnant(edit all.received, scale)
+      drop_idle(edit all.sent, scale)
+      drop_idle(edit all.received, scale)
       return Settled { flows: all, precise: pressures, linearized }
     }
   }

@@ -280,3 +280,25 @@ test "a planned town is refused just when a building runs out of pressure, and t
     expect is_named == (drops[i] == least)
   }
 }
+
+test "a plant that gets no water back isn't said to run backward" {
+  expect_as_planned(planned_town(each(2124, 3193), 0.01))
+}
+
+// Returns a street with a second plant at its end, whose lift is `short` below the pressure there.
+fn street_with_standby(heat_loss: F64, short: F64) -> Network {
+  arriving = 10.0 + 80.0 * (-heat_loss / 8.0).exp()
+  with_plant("""
+    junctions s1 r1
+    plant standby supply=s1 return=r1 temperature=90 lift={392.0 - short}
+    pipe out from=s0 to=s1 resistance=1 heat_loss={heat_loss}
+    pipe back from=r1 to=r0 resistance=1 heat_loss=0
+    building school supply=s1 return=r1 heat={8.0 * (arriving - 40.0)} return_temperature=40
+    """)
+}
+
+test "a standby plant that just matches the network's pressure is idle, and a weaker one is refused" {
+  heat_loss = 0.1 * F64(each(0..40))
+  expect solve(street_with_standby(heat_loss, each(0.0, 2e-9))).plants[1].sent.is_near(0.0, 1e-9)
+  expect diagnosis_of(street_with_standby(heat_loss, 1e-7))?.fault == :backward_plant
+}
