@@ -140,12 +140,15 @@ fn judge(current: Trial, next: Trial, valves: [Valve], growths: [F64]) -> Verdic
   :missed
 }
 
-// Starts from the least flows, and returns the first settled trial, or else the last one that it
-// reached. Returns none if even the first can't be worked out.
-pub fn search(network: Network, max_steps: Size) -> Trial? {
+// Starts from the least flows, except that the buildings in `opened` start from their most. Returns
+// the first settled trial, or else the last one that it reached. Returns none if even the first
+// can't be worked out.
+pub fn search(network: Network, max_steps: Size, opened: [Int] = []) -> Trial? {
   state = Search { network, pipes: Hydraulics.new(network), limits: draw_limits.limits(network) }
-  least = state.limits.map(limits => limits.least)
-  var current = try state.trial(try state.pipes.settle(network, least)), damping = first_damping
+  var first = state.limits.map(limits => limits.least)
+  for building in opened { first[building] = state.limits[building].most }
+
+  var current = try state.trial(try state.pipes.settle(network, first)), damping = first_damping
   for _ in 0..max_steps {
     if current.is_settled() or damping > hopeless_damping { break }
 
@@ -162,4 +165,11 @@ pub fn search(network: Network, max_steps: Size) -> Trial? {
   }
 
   current
+}
+
+// Says whether some building draws over twice the flow that the hottest water would take. Its water
+// then has much to gain from its neighbors' flows, so the network may have another steady state.
+pub fn Trial.may_have_rival(self, network: Network) -> Bool {
+  limits = draw_limits.limits(network)
+  any i, flow in @settled.flows.buildings { flow > 2.0 * limits[i].least }
 }

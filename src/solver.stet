@@ -13,6 +13,9 @@ import ./thermal
 // Most networks take about ten steps, and the hardest random ones a few hundred.
 const max_steps = 2000
 
+// The second search is for a rare case, so it mustn't hold up a diagnosis for long.
+const max_second_steps = 100
+
 fn pipe_states(network: Network, trial: Trial, pressures: [F64]) -> List<PipeState> {
   ground = network.ground_temperature
   List.filled_by(network.pipes.size, i => {
@@ -92,6 +95,32 @@ fn audited(network: Network, take answer: Solution) -> Solution {
   answer
 }
 
+fn accepted(network: Network, trial: Trial) -> Solution {
+  claim if succeeds { laws.is_steady_state(network, result) }
+
+  shortfalls.check_outcome(network, trial)
+  audited(network, solution_of(network, trial))
+}
+
+// Under a light load, one building can end up drawing enough to keep the pipes warm for all, and
+// run out of pressure, though the network works if the others do that job. Starting again with
+// their valves wide open usually finds that state.
+fn rival_state(network: Network, refused: Trial) -> Solution? {
+  claim if result is some(rival) { laws.is_steady_state(network, rival) }
+
+  if not refused.may_have_rival(network) { return none }
+
+  pressures = refused.settled.pressures()
+  var opened = List<Int>()
+  for i, building in network.buildings {
+    if pressures[building.supply_junction] >= pressures[building.return_junction] { opened.push(i) }
+  }
+
+  if opened.is_empty() { return none }  // The search would only repeat itself.
+  trial = try draws.search(network, max_second_steps, opened)
+  accepted(network, trial) catch _ { return none }
+}
+
 fn steady_state(network: Network) -> Solution {
   claim if succeeds { laws.is_steady_state(network, result) }
 
@@ -104,8 +133,7 @@ fn steady_state(network: Network) -> Solution {
     ],
   }
 
-  shortfalls.check_outcome(network, trial)
-  audited(network, solution_of(network, trial))
+  accepted(network, trial) catch diagnosis { rival_state(network, trial) else fail diagnosis }
 }
 
 pub fn solve(network: Network) -> Solution {

@@ -302,3 +302,14 @@ test "a standby plant that just matches the network's pressure is idle, and a we
   expect solve(street_with_standby(heat_loss, each(0.0, 2e-9))).plants[1].sent.is_near(0.0, 1e-9)
   expect diagnosis_of(street_with_standby(heat_loss, 1e-7))?.fault == :backward_plant
 }
+
+test "a lightly loaded town isn't refused because the first steady state found is short of pressure" {
+  network = planned_town(each(1578, 4617), 1.0).network
+  first = draws.search(network, max_steps) else panic("it couldn't start")
+  expect accepted(network, first) fails Diagnosis { fault: :unmet_demand, .. }
+  expect solve(network) succeeds
+}
+
+test "planned towns are solved even if a pipe can lose most of its water's warmth" {
+  expect solve(planned_town(each(0..300), 1.0, each(false, true)).network) succeeds
+}
