@@ -5,12 +5,16 @@ import cli
 import io
 import system
 import ./json_report
+import ./laws
+import ./network { Network }
 import ./network_file
 import ./report
+import ./solution { Solution }
 import ./solver
 
 // Nothing but the help goes to standard output unless the network was solved.
 claim before io.with_stdout(_) { solver.solve returned _ }
+claim never uses io.with_stdout except [print_solution]
 claim never uses Stdout except [io.with_stdout, cli.read, cli.report]
 claim never uses Console except [io.with_stdout, cli.read, cli.report]
 
@@ -31,7 +35,32 @@ fn report_error(exit_code: u8, message: Str) -> u8 {
   io.report(exit_code, "heatnet: {system.unquoted_line(message)}")
 }
 
+// Only a steady state of this very network can be printed as its solution.
+fn print_solution(network: Network, solution: Solution, as_json: Bool) {
+  proved require laws.is_steady_state(network, solution)
+
+  output = if as_json {
+    json_report.document(network, solution)
+  } else {
+    report.tables(network, solution)
+  }
+
+  io.with_stdout(add => add(output))
+}
+
 fn main() -> u8 {
+  // What's printed is the solution of the network that was read.
+  claim before print_solution(printed, _, _) {
+    last network_file.parse(_) returned parsed and identical(printed, parsed)
+  }
+
+  // A script can tell from the exit code whether it has a whole solution.
+  claim if network_file.parse failed _ { result == 2 }
+  claim if solver.solve failed _ { result == 1 }
+  claim if solver.solve returned _ {
+    result == if io.with_stdout returned _ { 0 } else { 3 }
+  }
+
   options = cli.read<Options>("heatnet") catch e { return cli.report(e) }
   bytes = io.reader_or_stdin(options.file.path()).read_all() catch e {
     return report_error(exit_bad_input, "{e}")
@@ -48,13 +77,7 @@ fn main() -> u8 {
     return exit_no_solution
   }
 
-  output = if options.json {
-    json_report.document(network, solution)
-  } else {
-    report.tables(network, solution)
-  }
-
-  io.with_stdout(add => add(output)) catch e {
+  print_solution(network, solution, options.json) catch e {
     return report_error(exit_output_lost, "the output is incomplete: {e}")
   }
 

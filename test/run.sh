@@ -27,6 +27,11 @@ expect_exit 1 "$PROGRAM" - < overloaded.net
 expect_text err "the network can't meet demand"
 test ! -s out
 
+if [ -w /dev/full ]; then
+  expect_exit 3 sh -c '"$PROGRAM" "$1" > /dev/full' sh "$example"
+  expect_text err 'the output is incomplete'
+fi
+
 expect_exit 2 "$PROGRAM" missing
 expect_text err 'no such file or folder'
 
