@@ -119,19 +119,36 @@ test "a reader that goes away ends the tool with 141" with scenarios {
   })
 }
 
+// Replaces one byte of the street's file, or cuts the file off there, and returns the exit code.
+fn run_damaged(index: Int, new_byte: u8?) -> Int {
+  var damaged = copy street.bytes
+  if new_byte is some(byte) { damaged[index] = byte } else { damaged.truncate(index) }
+  write_file("damaged", damaged)
+  result = run_command("damaged")
+  if result.exit_code == 0 {
+    expect result.stdout.starts_with("Solved: ") and result.stderr == ""
+  } else {
+    expect result.exit_code is 1 | 2
+    expect result.stdout == "" and result.stderr.starts_with("heatnet: ")
+  }
+
+  result.exit_code
+}
+
 test "a damaged file gets a solution or a message, and never both" (position: u16, new_byte: u8?)
     with scenarios {
-  var damaged = copy street.bytes
-  index = Int(position) % damaged.size
-  if new_byte is some(byte) { damaged[index] = byte } else { damaged.truncate(index) }
+  with_tool(() => { _ = run_damaged(Int(position) % street.size, new_byte) })
+}
+
+// A random byte nearly always makes the file unreadable, so it seldom gets as far as the solver.
+test "so does one with a wrong digit or a stray # anywhere, which can end in all three ways"
+    with scenarios {
   with_tool(() => {
-    write_file("damaged", damaged)
-    result = run_command("damaged")
-    if result.exit_code == 0 {
-      expect result.stdout.starts_with("Solved: ") and result.stderr == ""
-    } else {
-      expect result.exit_code is 1 | 2
-      expect result.stdout == "" and result.stderr.starts_with("heatnet: ")
+    var exit_codes = Set<Int>()
+    for index in 0..street.size {
+      for byte in "9#".bytes { exit_codes.add(run_damaged(index, byte)) }
     }
+
+    expect exit_codes == Set.of([0, 1, 2])
   })
 }
