@@ -1,7 +1,9 @@
 import random
+import ./diagnosis { Fault }
 import ./helpers { are_near, random_town, spread, with_plant }
 import ./network { Building }
 import ./planned_town { PlannedTown, planned_town }
+import ./small_networks { small_network }
 import ./worked_example { village, village_answer }
 
 test "a stagnant stub is at the ground's temperature, and loses no heat" {
@@ -312,4 +314,46 @@ test "a lightly loaded town isn't refused because the first steady state found i
 
 test "planned towns are solved even if a pipe can lose most of its water's warmth" {
   expect solve(planned_town(each(0..300), 1.0, each(false, true)).network) succeeds
+}
+
+// A slow, plain model: spreads from these junctions along the links until nothing more is reached.
+fn reaches_all(network: Network, starts: [Size], links: [(Size, Size)]) -> Bool {
+  var reached = Set.of(starts)
+  for _ in network.junctions {
+    for (a, b) in links {
+      if reached.has(a) or reached.has(b) { reached.extend([a, b]) }
+    }
+  }
+
+  reached.size == network.junctions.size
+}
+
+// README.md's rule: it's in one piece, and every junction's pressure follows from a held one.
+fn is_connected(network: Network) -> Bool {
+  var links = network.pipes.map(pipe => (pipe.from, pipe.to)), held = List<Size>()
+  for plant in network.plants {
+    if plant.pressures is :lift(_) {
+      links.push((plant.supply_junction, plant.return_junction))
+    } else {
+      held.extend([plant.supply_junction, plant.return_junction])
+    }
+  }
+
+  all_links = links
+    + network.plants.map(plant => (plant.supply_junction, plant.return_junction))
+    + network.buildings.map(building => (building.supply_junction, building.return_junction))
+  reaches_all(network, held, links) and reaches_all(network, [0], all_links)
+}
+
+test "a small network of any shape is called disconnected just when it is, and always converges" {
+  var outcomes = Set<Text>()
+  for seed in 0..3000 {
+    network = small_network(seed)
+    fault = diagnosis_of(network)?.fault
+    expect (seed, fault == :disconnected) == (seed, not is_connected(network))
+    expect (seed, fault) != (seed, some(Fault.no_convergence))
+    outcomes.add(fault?.name else "solved")
+  }
+
+  expect outcomes.size == 4
 }
