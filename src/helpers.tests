@@ -16,6 +16,34 @@ pub fn with_plant(lines: Str) -> Network {
   network_file.parse(start + lines) catch mistake { panic("{mistake.message}") }
 }
 
+// Writes the file that describes a network.
+pub fn file_for(network: Network) -> Text {
+  names = network.junctions
+  var file = "water heat_capacity={network.heat_capacity}\n"
+  file.add("ground temperature={network.ground_temperature}\njunctions {names.join(" ")}\n")
+  for pipe in network.pipes {
+    file.add("pipe {pipe.name} from={names[pipe.from]} to={names[pipe.to]}")
+    file.add(" resistance={pipe.resistance} heat_loss={pipe.heat_loss}\n")
+  }
+
+  for plant in network.plants {
+    file.add("plant {plant.name} temperature={plant.temperature}")
+    file.add(" supply={names[plant.supply_junction]} return={names[plant.return_junction]}")
+    file.add(match plant.pressures {
+      :held(at_supply, at_return) => " supply_pressure={at_supply} return_pressure={at_return}\n"
+      :lift(lift) => " lift={lift}\n"
+    })
+  }
+
+  for building in network.buildings {
+    file.add("building {building.name} supply={names[building.supply_junction]}")
+    file.add(" return={names[building.return_junction]} heat={building.heat}")
+    file.add(" return_temperature={building.return_temperature}\n")
+  }
+
+  file
+}
+
 pub fn are_near(actual: [F64], expected: [F64], tolerance: F64 = 1e-9) -> Bool {
   actual.size == expected.size
     and every i in 0..actual.size { actual[i].is_near(expected[i], tolerance) }

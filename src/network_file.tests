@@ -1,3 +1,6 @@
+import ./helpers { file_for }
+import ./planned_town { planned_town }
+
 const start = "water heat_capacity=4.2\nground temperature=-2\njunctions a b c\n"
 
 const whole = """
@@ -46,6 +49,11 @@ test "reads every kind of line" {
 }
 
 expect parse("\u{feff}" + whole.replace("\n", "\r\n")) == parse(whole)
+
+test "a town's file reads back as that town, to the last digit" (seed: u32) {
+  network = planned_town(seed, 0.1).network
+  expect parse(file_for(network)) == network
+}
 
 // Returns what's wrong with the last of these lines, which follow a valid start.
 fn mistake_in(lines: Str) -> Text {

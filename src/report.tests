@@ -1,5 +1,6 @@
 import ./helpers { with_plant }
 import ./solver
+import ./worked_example { village, village_answer }
 
 fn lines_for(text: Str) -> List<Text> {
   network = with_plant(text)
@@ -35,4 +36,47 @@ test "make-up water is pointed out" {
     "To hold its pressures, plant east has to drain 1.0000 kg/s.",
   ]
   expect lines.has("works 2.0000 1.0000 400.00 90.00 40.00 520.00")
+}
+
+test "every number of the village's answer is in its own row and column" {
+  lines = tables(village(), village_answer()).lines().map(line => line.words().list().join(" "))
+  expect lines.join("\n") == """
+    Solved: 1240.00 kW produced, 960.00 kW delivered, 160.00 kW lost from pipes, 120.00 kW drained.
+    To hold its pressures, plant works has to add 1.0000 kg/s of make-up water.
+    To hold its pressures, plant north has to drain 1.0000 kg/s.
+
+    Plant Sent kg/s Received kg/s Lift kPa Supply °C Return °C Heat kW
+    works 4.0000 3.0000 400.00 90.00 40.00 920.00
+    east 2.0000 2.0000 336.00 70.00 40.00 240.00
+    north 2.0000 3.0000 354.00 50.00 40.00 80.00
+
+    Building Flow kg/s Drop kPa Supply °C Return °C Heat kW
+    school 8.0000 328.00 70.00 40.00 960.00
+    empty 0.0000 328.00 10.00 40.00 0.00
+
+    Pipe From To Flow kg/s Drop kPa In °C Out °C Loss kW
+    wide s0 a 3.0000 36.00 90.00 90.00 0.00
+    narrow a s0 -1.0000 36.00 90.00 50.00 160.00
+    from_east s1 a 2.0000 4.00 70.00 70.00 0.00
+    from_north a s2 -2.0000 8.00 50.00 50.00 0.00
+    to_works b r0 3.0000 36.00 40.00 40.00 0.00
+    to_east b r1 2.0000 4.00 40.00 40.00 0.00
+    to_north r2 b -3.0000 18.00 40.00 40.00 0.00
+    stub a end 0.0000 0.00 10.00 10.00 0.00 stagnant
+
+    Junction Pressure kPa Temperature °C
+    s0 600.00 90.00
+    r0 200.00 40.00
+    s1 568.00 70.00
+    r1 232.00 40.00
+    s2 572.00 50.00
+    r2 218.00 40.00
+    a 564.00 70.00
+    b 236.00 40.00
+    end 564.00 10.00 stagnant
+    """
+}
+
+test "a table with no rows is left out" {
+  expect not lines_for("").any(line => line.starts_with("Pipe") or line.starts_with("Building"))
 }

@@ -1,0 +1,17 @@
+import ./planned_town { planned_town }
+import ./solver
+
+test "every number reads back to the last digit, under its own part's name" {
+  network = planned_town(each(0..20), 0.1).network
+  solution = solver.solve(network)
+  printed = json.decode<Report>(document(network, solution))
+  expect printed.heat == solution.totals()
+  expect printed.junctions.keys() == network.junctions
+  expect printed.junctions.values() == solution.junctions
+  expect printed.pipes.keys() == network.pipes.map(pipe => pipe.name)
+  expect printed.pipes.values() == solution.pipes
+  expect printed.plants.keys() == network.plants.map(plant => plant.name)
+  expect printed.plants.values() == solution.plants
+  expect printed.buildings.keys() == network.buildings.map(building => building.name)
+  expect printed.buildings.values() == solution.buildings
+}
