@@ -1,6 +1,10 @@
 # Notes
 
 ## Open questions about the spec
+- **How hard should it look for a steady state that works?** A lightly loaded loop can have several,
+  and the program searches at most twice, so rule 7 can still fail. Of 20,000 towns that were planned
+  to work, none was refused when each pipe kept at least 37% of its water's warmth, 10 at 14% and 30
+  at 5%. `planned_town(4454, 2.0)` is one. More searches would slow down true diagnoses.
 - **What if several plants each set both pressures?** Then nothing makes a plant get back as much
   water as it sends. The network is solved as stated, and the report says how much make-up water
   each plant adds or drains. To keep the network closed, give the other plants only a `lift`.
@@ -27,6 +31,7 @@
 - A building may be fed from the return side, and a pipe may join the two sides, as a bypass.
 - Two plants can't share a junction, and nothing can have both ends at one junction.
 - A plant's water mixes with whatever else arrives at its supply junction.
+- A plant that would run backward by under half the mass tolerance is shown with no flow there.
 - A plant that gets back hotter water than it sends is shown with negative heat.
 - Make-up water comes in at the ground's temperature, and drained water's heat is counted above it.
 - Water that's colder than the ground gains heat, which is shown as a negative loss.

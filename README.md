@@ -55,33 +55,56 @@ water is at the ground's temperature. So is a junction's, if nothing arrives the
 | The calculation didn't converge | The search didn't settle, or its answer failed the final check |
 
 A looped network can have more than one steady state, mostly under a light load. The program reports
-or diagnoses the one that it reaches by opening the buildings' valves from their least flows.
+the one that it reaches by opening the buildings' valves from their least flows. If that one doesn't
+work, and some building draws over twice its least flow, it searches once more, starting with the
+valves wide open wherever there was enough pressure. If that fails too, it diagnoses the first. So
+when pipes lose most of their water's warmth, a network can still be refused though it has a state
+that works. NOTES.md says how often.
 
 The method is Newton's, for the pipes' flows (src/hydraulics.stet) and with damping for the
 buildings' (src/draws.stet). A grid of 25,000 pipes takes a few seconds, and one of 250,000 takes
-about a minute and 300 MB.
+about a minute and 300 MB. A very light load takes several times as long, and a second search can
+double that.
 
 ## How sure it is
 
-**Checked on every run,** by src/audit.stet, which shares no arithmetic with the solver:
+src/laws.stet states these laws, sharing no code with the solver or with the audit that checks them:
 - Mass balances at every junction, and water leaves at the flow-weighted temperature of what arrives.
-- Every pipe's pressure drop and heat loss follow the laws above, every plant holds its settings and
-  runs forward, and the heat that's produced is all accounted for.
-- Every building gets its heat, from water that's warmer than it returns, with enough pressure.
+- Every pipe's pressure drop and heat loss follow the formulas above, every plant holds its settings
+  and runs forward, and the heat that's produced is all accounted for.
+- Every building gets its heat, from water that's warmer than it returns, with enough pressure. One
+  that takes no heat draws no water.
 
-The tolerances are 10⁻⁶ kPa, 10⁻⁶ K, and for heat, what 10⁻⁶ K makes of the flow that carries it. For
-mass it's 10⁻⁹ of the buildings' total flow, the largest pipe's or 1 kg/s, whichever is most. A flow
-under 10⁻¹¹ of that is stagnant.
+The tolerances are 10⁻⁶ kPa, 10⁻⁶ K, and for heat, what 10⁻⁶ K makes of the flow that carries it, or
+for the total, of 1 kg/s at least. For mass it's 10⁻⁹ of the buildings' total flow, the largest pipe's
+or 1 kg/s, whichever is most. A stagnant pipe may also have the pressure drop that such a flow would
+give it. Each comparison has its own tolerance, so a pipe's printed drop or a building's printed heat
+may be twice that from its formula.
 
-**Proved:**
-- The solver returns only answers that have passed that check, and nothing but `--help` is written to
-  standard output unless it returned one.
-- The calculation is given exactly the same network however the pipes were drawn. When its answer is
-  turned back to the way they were drawn, redrawn pipes' flows change sign, and nothing else changes.
+**Checked on every run:** those laws, by src/audit.stet. Nothing is proved about how the search finds
+an answer. One that fails the audit gets "didn't converge".
+
+**Proved,** in the floating-point arithmetic that the program uses, for runs that don't crash:
+- The audit passes an answer if it obeys those laws, and only then.
+- Every solution that the solver returns obeys them, with the pipes drawn as they were in the file.
+- Redrawing pipes changes the signs of their flows, and not a bit of anything else in the solver's
+  answer. A network that's refused gets the same diagnosis however it's drawn.
+- Nothing but `--help` is written to standard output unless the solver returned a solution, and the
+  one that's handed over for printing obeys the laws for the network that was read.
+- A mistake that's found in the file's lines exits with 2, and a diagnosis with 1. A solution exits
+  with 0 if it was written, and 3 if that failed.
+
+The proofs begin once the file has been read, and stop where numbers are turned into text. A solver
+that refused every network would satisfy them.
 
 **Only tested:**
-- That the check itself is right, by answers worked out by hand and spoiled one number at a time.
-- That a solution is found when there is one, and that diagnoses are true. The tests use random
-  looped networks, ones built backward from a known answer, and a grid of 14,000 pipes.
-- That redrawing pipes changes only their signs from end to end, to the last bit.
-- Reading the file, and printing the tables and the JSON.
+- That src/laws.stet has the physics right. The audit is tried on two answers that were worked out by
+  hand, with each number spoiled, and with single laws broken by just under and over their tolerances.
+- That a solution is found when there is one. The tests use random looped networks, a grid of 14,000
+  pipes, and towns planned backward from their answers, with lifts, make-up water, bypasses and dead
+  ends. As "The answer" says, this isn't always so.
+- That diagnoses are true. "Disconnected" is compared with a plain model on 3,000 small networks, and
+  planned towns are tried with just enough pressure and just too little. The rest have examples.
+- Which flows are rounded to none: those under a hundredth of the mass tolerance, and a plant's
+  backward flow of under half of it.
+- Reading the file, printing the tables and the JSON, and that no input crashes the program.
