@@ -82,7 +82,7 @@ give it. Each comparison has its own tolerance, so a pipe's printed drop or a bu
 may be twice that from its formula.
 
 **Checked on every run:** those laws, by src/audit.stet. Nothing is proved about how the search finds
-an answer. One that fails the audit gets "didn't converge".
+an answer. If none passes the audit, the network gets a diagnosis.
 
 **Proved,** in the floating-point arithmetic that the program uses, for runs that don't crash:
 - The audit passes an answer if it obeys those laws, and only then.
