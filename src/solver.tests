@@ -357,3 +357,11 @@ test "a small network of any shape is called disconnected just when it is, and a
 
   expect outcomes.size == 4
 }
+
+test "a closed valve, written as a huge resistance, lets its trickle through" {
+  answer = solve(with_plant("""
+    pipe valve from=s0 to=r0 resistance=1e16 heat_loss=0
+    building school supply=s0 return=r0 heat=400 return_temperature=40
+    """))
+  expect answer.pipes[0].flow.is_near(2e-7, 1e-15) and answer.buildings[0].flow == 2.0
+}
