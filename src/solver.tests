@@ -365,3 +365,16 @@ test "a closed valve, written as a huge resistance, lets its trickle through" {
     """))
   expect answer.pipes[0].flow.is_near(2e-7, 1e-15) and answer.buildings[0].flow == 2.0
 }
+
+test "a town is solved with a valve closed to any degree, whether or not it's taking heat" {
+  seed = each(0..20)
+  var rng = random.new(seed), town = random_town(seed, 1)
+  if each(false, true) {
+    for edit building in town.buildings { building.heat = 0.0 }
+  }
+
+  ends = rng.sample(List.filled_by(town.junctions.size, i => Size(i)), 2)
+  resistance = 10.0.powi(each(8..40))
+  town.pipes.push(Pipe { name: "valve", from: ends[0], to: ends[1], resistance, heat_loss: 0.0 })
+  expect solve(town) succeeds
+}
