@@ -18,6 +18,11 @@ const balancing_passes = 3
 const flow_tolerance = 1e-12
 const stagnant_flow = 1e-11
 
+// A pipe's pressure drop may be off by this many kPa, which is a tenth of what the audit allows,
+// and by this fraction of itself, for the enormous drops that a search can pass through.
+const drop_tolerance = 1e-7
+const relative_drop_tolerance = 1e-12
+
 // What's left of the error in the buildings' draws can seem to push an idle plant backward by more
 // than a stagnant flow. This much is ignored, which is half of what the audit allows a junction.
 const negligible_backflow = 5e-10
@@ -169,6 +174,18 @@ fn drop_idle(edit plant_flows: [F64], scale: F64) {
   }
 }
 
+// Says whether each pipe has the pressure drop that its flow gives it, or is stagnant by both
+// measures. A tiny step doesn't show that, since all of a closed valve's steps are tiny.
+fn drops_match(network: Network, flows: [F64], pressures: [Pressure], scale: F64) -> Bool {
+  stagnant = stagnant_flow * scale
+  every i, pipe in network.pipes {
+    drop = pressures[pipe.from].above(pressures[pipe.to])
+    allowed = drop_tolerance + relative_drop_tolerance * drop.abs()
+    drop.is_near(pipe.resistance * flows[i] * flows[i].abs(), allowed)
+      or (flows[i].abs() <= stagnant and drop.abs() <= pipe.resistance * stagnant * stagnant)
+  }
+}
+
 // Takes Newton steps from a guess. Returns none if they don't converge.
 fn Hydraulics.iterate(
   self,
@@ -198,7 +215,9 @@ fn Hydraulics.iterate(
     }
 
     change = largest(List.filled_by(flows.size, i => flows[i] - before[i]))
-    if change <= tolerance and imbalance <= tolerance {
+    if change <= tolerance
+        and imbalance <= tolerance
+        and drops_match(network, flows, pressures, scale) {
       drop_stagnant(edit flows, scale)
       var all = with_plants(network, flows, draws)
       drop_idle(edit all.sent, scale)
