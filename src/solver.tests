@@ -378,3 +378,25 @@ test "a town is solved with a valve closed to any degree, whether or not it's ta
   town.pipes.push(Pipe { name: "valve", from: ends[0], to: ends[1], resistance, heat_loss: 0.0 })
   expect solve(town) succeeds
 }
+
+// Hangs a dead end from every junction, as a stub or as a ring of two pipes. It changes no flow.
+fn with_dead_ends(take town: PlannedTown, resistance: F64, is_ring: Bool) -> PlannedTown {
+  for at in 0..town.pressures.size {
+    end = town.pressures.size
+    town.network.junctions.push("end{at}")
+    town.pressures.push(town.pressures[at])
+    town.temperatures.push(10.0)
+    pipe = Pipe { name: "to_end{at}", from: at, to: end, resistance, heat_loss: 0.1 }
+    town.network.pipes.push(pipe)
+    if is_ring {
+      town.network.pipes.push(Pipe { ..pipe, name: "from_end{at}", resistance: 3.0 * resistance })
+    }
+  }
+
+  town.flows.grow_to(town.network.pipes.size, 0.0)
+  town
+}
+
+test "stubs with next to no resistance don't stop a town from being solved" {
+  expect_as_planned(with_dead_ends(planned_town(5, 0.02), 1e-9, is_ring: false))
+}
