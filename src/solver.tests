@@ -400,3 +400,9 @@ fn with_dead_ends(take town: PlannedTown, resistance: F64, is_ring: Bool) -> Pla
 test "stubs with next to no resistance don't stop a town from being solved" {
   expect_as_planned(with_dead_ends(planned_town(5, 0.02), 1e-9, is_ring: false))
 }
+
+test "dead ends change nothing else in a town's answer, whatever their resistance" {
+  town = planned_town(each(0..20), 0.02)
+  resistance = each(1e-15, 1e-12, 1e-9, 1e-6, 1.0, 1e12, 1e30)
+  expect_as_planned(with_dead_ends(town, resistance, is_ring: each(false, true)))
+}
