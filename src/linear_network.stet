@@ -75,13 +75,14 @@ pub fn Plan.new(node_count: Size, links: [(Size, Size)]) -> Plan {
 
 pub fn Plan.node_count(self) -> Size { @later.size }
 
-// For each node, the conductances to its neighbors when it's eliminated, and their total.
-pub type Factors { conductances: List<List<F64>>, totals: List<F64> }
+// For each node, the conductances to its neighbors when it's eliminated, their total, and the
+// neighbor that has the highest.
+pub type Factors { conductances: List<List<F64>>, totals: List<F64>, strongest: List<Size> }
 
 // Takes a positive conductance for each link.
 pub fn Plan.factor(self, link_conductances: [F64]) -> Factors {
   var conductances = List.filled(@later.size, List<F64>()), totals = List.filled(@later.size, 0.0)
-  var toward = List.filled(@later.size, 0.0)
+  var toward = List.filled(@later.size, 0.0), strongest = List.filled(@later.size, Size(0))
   for node in @order {
     for (link, other) in @links[node] { toward[other] += link_conductances[link] }
     for earlier in @earlier[node] {
@@ -93,9 +94,12 @@ pub fn Plan.factor(self, link_conductances: [F64]) -> Factors {
 
     for other in @later[node] { conductances[node].push(replace(edit toward[other], 0.0)) }
     totals[node] = math.sum(conductances[node])
+    position = conductances[node].find_max_by(conductance => conductance)
+      else panic("every node is joined to the reference")
+    strongest[node] = @later[node][position]
   }
 
-  Factors { conductances, totals }
+  Factors { conductances, totals, strongest }
 }
 
 // Returns the potentials at which the links carry away what's injected at each node. The reference
@@ -111,9 +115,15 @@ pub fn Plan.potentials(self, factors: Factors, take injected: List<F64>) -> List
 
   values[0] = 0.0
   for node in reverse @order {
+    // Working from a neighbor's potential gives a dead end exactly that potential. A weighted mean
+    // would be off by its rounding, which a stagnant pipe's conductance turns into a flow.
+    base = values[factors.strongest[node]]
     var pull = 0.0
-    for i, other in @later[node] { pull += factors.conductances[node][i] * values[other] }
-    values[node] += pull / factors.totals[node]
+    for i, other in @later[node] {
+      pull += factors.conductances[node][i] * (values[other] - base)
+    }
+
+    values[node] = base + (values[node] + pull / factors.totals[node])
   }
 
   values
