@@ -118,3 +118,12 @@ test "rounding in a sum of many small flows doesn't start an idle plant" {
   flows = settled(with_plant(lines), List.filled_by(order.size, _ => rng.float())).flows
   expect flows.pipes[0] == 0.0 and flows.received[0] == 0.0
 }
+
+test "a plant keeps its lift after the search has tried an enormous draw" {
+  network = with_plant("{second_plant} lift=400.1")
+  enormous = settled(network, [4e5])
+  after =
+    Hydraulics.new(network).resettle(network, [6.0], enormous) else panic("it didn't converge")
+  pressures = after.pressures()
+  expect (pressures[3] - pressures[4]).is_near(400.1, 1e-9)
+}
