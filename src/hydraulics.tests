@@ -1,5 +1,6 @@
 import random
 import ./helpers { are_near, random_town, with_plant }
+import ./planned_town { planned_town }
 
 fn settled(network: Network, draws: [F64]) -> Settled {
   Hydraulics.new(network).settle(network, draws) else panic("it didn't converge")
@@ -126,4 +127,15 @@ test "a plant keeps its lift after the search has tried an enormous draw" {
     Hydraulics.new(network).resettle(network, [6.0], enormous) else panic("it didn't converge")
   pressures = after.pressures()
   expect (pressures[3] - pressures[4]).is_near(400.1, 1e-9)
+}
+
+test "flows and pressures don't depend on the draws that were tried before" {
+  network = planned_town(each(0..40), 0.1).network
+  draws = network.buildings.map(building => building.heat / 100.0)
+  factor = each(1e-3, 1e3, 1e6)
+  before = settled(network, draws.map(draw => draw * factor))
+  after = Hydraulics.new(network).resettle(network, draws, before) else panic("it didn't converge")
+  direct = settled(network, draws)
+  expect are_near(after.pressures(), direct.pressures(), 1e-6)
+  expect are_near(after.flows.pipes, direct.flows.pipes)
 }
