@@ -139,12 +139,17 @@ fn with_plants(network: Network, take pipes: List<F64>, draws: [F64]) -> Flows {
 type Pressure { rounded: F64, rest: F64 = 0.0 }
 
 // This is Knuth's two-sum, whose terms mustn't be simplified.
+fn Pressure.of_sum(a: F64, b: F64) -> Pressure {
+  rounded = a + b
+  taken = rounded - a
+  Pressure { rounded, rest: (a - (rounded - taken)) + (b - taken) }
+}
+
+// The rest is added last, or a huge rise would round it away. Nothing would put that right in a
+// plant's lift, which is only kept by raising its two junctions alike.
 fn Pressure.raise(edit self, rise: F64) {
-  added = @rest + rise
-  sum = @rounded + added
-  taken = sum - @rounded
-  @rest = (@rounded - (sum - taken)) + (added - taken)
-  @rounded = sum
+  raised = Pressure.of_sum(@rounded, rise)
+  self = Pressure.of_sum(raised.rounded, raised.rest + @rest)
 }
 
 fn Pressure.above(self, other: Pressure) -> F64 {
