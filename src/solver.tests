@@ -2,6 +2,7 @@ import random
 import ./diagnosis { Fault }
 import ./helpers { are_near, random_town, spread, with_plant }
 import ./network { Building }
+import ./network_file
 import ./planned_town { PlannedTown, planned_town }
 import ./small_networks { small_network }
 import ./worked_example { village, village_answer }
@@ -405,4 +406,27 @@ test "dead ends change nothing else in a town's answer, whatever their resistanc
   town = planned_town(each(0..20), 0.02)
   resistance = each(1e-15, 1e-12, 1e-9, 1e-6, 1.0, 1e12, 1e30)
   expect_as_planned(with_dead_ends(town, resistance, is_ring: each(false, true)))
+}
+
+// The school can get its heat from a little of the hot plant's water, and that plant then
+// overpowers the cool one. It can also get it from 0.85 kg/s of a mixture, with both running
+// forward.
+test "a well insulated network isn't refused because its first steady state has a plant backward" {
+  answer = solve(network_file.parse("""
+    water heat_capacity=4
+    ground temperature=10
+    junctions s0 s1 s2 r0 r1 r2
+    plant cool supply=s0 return=r0 temperature=52 supply_pressure=590 return_pressure=250
+    plant hot supply=s1 return=r1 temperature=71 lift=400
+    pipe s10 from=s1 to=s0 resistance=95 heat_loss=0.0049
+    pipe s02 from=s0 to=s2 resistance=85 heat_loss=0.014
+    pipe r20 from=r2 to=r0 resistance=200 heat_loss=0.021
+    pipe r21 from=r2 to=r1 resistance=720 heat_loss=0.036
+    building school supply=s2 return=r2 heat=13 return_temperature=56
+    """))
+  expect answer.buildings[0].flow.is_near(0.8518, 1e-4)
+}
+
+test "a lightly loaded town isn't refused because two searches both miss the state that works" {
+  expect solve(planned_town(2085, 3.0).network) succeeds
 }
