@@ -2,7 +2,9 @@
 // downhill by random routes, and then works out the coefficients that give just those flows.
 import random { Rng }
 import ./helpers { spread, with_plant }
+import ./hydraulics { Hydraulics }
 import ./network { Building, Network, Pipe, Plant }
+import ./thermal
 
 // The lists are in the network's order. Junctions 2i and 2i + 1 are plant i's supply and return.
 pub data PlannedTown {
@@ -15,8 +17,15 @@ pub data PlannedTown {
   received: List<F64> = [0.0],
 }
 
+// The coolest that a plant may be, and the share of its water's warmth that a building takes.
+pub table Style | coolest_plant: F64 | least_share: F64 | most_share: F64 {
+  hot           | 70.0               | 0.2              | 0.7
+  lukewarm      | 50.0               | 0.05             | 0.4
+}
+
 type Planner {
   rng: Rng,
+  style: Style,
   town: PlannedTown,
   streams: Map<(Size, Size), F64> = Map(),  // the flow from one junction to another
 }
@@ -39,7 +48,7 @@ fn Planner.add_plant(edit self, has_lift: Bool) {
     name: "p{@town.sent.size}",
     supply_junction: @add_junction(at_supply),
     return_junction: @add_junction(at_return),
-    temperature: @between(70.0, 110.0),
+    temperature: @between(@style.coolest_plant, 110.0),
     pressures: if has_lift { :lift(at_supply - at_return) } else { :held(at_supply, at_return) },
   }
 
@@ -144,7 +153,7 @@ fn Planner.follow_water(edit self, most_decay: F64) {
 
     for i in 0..@town.draws.size {
       if @town.network.buildings[i].supply_junction != at { continue }
-      cooling = warmth * @between(0.2, 0.7)
+      cooling = warmth * @between(@style.least_share, @style.most_share)
       edit building = @town.network.buildings[i]
       building.return_temperature = 10.0 + warmth - cooling
       building.heat = 4.0 * @town.draws[i] * cooling
@@ -165,8 +174,18 @@ fn Planner.add_dead_ends(edit self, crossings: [Size], reached: Size) {
 
 // Returns a looped town with one to three plants of either kind. The higher `most_decay` is, the
 // lighter its load is beside its losses.
-pub fn planned_town(seed: Int, most_decay: F64, has_bypass: Bool = false) -> PlannedTown {
-  var planner = Planner { rng: random.new(seed), town: PlannedTown { network: with_plant("") } }
+pub fn planned_town(
+  seed: Int,
+  most_decay: F64,
+  has_bypass: Bool = false,
+  style: Style = :hot,
+) -> PlannedTown {
+  var planner = Planner {
+    rng: random.new(seed),
+    style,
+    town: PlannedTown { network: with_plant("") },
+  }
+
   for _ in 0..planner.rng.below(3) { planner.add_plant(planner.rng.chance(0.6)) }
   supply_side = planner.add_side(415.0)
   return_side = planner.add_side(220.0)
@@ -185,4 +204,35 @@ pub fn planned_town(seed: Int, most_decay: F64, has_bypass: Bool = false) -> Pla
   planner.add_dead_ends(supply_side, planner.town.network.buildings[0].supply_junction)
   planner.add_dead_ends(return_side, planner.town.network.buildings[0].return_junction)
   planner.town
+}
+
+// Returns how much warmer each building's water arrives than its heat requires, at these draws.
+fn excesses(network: Network, draws: [F64]) -> List<F64> {
+  settled = Hydraulics.new(network).settle(network, draws) else panic("it didn't converge")
+  mixed = thermal.mix(network, settled.flows) else panic("a loop")
+  List.filled_by(draws.size, i => {
+    building = network.buildings[i]
+    needed = building.return_temperature + building.heat / (4.0 * draws[i])
+    10.0 + mixed.warmths[building.supply_junction] - needed
+  })
+}
+
+// Says whether thermostats could hold the planned state: each building gets warmer when it opens
+// its valve a little, while the ones before it adjust theirs to keep their own heat.
+pub fn PlannedTown.is_stable(self) -> Bool {
+  var effects = List.filled_by(@draws.size, i => {
+    var opened = copy @draws
+    opened[i] *= 1.0 + 1e-6
+    excesses(@network, opened)
+  })
+
+  for i in 0..effects.size {
+    if effects[i][i] <= 0.0 { return false }
+    for later in i + 1..effects.size {
+      adjustment = effects[later][i] / effects[i][i]
+      for k in i..effects.size { effects[later][k] -= adjustment * effects[i][k] }
+    }
+  }
+
+  true
 }

@@ -430,3 +430,13 @@ test "a well insulated network isn't refused because its first steady state has 
 test "a lightly loaded town isn't refused because two searches both miss the state that works" {
   expect solve(planned_town(2085, 3.0).network) succeeds
 }
+
+test "a town is refused only if thermostats couldn't hold the state that it was planned from" {
+  town = planned_town(each(0..500), each(0.02, 1.0, 3.0), style: :lukewarm)
+  expect diagnosis_of(town.network) is none or not town.is_stable()
+}
+
+test "most planned towns are stable, even lukewarm ones" {
+  towns = List.filled_by(100, seed => planned_town(seed, 0.3, style: :lukewarm))
+  expect 90 <= towns.count(town => town.is_stable()) < 100
+}
