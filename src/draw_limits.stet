@@ -29,6 +29,9 @@ fn pressure_span(network: Network) -> F64 {
 // more than its pipes could carry, or where no pipe limits it, more than could be of any use.
 pub data Limits { least: F64, most: F64 }
 
+// An opening of 0 gives the least flow and 1 the most, on a logarithmic scale.
+pub fn Limits.between(self, opening: F64) -> F64 { @least.pow(1.0 - opening) * @most.pow(opening) }
+
 // Where no pipe limits a flow, it may grow until it's beyond any real network's and also gives up
 // next to no warmth. Far beyond that, a small building's flow would count as stagnant beside it.
 const enormous_flow = 1e5        // kg/s

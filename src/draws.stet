@@ -140,13 +140,13 @@ fn judge(current: Trial, next: Trial, valves: [Valve], growths: [F64]) -> Verdic
   :missed
 }
 
-// Starts from the least flows, except that the buildings in `opened` start from their most. Returns
+// Starts from the least flows, or else with each building's valve opened as in `openings`. Returns
 // the first settled trial, or else the last one that it reached. Returns none if even the first
 // can't be worked out.
-pub fn search(network: Network, max_steps: Size, opened: [Int] = []) -> Trial? {
+pub fn search(network: Network, max_steps: Size, openings: [F64] = []) -> Trial? {
   state = Search { network, pipes: Hydraulics.new(network), limits: draw_limits.limits(network) }
   var first = state.limits.map(limits => limits.least)
-  for building in opened { first[building] = state.limits[building].most }
+  for i, opening in openings { first[i] = state.limits[i].between(opening) }
 
   var current = try state.trial(try state.pipes.settle(network, first)), damping = first_damping
   for _ in 0..max_steps {

@@ -1,4 +1,5 @@
 // Solves a network, or says why it can't.
+import random
 import ./audit
 import ./connectivity
 import ./diagnosis { Diagnosis }
@@ -8,13 +9,16 @@ import ./network { Network, Pipe }
 import ./orientation
 import ./shortfalls
 import ./solution { BuildingState, JunctionState, PipeState, PlantState, Solution }
+import ./stability
 import ./thermal
 
 // Most networks take about ten steps, and the hardest random ones a few hundred.
 const max_steps = 2000
 
-// The second search is for a rare case, so it mustn't hold up a diagnosis for long.
-const max_second_steps = 100
+// The later searches are for a rare case, so they mustn't hold up a diagnosis for long.
+const max_later_steps = 100
+const scattered_starts = 64
+const max_scattered_parts = 1000  // pipes and buildings
 
 fn pipe_states(network: Network, trial: Trial, pressures: [F64]) -> List<PipeState> {
   ground = network.ground_temperature
@@ -111,14 +115,36 @@ fn rival_state(network: Network, refused: Trial) -> Solution? {
   if not refused.may_have_rival(network) { return none }
 
   pressures = refused.settled.pressures()
-  var opened = List<Int>()
-  for i, building in network.buildings {
-    if pressures[building.supply_junction] >= pressures[building.return_junction] { opened.push(i) }
+  openings = network.buildings.map(building => {
+    if pressures[building.supply_junction] >= pressures[building.return_junction] {
+      1.0
+    } else {
+      0.0
+    }
+  })
+
+  if not openings.has(1.0) { return none }  // The search would only repeat itself.
+  trial = try draws.search(network, max_later_steps, openings)
+  accepted(network, trial) catch _ { return none }
+}
+
+// Where hot and cool water meet, a state that works can lie anywhere between those two starts, so
+// this tries many more. They're the same on every run. A search from such a start can also land on
+// a state that no real network would stay in, and that's no reason to withhold a diagnosis.
+fn scattered_state(network: Network) -> Solution? {
+  claim if result is some(found) { laws.is_steady_state(network, found) }
+
+  if network.pipes.size + network.buildings.size > max_scattered_parts { return none }
+
+  var rng = random.new(0)
+  for _ in 0..scattered_starts {
+    openings = List.filled_by(network.buildings.size, _ => rng.float())
+    trial = draws.search(network, max_later_steps, openings) else continue
+    found = accepted(network, trial) catch _ { continue }
+    if stability.is_stable(network, trial) { return found }
   }
 
-  if opened.is_empty() { return none }  // The search would only repeat itself.
-  trial = try draws.search(network, max_second_steps, opened)
-  accepted(network, trial) catch _ { return none }
+  none
 }
 
 fn steady_state(network: Network) -> Solution {
@@ -133,7 +159,9 @@ fn steady_state(network: Network) -> Solution {
     ],
   }
 
-  accepted(network, trial) catch diagnosis { rival_state(network, trial) else fail diagnosis }
+  accepted(network, trial) catch diagnosis {
+    rival_state(network, trial) else scattered_state(network) else fail diagnosis
+  }
 }
 
 pub fn solve(network: Network) -> Solution {

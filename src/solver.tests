@@ -440,3 +440,16 @@ test "most planned towns are stable, even lukewarm ones" {
   towns = List.filled_by(100, seed => planned_town(seed, 0.3, style: :lukewarm))
   expect 90 <= towns.count(town => town.is_stable()) < 100
 }
+
+// The hot plant pushes 2 kg/s at 90 °C into s1, which would give the laundry 240 kW. It needs only
+// 160, so it overpowers the cool plant, unless it also draws 1 kg/s of that plant's water at 40 °C.
+// That balances, but a thermostat would leave it, since drawing more gives less heat.
+test "a steady state that thermostats would leave doesn't replace a diagnosis" {
+  network = with_plant("""
+    junctions s1 r1
+    plant cool supply=s1 return=r1 temperature=40 supply_pressure=596 return_pressure=200
+    pipe main from=s0 to=s1 resistance=1 heat_loss=0
+    building laundry supply=s1 return=r0 heat=160 return_temperature=60
+    """)
+  expect diagnosis_of(network)?.fault == :backward_plant
+}
