@@ -380,6 +380,21 @@ test "a town is solved with a valve closed to any degree, whether or not it's ta
   expect solve(town) succeeds
 }
 
+// The valves are alike, so each takes half of the 100 kPa by which the plants' lifts differ.
+test "a district that's shut off by valves, and runs on its own plant, has the right pressures" {
+  answer = solve(with_plant("""
+    junctions s1 r1 s2 r2
+    pipe valve_out from=s0 to=s1 resistance=1e30 heat_loss=0
+    pipe valve_back from=r1 to=r0 resistance=1e30 heat_loss=0
+    plant east supply=s1 return=r1 temperature=80 lift=300
+    pipe out from=s1 to=s2 resistance=1.3 heat_loss=0.1
+    pipe back from=r2 to=r1 resistance=1.1 heat_loss=0.1
+    building school supply=s2 return=r2 heat=333 return_temperature=41
+    building shop supply=s1 return=r2 heat=133 return_temperature=41
+    """))
+  expect are_near(answer.junctions[2..4].map(junction => junction.pressure), [550.0, 250.0], 1e-6)
+}
+
 // Hangs a dead end from every junction, as a stub or as a ring of two pipes. It changes no flow.
 fn with_dead_ends(take town: PlannedTown, resistance: F64, is_ring: Bool) -> PlannedTown {
   for at in 0..town.pressures.size {
