@@ -1,7 +1,7 @@
 import random
 import ./diagnosis { Fault }
 import ./helpers { are_near, random_town, spread, with_plant }
-import ./network { Building }
+import ./network { Building, Plant }
 import ./network_file
 import ./planned_town { PlannedTown, planned_town }
 import ./small_networks { small_network }
@@ -393,6 +393,51 @@ test "a district that's shut off by valves, and runs on its own plant, has the r
     building shop supply=s1 return=r2 heat=133 return_temperature=41
     """))
   expect are_near(answer.junctions[2..4].map(junction => junction.pressure), [550.0, 250.0], 1e-6)
+}
+
+// Leaves a random town's plant with only its lift, and adds a busy plant that holds two new
+// junctions at 600 and 200 kPa. Nothing joins the two yet.
+fn with_neighbor(take town: Network) -> Network {
+  (supply_junction, return_junction) = (town.junctions.size, town.junctions.size + 1)
+  town.junctions.extend(["neighbor_supply", "neighbor_return"])
+  town.plants[0].pressures = :lift(1e6)
+  town.plants.push(Plant {
+    name: "neighbor",
+    supply_junction,
+    return_junction,
+    temperature: 90.0,
+    pressures: :held(600.0, 200.0),
+  })
+
+  town.buildings.push(Building {
+    name: "school",
+    supply_junction,
+    return_junction,
+    heat: 400.0,
+    return_temperature: 40.0,
+  })
+
+  town
+}
+
+// What leaks out through two valves has to come back through one, which takes four times the drop.
+test "a town behind closed valves has the pressure at which their leaks balance, however small" {
+  seed = each(0..10)
+  var rng = random.new(seed), town = random_town(seed, 1)
+  if each(false, true) {
+    for edit building in town.buildings { building.heat = 0.0 }
+  }
+
+  count = town.junctions.size
+  (outlet, inlet) = (2 * rng.below(count / 2), 2 * rng.below(count / 2) + 1)
+  resistance = each(1e8, 1e14, 1e18, 1e22, 1e26, 1e30, 1e35, 1e40, 1e50, 1e99, 1e300)
+  town = with_neighbor(town)
+  for (from, to) in [(outlet, count), (outlet, count), (count + 1, inlet)] {
+    town.pipes.push(Pipe { name: "valve", from, to, resistance, heat_loss: 0.0 })
+  }
+
+  pressures = solve(town).junctions.map(junction => junction.pressure)
+  expect (200.0 - pressures[inlet]).is_near(4.0 * (pressures[outlet] - 600.0), 1e-5)
 }
 
 // Hangs a dead end from every junction, as a stub or as a ring of two pipes. It changes no flow.
