@@ -440,6 +440,49 @@ test "a town behind closed valves has the pressure at which their leaks balance,
   expect (200.0 - pressures[inlet]).is_near(4.0 * (pressures[outlet] - 600.0), 1e-5)
 }
 
+// A supply pipe and a return pipe between two crossings.
+fn street(name: Str, from: Int, to: Int, resistance: F64) -> Text {
+  """
+    pipe s{name} from=s{from} to=s{to} resistance={resistance} heat_loss=0.05
+    pipe r{name} from=r{from} to=r{to} resistance={resistance} heat_loss=0.05
+
+    """
+}
+
+// Returns four looped districts of eight crossings, each joined to an earlier one by closed valves.
+// Some have a plant with ample pressure for their buildings, and the rest have neither.
+fn districts(seed: Int, least_resistance: F64, valve_resistance: F64) -> Network {
+  var rng = random.new(seed), lines = ""
+  for at in 1..32 { lines.add("junctions s{at} r{at}\n") }
+  for first in 0..32 by 8 {
+    is_heated = first == 0 or rng.chance(0.5)
+    if first > 0 {
+      lines.add(street("valve{first}", first + rng.below(8), rng.below(first), valve_resistance))
+      if is_heated {
+        lines.add("plant p{first} supply=s{first} return=r{first} temperature=90 lift=350\n")
+      }
+    }
+
+    for at in first + 1..first + 8 {
+      for i in 0..1 + rng.below(2) {
+        resistance = spread(edit rng, least_resistance, 1.0)
+        lines.add(street("{at}_{i}", at, first + rng.below(at - first), resistance))
+      }
+
+      if is_heated and (at == first + 1 or rng.chance(0.5)) {
+        heat = spread(edit rng, 10.0, 100.0)
+        lines.add("building b{at} supply=s{at} return=r{at} heat={heat} return_temperature=40\n")
+      }
+    }
+  }
+
+  with_plant(lines)
+}
+
+test "a town that closed valves split into districts is solved, even if some are shut down" {
+  expect solve(districts(each(0..40), each(1e-4, 1e-12), each(1e12, 1e20, 1e30, 1e99))) succeeds
+}
+
 // Hangs a dead end from every junction, as a stub or as a ring of two pipes. It changes no flow.
 fn with_dead_ends(take town: PlannedTown, resistance: F64, is_ring: Bool) -> PlannedTown {
   for at in 0..town.pressures.size {
