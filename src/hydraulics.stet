@@ -5,7 +5,8 @@
 // corrections, so a flow stays accurate even if its pressure drop is lost in a pressure's rounding.
 import math
 import ./linear_network { Factors, Plan }
-import ./network { Network }
+import ./network { Network, Pipe }
+import ./precise { Precise }
 
 const max_steps = 200
 
@@ -26,6 +27,10 @@ const relative_drop_tolerance = 1e-12
 // What's left of the error in the buildings' draws can seem to push an idle plant backward by more
 // than a stagnant flow. This much is ignored, which is half of what the audit allows a junction.
 const negligible_backflow = 5e-10
+
+// A valve with this resistance is stagnant under any real pressure. A higher one is taken as this,
+// which keeps its leak far above the rounding of a precise sum.
+const shut_resistance = 1e30
 
 // Each list is in the network's order. `sent` and `received` are the plants'.
 pub data Flows { pipes: List<F64>, buildings: List<F64>, sent: List<F64>, received: List<F64> }
@@ -68,39 +73,54 @@ pub fn Hydraulics.new(network: Network) -> Hydraulics {
 // The pipes as a linear network, whose conductances are the slopes of flow against pressure drop.
 type Linearized { conductances: List<F64>, factors: Factors }
 
-// A pipe with no flow would conduct infinitely well, so each is taken to have at least
-// `least_flow`.
-fn Hydraulics.linearize(self, network: Network, flows: [F64], least_flow: F64) -> Linearized {
+fn resistance(pipe: Pipe) -> F64 { min(pipe.resistance, shut_resistance) }
+
+fn drop_at(pipe: Pipe, flow: F64) -> F64 { resistance(pipe) * flow * flow.abs() }
+
+// Returns a flow that's within `tolerance` of none, and whose pressure drop doesn't matter.
+fn negligible_flow(pipe: Pipe, tolerance: F64) -> F64 {
+  min(tolerance, 0.1 * (drop_tolerance / resistance(pipe)).sqrt())
+}
+
+// A pipe with no flow would conduct infinitely well, so each is taken to have a negligible one at
+// least. If nothing flows yet, each is taken to have a flow of `scale`.
+fn Hydraulics.linearize(self, network: Network, flows: [F64], scale: F64) -> Linearized {
+  is_still = largest(flows) == 0.0
   conductances = List.filled_by(flows.size, i => {
-    0.5 / (network.pipes[i].resistance * max(flows[i].abs(), least_flow))
+    pipe = network.pipes[i]
+    least = if is_still { scale } else { negligible_flow(pipe, flow_tolerance * scale) }
+    0.5 / (resistance(pipe) * max(flows[i].abs(), least))
   })
 
   Linearized { factors: @plan.factor(conductances), conductances }
 }
 
 // Returns the flow that pipes and buildings bring to each junction, less what they take away.
-fn surpluses(network: Network, pipe_flows: [F64], draws: [F64]) -> List<F64> {
-  var surplus = List.filled(network.junctions.size, 0.0)
+//
+// The sums are precise because the pressure behind closed valves is decided by their leaks, which
+// can be smaller than the rounding of the flows that they join.
+fn surpluses(network: Network, pipe_flows: [F64], draws: [F64]) -> List<Precise> {
+  var surplus = List.filled(network.junctions.size, Precise {})
   for i, pipe in network.pipes {
-    surplus[pipe.from] -= pipe_flows[i]
-    surplus[pipe.to] += pipe_flows[i]
+    surplus[pipe.from].add(-pipe_flows[i])
+    surplus[pipe.to].add(pipe_flows[i])
   }
 
   for i, building in network.buildings {
-    surplus[building.supply_junction] -= draws[i]
-    surplus[building.return_junction] += draws[i]
+    surplus[building.supply_junction].add(-draws[i])
+    surplus[building.return_junction].add(draws[i])
   }
 
   surplus
 }
 
 fn Hydraulics.node_surpluses(self, network: Network, pipe_flows: [F64], draws: [F64]) -> List<F64> {
-  var totals = List.filled(@plan.node_count(), 0.0)
+  var totals = List.filled(@plan.node_count(), Precise {})
   for junction, surplus in surpluses(network, pipe_flows, draws) {
-    totals[@nodes[junction]] += surplus
+    totals[@nodes[junction]].add_precise(surplus)
   }
 
-  totals
+  totals.map(total => total.rounded)
 }
 
 // Adds the flows that balance every node, and returns the rise in pressure that drives them.
@@ -110,10 +130,10 @@ fn Hydraulics.balance(
   linearized: Linearized,
   edit flows: [F64],
   draws: [F64],
-) -> List<F64> {
+) -> List<Precise> {
   rises = @plan.potentials(linearized.factors, @node_surpluses(network, flows, draws))
   for i, pipe in network.pipes {
-    flows[i] += linearized.conductances[i] * (rises[@nodes[pipe.from]] - rises[@nodes[pipe.to]])
+    flows[i] += linearized.conductances[i] * rises[@nodes[pipe.from]].above(rises[@nodes[pipe.to]])
   }
 
   rises
@@ -121,7 +141,7 @@ fn Hydraulics.balance(
 
 // The plants make up the balance at their own junctions.
 fn with_plants(network: Network, take pipes: List<F64>, draws: [F64]) -> Flows {
-  surplus = surpluses(network, pipes, draws)
+  surplus = surpluses(network, pipes, draws).map(sum => sum.rounded)
   sent = network.plants.map(plant => -surplus[plant.supply_junction])
   received = network.plants.map(plant => {
     if plant.pressures is :lift(_) {
@@ -134,30 +154,11 @@ fn with_plants(network: Network, take pipes: List<F64>, draws: [F64]) -> Flows {
   Flows { pipes, buildings: copy draws, sent, received }
 }
 
-// A pressure, with what rounding has left out of it. The drop along a wide, slow pipe can be far
-// below a plain float's rounding, which would then keep that pipe's flow from settling.
-type Pressure { rounded: F64, rest: F64 = 0.0 }
-
-// This is Knuth's two-sum, whose terms mustn't be simplified.
-fn Pressure.of_sum(a: F64, b: F64) -> Pressure {
-  rounded = a + b
-  taken = rounded - a
-  Pressure { rounded, rest: (a - (rounded - taken)) + (b - taken) }
-}
-
-// The rest is added last, or a huge rise would round it away. Nothing would put that right in a
-// plant's lift, which is only kept by raising its two junctions alike.
-fn Pressure.raise(edit self, rise: F64) {
-  raised = Pressure.of_sum(@rounded, rise)
-  self = Pressure.of_sum(raised.rounded, raised.rest + @rest)
-}
-
-fn Pressure.above(self, other: Pressure) -> F64 {
-  (@rounded - other.rounded) + (@rest - other.rest)
-}
-
 // A stagnant pipe's flow is exactly 0 here, and so is an idle plant's.
-pub type Settled { pub readonly flows: Flows, precise: List<Pressure>, linearized: Linearized }
+//
+// Pressures are precise because the drop along a wide, slow pipe can be far below a plain float's
+// rounding, and because a plant's lift is only kept by raising its two junctions alike.
+pub type Settled { pub readonly flows: Flows, precise: List<Precise>, linearized: Linearized }
 
 pub fn Settled.pressures(self) -> List<F64> { @precise.map(pressure => pressure.rounded) }
 
@@ -179,15 +180,12 @@ fn drop_idle(edit plant_flows: [F64], scale: F64) {
   }
 }
 
-// Says whether each pipe has the pressure drop that its flow gives it, or is stagnant by both
-// measures. A tiny step doesn't show that, since all of a closed valve's steps are tiny.
-fn drops_match(network: Network, flows: [F64], pressures: [Pressure], scale: F64) -> Bool {
-  stagnant = stagnant_flow * scale
+// Says whether each pipe has the pressure drop that its flow gives it. A tiny step doesn't show
+// that, since all of a closed valve's steps are tiny.
+fn drops_match(network: Network, flows: [F64], pressures: [Precise]) -> Bool {
   every i, pipe in network.pipes {
     drop = pressures[pipe.from].above(pressures[pipe.to])
-    allowed = drop_tolerance + relative_drop_tolerance * drop.abs()
-    drop.is_near(pipe.resistance * flows[i] * flows[i].abs(), allowed)
-      or (flows[i].abs() <= stagnant and drop.abs() <= pipe.resistance * stagnant * stagnant)
+    drop.is_near(drop_at(pipe, flows[i]), drop_tolerance + relative_drop_tolerance * drop.abs())
   }
 }
 
@@ -197,32 +195,30 @@ fn Hydraulics.iterate(
   network: Network,
   draws: [F64],
   take guessed_flows: List<F64>,
-  take guessed_pressures: List<Pressure>,
+  take guessed_pressures: List<Precise>,
 ) -> Settled? {
   var flows = guessed_flows, pressures = guessed_pressures
   for _ in 0..max_steps {
     scale = max(max(largest(flows), math.sum(draws)), 1.0)
     if not scale.is_finite() { return none }
     tolerance = flow_tolerance * scale
-    linearized = @linearize(network, flows, if largest(flows) == 0.0 { scale } else { tolerance })
+    linearized = @linearize(network, flows, scale)
     imbalance = largest(@node_surpluses(network, flows, draws)[1..])
 
     // Match each pipe's flow to its pressure drop, and then move the pressures to restore balance.
     before = copy flows
     for i, pipe in network.pipes {
       drop = pressures[pipe.from].above(pressures[pipe.to])
-      flows[i] += linearized.conductances[i] * (drop - pipe.resistance * flows[i] * flows[i].abs())
+      flows[i] += linearized.conductances[i] * (drop - drop_at(pipe, flows[i]))
     }
 
     for _ in 0..balancing_passes {
       rises = @balance(network, linearized, edit flows, draws)
-      for junction, node in @nodes { pressures[junction].raise(rises[node]) }
+      for junction, node in @nodes { pressures[junction].add_precise(rises[node]) }
     }
 
     change = largest(List.filled_by(flows.size, i => flows[i] - before[i]))
-    if change <= tolerance
-        and imbalance <= tolerance
-        and drops_match(network, flows, pressures, scale) {
+    if change <= tolerance and imbalance <= tolerance and drops_match(network, flows, pressures) {
       drop_stagnant(edit flows, scale)
       var all = with_plants(network, flows, draws)
       drop_idle(edit all.sent, scale)
@@ -240,7 +236,7 @@ pub fn Hydraulics.settle(self, network: Network, draws: [F64]) -> Settled? {
     network,
     draws,
     List.filled(network.pipes.size, 0.0),
-    @offsets.map(offset => Pressure { rounded: offset }),
+    @offsets.map(offset => Precise { rounded: offset }),
   )
 }
 

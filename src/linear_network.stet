@@ -5,6 +5,7 @@
 // That's a sparse Cholesky factorization in which nothing is subtracted, so it stays accurate when
 // a stagnant pipe conducts many orders of magnitude better than the pipes around it.
 import math
+import ./precise { Precise }
 
 // A node that's eliminated earlier, and this node's position among its neighbors.
 type Earlier { node: Size, position: Size }
@@ -104,26 +105,29 @@ pub fn Plan.factor(self, link_conductances: [F64]) -> Factors {
 
 // Returns the potentials at which the links carry away what's injected at each node. The reference
 // takes up whatever is left over.
-pub fn Plan.potentials(self, factors: Factors, take injected: List<F64>) -> List<F64> {
-  var values = injected
+//
+// They're precise because a part that's weakly joined to the rest can have a huge potential, whose
+// rounding would hide the differences within that part.
+pub fn Plan.potentials(self, factors: Factors, take injected: List<F64>) -> List<Precise> {
+  var above_neighbors = injected
   for node in @order {
-    values[node] /= factors.totals[node]
+    above_neighbors[node] /= factors.totals[node]
     for i, other in @later[node] {
-      values[other] += factors.conductances[node][i] * values[node]
+      above_neighbors[other] += factors.conductances[node][i] * above_neighbors[node]
     }
   }
 
-  values[0] = 0.0
+  var values = List.filled(@later.size, Precise {})
   for node in reverse @order {
     // Working from a neighbor's potential gives a dead end exactly that potential. A weighted mean
     // would be off by its rounding, which a stagnant pipe's conductance turns into a flow.
-    base = values[factors.strongest[node]]
-    var pull = 0.0
+    var value = values[factors.strongest[node]], pull = 0.0
     for i, other in @later[node] {
-      pull += factors.conductances[node][i] * (values[other] - base)
+      pull += factors.conductances[node][i] * values[other].above(value)
     }
 
-    values[node] = base + (values[node] + pull / factors.totals[node])
+    value.add(above_neighbors[node] + pull / factors.totals[node])
+    values[node] = value
   }
 
   values

@@ -2,7 +2,7 @@ import random
 
 fn solve(links: [(Size, Size)], conductances: [F64], injected: [F64]) -> List<F64> {
   plan = Plan.new(injected.size, links)
-  plan.potentials(plan.factor(conductances), copy injected)
+  plan.potentials(plan.factor(conductances), copy injected).map(value => value.rounded)
 }
 
 expect solve([], [], [5.0]) == [0.0]
