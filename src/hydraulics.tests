@@ -122,7 +122,7 @@ test "rounding in a sum of many small flows doesn't start an idle plant" {
 
 test "a plant keeps its lift after the search has tried an enormous draw" {
   network = with_plant("{second_plant} lift=400.1")
-  enormous = settled(network, [4e5])
+  enormous = settled(network, [each(4e5, 4e9, 4e13, 4e17)])
   after =
     Hydraulics.new(network).resettle(network, [6.0], enormous) else panic("it didn't converge")
   pressures = after.pressures()
