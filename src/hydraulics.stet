@@ -70,6 +70,15 @@ pub fn Hydraulics.new(network: Network) -> Hydraulics {
   Hydraulics { nodes, offsets, plan: Plan.new(node_count, links) }
 }
 
+// Working the pressures out afresh keeps rounding from building up in a plant's lift.
+fn Hydraulics.pressures(self, potentials: [Precise]) -> List<Precise> {
+  List.filled_by(@nodes.size, junction => {
+    var pressure = potentials[@nodes[junction]]
+    pressure.add(@offsets[junction])
+    pressure
+  })
+}
+
 // The pipes as a linear network, whose conductances are the slopes of flow against pressure drop.
 type Linearized { conductances: List<F64>, factors: Factors }
 
@@ -157,8 +166,13 @@ fn with_plants(network: Network, take pipes: List<F64>, draws: [F64]) -> Flows {
 // A stagnant pipe's flow is exactly 0 here, and so is an idle plant's.
 //
 // Pressures are precise because the drop along a wide, slow pipe can be far below a plain float's
-// rounding, and because a plant's lift is only kept by raising its two junctions alike.
-pub type Settled { pub readonly flows: Flows, precise: List<Precise>, linearized: Linearized }
+// rounding, which would then keep that pipe's flow from settling.
+pub type Settled {
+  pub readonly flows: Flows,
+  potentials: List<Precise>,  // the nodes'
+  precise: List<Precise>,     // the junctions' pressures
+  linearized: Linearized,
+}
 
 pub fn Settled.pressures(self) -> List<F64> { @precise.map(pressure => pressure.rounded) }
 
@@ -195,9 +209,9 @@ fn Hydraulics.iterate(
   network: Network,
   draws: [F64],
   take guessed_flows: List<F64>,
-  take guessed_pressures: List<Precise>,
+  take guessed_potentials: List<Precise>,
 ) -> Settled? {
-  var flows = guessed_flows, pressures = guessed_pressures
+  var flows = guessed_flows, potentials = guessed_potentials, pressures = @pressures(potentials)
   for _ in 0..max_steps {
     scale = max(max(largest(flows), math.sum(draws)), 1.0)
     if not scale.is_finite() { return none }
@@ -214,16 +228,17 @@ fn Hydraulics.iterate(
 
     for _ in 0..balancing_passes {
       rises = @balance(network, linearized, edit flows, draws)
-      for junction, node in @nodes { pressures[junction].add_precise(rises[node]) }
+      for node, rise in rises { potentials[node].add_precise(rise) }
     }
 
+    pressures = @pressures(potentials)
     change = largest(List.filled_by(flows.size, i => flows[i] - before[i]))
     if change <= tolerance and imbalance <= tolerance and drops_match(network, flows, pressures) {
       drop_stagnant(edit flows, scale)
       var all = with_plants(network, flows, draws)
       drop_idle(edit all.sent, scale)
       drop_idle(edit all.received, scale)
-      return Settled { flows: all, precise: pressures, linearized }
+      return Settled { flows: all, potentials, precise: pressures, linearized }
     }
   }
 
@@ -236,13 +251,13 @@ pub fn Hydraulics.settle(self, network: Network, draws: [F64]) -> Settled? {
     network,
     draws,
     List.filled(network.pipes.size, 0.0),
-    @offsets.map(offset => Precise { rounded: offset }),
+    List.filled(@plan.node_count(), Precise {}),
   )
 }
 
 // Does the same in fewer steps, given the answer for similar draws.
 pub fn Hydraulics.resettle(self, network: Network, draws: [F64], nearby: Settled) -> Settled? {
-  @iterate(network, draws, nearby.flows.pipes, nearby.precise)
+  @iterate(network, draws, nearby.flows.pipes, nearby.potentials)
 }
 
 // Returns how all the flows change, to first order, when the buildings' draws change.
