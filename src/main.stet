@@ -61,6 +61,9 @@ fn main() -> u8 {
     result == if io.with_stdout returned _ { 0 } else { 3 }
   }
 
+  // Apart from the help, nothing but a written solution exits with 0.
+  claim if result == 0 { cli.report called or print_solution returned _ }
+
   options = cli.read<Options>("heatnet") catch e { return cli.report(e) }
   bytes = io.reader_or_stdin(options.file.path()).read_all() catch e {
     return report_error(exit_bad_input, "{e}")
