@@ -1,15 +1,22 @@
 # Notes
 
 ## Open questions about the spec
-- **How hard should it look for a steady state that works?** A lightly loaded loop can have several,
-  and the program searches at most twice, so rule 7 can still fail. Of 20,000 towns that were planned
-  to work, none was refused when each pipe kept at least 37% of its water's warmth, 10 at 14% and 30
-  at 5%. `planned_town(4454, 2.0)` is one. More searches would slow down true diagnoses.
+- **How hard should it look for a steady state that works?** A network can have several, and the
+  searches can miss one, so rule 7 can still fail. Of 120,000 small towns that were planned to work,
+  268 are refused. All but 2 of those were planned from a state that fails the test of whether
+  thermostats could hold it. `planned_town(8548, 3.0, style: :lukewarm)` is one of the 2. Above 1,000
+  pipes and buildings there are at most two searches, so a miss is likelier. More searches would
+  slow down true diagnoses.
+- **Should it say when another steady state works too?** It doesn't look. Of those towns, 1,820 get
+  an answer other than the stable one that they were planned from, nearly all where pipes can lose
+  most of their water's warmth. Looking would slow down every solution.
 - **What if several plants each set both pressures?** Then nothing makes a plant get back as much
   water as it sends. The network is solved as stated, and the report says how much make-up water
   each plant adds or drains. To keep the network closed, give the other plants only a `lift`.
 - **What if one plant overpowers another?** Water would be pushed through the weaker one backward,
   so it couldn't set its supply temperature. That gets a diagnosis and no solution.
+- **Should water that would freeze or boil be pointed out?** It isn't: 180 °C at a negative pressure
+  is "Solved". The file doesn't say what pressures are measured from.
 - **Are two separate networks in one file "disconnected", if each has a plant?** They're taken to be.
 
 ## Rules that must always hold
@@ -35,7 +42,9 @@
 - A plant that gets back hotter water than it sends is shown with negative heat.
 - Make-up water comes in at the ground's temperature, and drained water's heat is counted above it.
 - Water that's colder than the ground gains heat, which is shown as a negative loss.
-- Water is never taken to freeze or boil, and pressures may be negative.
+- A resistance above 1e30 is taken as 1e30. What lies behind closed valves isn't "disconnected", and
+  has the pressure at which their leaks balance.
 - If a building can't get its heat at any flow, the diagnosis leaves out other buildings' shortages of
   pressure. Otherwise those are listed with the worst first.
-- A building whose flow is small enough to count as stagnant can get "didn't converge".
+- A building whose flow is small enough to count as stagnant, under 10⁻¹¹ of the total or of 1 kg/s,
+  can get "didn't converge".

@@ -41,6 +41,8 @@ junction has to be on a `junctions` line, so that a misspelling can't silently b
 At least one plant has to hold both pressures. Give the others a `lift` to keep the network closed.
 If several hold both, one may send more water than it gets back, and the report says how much.
 
+To close a valve, give its pipe a huge resistance, such as 1e30.
+
 ## The answer
 
 A pipe's flow, in kg/s, is positive from `from` to `to`. Its pressure drop, and its in and out
@@ -54,17 +56,18 @@ water is at the ground's temperature. So is a junction's, if nothing arrives the
 | A plant would run backward | Other plants overpower it. Raise its pressure, or take it out |
 | The calculation didn't converge | The search didn't settle, or its answer failed the final check |
 
-A looped network can have more than one steady state, mostly under a light load. The program reports
-the one that it reaches by opening the buildings' valves from their least flows. If that one doesn't
-work, and some building draws over twice its least flow, it searches once more, starting with the
-valves wide open wherever there was enough pressure. If that fails too, it diagnoses the first. So
-when pipes lose most of their water's warmth, a network can still be refused though it has a state
-that works. NOTES.md says how often.
+A network can have more than one steady state, mostly under a light load or where hot and cool
+plants' water meets. The program reports the first that it finds to work, and doesn't say whether
+there are others. It starts from the buildings' least flows. If that fails, it may try with their
+valves wide open, and then, for a network of up to 1,000 pipes and buildings, from 64 scattered
+starts, which count only if thermostats could hold the state that they reach. If all fail, it
+diagnoses the first. So a network can be refused though it has a state that works. NOTES.md says how
+often.
 
 The method is Newton's, for the pipes' flows (src/hydraulics.stet) and with damping for the
 buildings' (src/draws.stet). A grid of 25,000 pipes takes a few seconds, and one of 250,000 takes
 about a minute and 300 MB. A very light load takes several times as long, and a second search can
-double that.
+double that. The scattered starts can hold up a diagnosis by a few seconds.
 
 ## How sure it is
 
@@ -92,10 +95,13 @@ an answer. If none passes the audit, the network gets a diagnosis.
 - Nothing but `--help` is written to standard output unless the solver returned a solution, and the
   one that's handed over for printing obeys the laws for the network that was read.
 - A mistake that's found in the file's lines exits with 2, and a diagnosis with 1. A solution exits
-  with 0 if it was written, and 3 if that failed.
+  with 0 if it was written, and 3 if that failed. Once the command line is accepted, nothing else
+  exits with 0.
 
 The proofs begin once the file has been read, and stop where numbers are turned into text. A solver
-that refused every network would satisfy them.
+that refused every network would satisfy them. The tolerances also leave two things open: how flow is
+shared around a loop whose pressure drops are all under 10⁻⁶ kPa, and the pressure behind closed
+valves, whose leaks are under the mass tolerance.
 
 **Only tested:**
 - That src/laws.stet has the physics right. The audit is tried on two answers that were worked out by
@@ -103,6 +109,7 @@ that refused every network would satisfy them.
 - That a solution is found when there is one. The tests use random looped networks, a grid of 14,000
   pipes, and towns planned backward from their answers, with lifts, make-up water, bypasses and dead
   ends. As "The answer" says, this isn't always so.
+- The two things that the tolerances leave open, against answers that are known beforehand.
 - That diagnoses are true. "Disconnected" is compared with a plain model on 3,000 small networks, and
   planned towns are tried with just enough pressure and just too little. The rest have examples.
 - Which flows are rounded to none: those under a hundredth of the mass tolerance, and a plant's
