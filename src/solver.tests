@@ -514,8 +514,8 @@ test "dead ends change nothing else in a town's answer, whatever their resistanc
 // The school can get its heat from a little of the hot plant's water, and that plant then
 // overpowers the cool one. It can also get it from 0.85 kg/s of a mixture, with both running
 // forward.
-test "a well insulated network isn't refused because its first steady state has a plant backward" {
-  answer = solve(network_file.parse("""
+fn cool_and_hot() -> Network {
+  network_file.parse("""
     water heat_capacity=4
     ground temperature=10
     junctions s0 s1 s2 r0 r1 r2
@@ -526,8 +526,25 @@ test "a well insulated network isn't refused because its first steady state has 
     pipe r20 from=r2 to=r0 resistance=200 heat_loss=0.021
     pipe r21 from=r2 to=r1 resistance=720 heat_loss=0.036
     building school supply=s2 return=r2 heat=13 return_temperature=56
-    """))
-  expect answer.buildings[0].flow.is_near(0.8518, 1e-4)
+    """)
+}
+
+test "a well insulated network isn't refused because its first steady state has a plant backward" {
+  expect solve(cool_and_hot()).buildings[0].flow.is_near(0.8518, 1e-4)
+}
+
+// Hangs a new junction from this one by a pipe, and returns it.
+fn add_stub(edit network: Network, from: Size, resistance: F64 = 1.0) -> Size {
+  to = network.junctions.size
+  network.junctions.push("end{to}")
+  network.pipes.push(Pipe { name: "to_end{to}", from, to, resistance, heat_loss: 0.1 })
+  to
+}
+
+test "nor is it refused with 1,000 dead ends" {
+  var network = cool_and_hot()
+  for _ in 0..1000 { _ = add_stub(edit network, 2) }
+  expect solve(network) succeeds
 }
 
 test "a lightly loaded town isn't refused because two searches both miss the state that works" {
