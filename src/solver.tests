@@ -547,6 +547,58 @@ test "nor is it refused with 1,000 dead ends" {
   expect solve(network) succeeds
 }
 
+// Hangs about this many pipes from the network, as stubs, branching streets and rings. Some lead to
+// buildings that take no heat.
+fn add_dead_ends(edit network: Network, edit rng: random.Rng, count: Size) {
+  enough = network.pipes.size + count
+  while network.pipes.size < enough {
+    from = Size(rng.below(network.junctions.size))
+    resistance = spread(edit rng, 1e-4, 1.0)
+    end = add_stub(edit network, from, resistance)
+    if rng.chance(0.3) {
+      to = add_stub(edit network, end)
+      network.pipes.push(Pipe { name: "ring{to}", from, to, resistance, heat_loss: 0.1 })
+    }
+
+    if rng.chance(0.1) {
+      network.buildings.insert(0, Building {
+        name: "empty{end}",
+        supply_junction: end,
+        return_junction: Size(rng.below(end)),
+        heat: 0.0,
+        return_temperature: 40.0,
+      })
+    }
+  }
+}
+
+fn is_solved_at_once(network: Network) -> Bool {
+  trial = draws.search(network, max_steps) else return false
+  _ = accepted(network, trial) catch _ { return false }
+  true
+}
+
+test "a town that only a later search solves is solved with dead ends of any number and shape" {
+  count = each(40, 1100)
+  var tried = 0
+  for seed in 0..400 {
+    var town = planned_town(seed, 3.0, style: :lukewarm).network, rng = random.new(seed)
+    if is_solved_at_once(town) or diagnosis_of(town) is not none { continue }
+    add_dead_ends(edit town, edit rng, count)
+    expect (seed, diagnosis_of(town)) == (seed, none)
+    tried += 1
+  }
+
+  expect tried >= 10
+}
+
+// A stub raises the limit on a building's flow, and so moves the later searches' starts.
+test "a few wide stubs don't lead the later searches astray" {
+  town = planned_town(each(2532, 4550, 6977, 7569, 8791), 3.0, style: :lukewarm)
+  expect solve(town.network) succeeds
+  expect solve(with_dead_ends(town, 1e-3, is_ring: false).network) succeeds
+}
+
 test "a lightly loaded town isn't refused because two searches both miss the state that works" {
   expect solve(planned_town(2085, 3.0).network) succeeds
 }
