@@ -44,6 +44,8 @@
 - Water that's colder than the ground gains heat, which is shown as a negative loss.
 - A resistance above 1e30 is taken as 1e30. What lies behind closed valves isn't "disconnected", and
   has the pressure at which their leaks balance.
+- A dead end is a part of any shape that hangs from one junction, and has no plant and no building
+  that takes heat.
 - If a building can't get its heat at any flow, the diagnosis leaves out other buildings' shortages of
   pressure. Otherwise those are listed with the worst first.
 - A building whose flow is small enough to count as stagnant, under 10⁻¹¹ of the total or of 1 kg/s,

@@ -60,9 +60,10 @@ A network can have more than one steady state, mostly under a light load or wher
 plants' water meets. The program reports the first that it finds to work, and doesn't say whether
 there are others. It starts from the buildings' least flows. If that fails, it may try with their
 valves wide open, and then, for a network of up to 1,000 pipes and buildings, from 64 scattered
-starts, which count only if thermostats could hold the state that they reach. If all fail, it
-diagnoses the first. So a network can be refused though it has a state that works. NOTES.md says how
-often.
+starts, which count only if thermostats could hold the state that they reach. Dead ends don't
+count toward the 1,000, and where they changed those starts, it also tries the network without them.
+If all fail, it diagnoses the first. So a network can be refused though it has a state that works.
+NOTES.md says how often.
 
 The method is Newton's, for the pipes' flows (src/hydraulics.stet) and with damping for the
 buildings' (src/draws.stet). A grid of 25,000 pipes takes a few seconds, and one of 250,000 takes

@@ -13,6 +13,16 @@ pub data PipeState {
   heat_loss: F64,
 }
 
+pub fn PipeState.stagnant(pressure_drop: F64, ground_temperature: F64) -> PipeState {
+  PipeState {
+    flow: 0.0,
+    pressure_drop,
+    inlet_temperature: ground_temperature,
+    outlet_temperature: ground_temperature,
+    heat_loss: 0.0,
+  }
+}
+
 // A plant that sends more than it receives heats the difference from the ground's temperature. One
 // that receives more drains the difference, and `drained_heat` is that water's heat above the
 // ground.

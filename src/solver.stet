@@ -2,7 +2,9 @@
 import random
 import ./audit
 import ./connectivity
+import ./dead_ends
 import ./diagnosis { Diagnosis }
+import ./draw_limits
 import ./draws { Trial }
 import ./laws
 import ./network { Network, Pipe }
@@ -26,15 +28,7 @@ fn pipe_states(network: Network, trial: Trial, pressures: [F64]) -> List<PipeSta
     pipe = network.pipes[i]
     flow = trial.settled.flows.pipes[i]
     pressure_drop = (pressures[pipe.from] - pressures[pipe.to]).abs()
-    if flow == 0.0 {
-      return PipeState {
-        flow,
-        pressure_drop,
-        inlet_temperature: ground,
-        outlet_temperature: ground,
-        heat_loss: 0.0,
-      }
-    }
+    if flow == 0.0 { return PipeState.stagnant(pressure_drop, ground) }
 
     warmth = trial.mixed.warmths[if flow > 0.0 { pipe.from } else { pipe.to }]
     cooling = -warmth * (-thermal.decay(network, pipe, flow)).expm1()
@@ -128,13 +122,17 @@ fn rival_state(network: Network, refused: Trial) -> Solution? {
   accepted(network, trial) catch _ { return none }
 }
 
+fn is_small(network: Network) -> Bool {
+  network.pipes.size + network.buildings.size <= max_scattered_parts
+}
+
 // Where hot and cool water meet, a state that works can lie anywhere between those two starts, so
 // this tries many more. They're the same on every run. A search from such a start can also land on
 // a state that no real network would stay in, and that's no reason to withhold a diagnosis.
 fn scattered_state(network: Network) -> Solution? {
   claim if result is some(found) { laws.is_steady_state(network, found) }
 
-  if network.pipes.size + network.buildings.size > max_scattered_parts { return none }
+  if not is_small(network) { return none }
 
   var rng = random.new(0)
   for _ in 0..scattered_starts {
@@ -147,20 +145,49 @@ fn scattered_state(network: Network) -> Solution? {
   none
 }
 
-fn steady_state(network: Network) -> Solution {
-  claim if succeeds { laws.is_steady_state(network, result) }
-
-  connectivity.check(network)
-  shortfalls.check_temperatures(network)
-  trial = draws.search(network, max_steps) else fail Diagnosis {
+fn first_trial(network: Network) -> Trial {
+  draws.search(network, max_steps) else fail Diagnosis {
     fault: :no_convergence,
     reasons: [
       "the pipes' flows didn't settle. Look for a resistance, heat or pressure that's far too large or small",
     ],
   }
+}
 
-  accepted(network, trial) catch diagnosis {
-    rival_state(network, trial) else scattered_state(network) else fail diagnosis
+// Returns the first search's state if it works, or else a later one's.
+fn working_state(network: Network, first: Trial) -> Solution {
+  claim if succeeds { laws.is_steady_state(network, result) }
+
+  accepted(network, first) catch diagnosis {
+    rival_state(network, first) else scattered_state(network) else fail diagnosis
+  }
+}
+
+// Dead ends carry no water, but they add to a network's size and raise the limits on its buildings'
+// flows. Those decide which later searches are made, and where they start. So where dead ends made
+// a difference, the network also gets the searches that it would have had without them.
+fn state_without_dead_ends(network: Network, refused: Trial) -> Solution? {
+  claim if result is some(found) { laws.is_steady_state(network, found) }
+
+  trimmed = dead_ends.trim(network)
+  live = trimmed.network
+  gets_later_searches = is_small(live) or refused.may_have_rival(network)
+  has_had_them =
+    is_small(live) == is_small(network) and draw_limits.limits(live) == draw_limits.limits(network)
+  if has_had_them or not gets_later_searches { return none }
+
+  found = working_state(live, first_trial(live)) catch _ { return none }
+  audited(network, trimmed.restore(network, found)) catch _ { return none }
+}
+
+fn steady_state(network: Network) -> Solution {
+  claim if succeeds { laws.is_steady_state(network, result) }
+
+  connectivity.check(network)
+  shortfalls.check_temperatures(network)
+  first = first_trial(network)
+  working_state(network, first) catch diagnosis {
+    state_without_dead_ends(network, first) else fail diagnosis
   }
 }
 

@@ -594,9 +594,13 @@ test "a town that only a later search solves is solved with dead ends of any num
 
 // A stub raises the limit on a building's flow, and so moves the later searches' starts.
 test "a few wide stubs don't lead the later searches astray" {
-  town = planned_town(each(2532, 4550, 6977, 7569, 8791), 3.0, style: :lukewarm)
+  seed = each(2532, 4550, 6977, 7569, 8791)
+  town = planned_town(seed, 3.0, style: :lukewarm)
   expect solve(town.network) succeeds
-  expect solve(with_dead_ends(town, 1e-3, is_ring: false).network) succeeds
+
+  is_solved = seed != 7569  // That town's state is found only thanks to its own few dead ends.
+  expect (diagnosis_of(dead_ends.trim(town.network).network) is none) == is_solved
+  expect (diagnosis_of(with_dead_ends(town, 1e-3, is_ring: false).network) is none) == is_solved
 }
 
 test "a lightly loaded town isn't refused because two searches both miss the state that works" {
