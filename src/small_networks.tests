@@ -43,3 +43,30 @@ pub fn small_network(seed: Int) -> Network {
   junctions = List.filled_by(count, i => "j{i}")
   Network { heat_capacity: 4.0, ground_temperature: 10.0, junctions, pipes, plants, buildings }
 }
+
+// Returns up to five plants that pump beside, into and against each other, and no buildings. It may
+// be disconnected.
+pub fn rival_plants(seed: Int) -> Network {
+  var rng = random.new(seed)
+  plants = List.filled_by(2 + rng.below(4), i => Plant {
+    name: "p{i}",
+    supply_junction: 2 * i,
+    return_junction: 2 * i + 1,
+    temperature: 90.0,
+    pressures: if i > 0 and rng.chance(0.8) {
+      Pressures.lift(one_of(edit rng, [100.0, 200.0, 390.0, 400.0, 600.0]))
+    } else {
+      :held(one_of(edit rng, [500.0, 600.0, 900.0]), 200.0)
+    },
+  })
+
+  all = List.filled_by(2 * plants.size, i => Size(i))
+  pipes = List.filled_by(plants.size - 1 + rng.below(all.size), i => {
+    ends = rng.sample(all, 2)
+    resistance = one_of(edit rng, [0.01, 1.0, 1.0, 100.0])
+    Pipe { name: "{i}", from: ends[0], to: ends[1], resistance, heat_loss: 0.1 }
+  })
+
+  junctions = all.map(i => "j{i}")
+  Network { heat_capacity: 4.0, ground_temperature: 10.0, junctions, pipes, plants, buildings: [] }
+}

@@ -4,7 +4,7 @@ import ./helpers { are_near, random_town, spread, with_plant }
 import ./network { Building, Plant }
 import ./network_file
 import ./planned_town { PlannedTown, planned_town }
-import ./small_networks { small_network }
+import ./small_networks { rival_plants, small_network }
 import ./worked_example { village, village_answer }
 
 test "a stagnant stub is at the ground's temperature, and loses no heat" {
@@ -628,4 +628,80 @@ test "a steady state that thermostats would leave doesn't replace a diagnosis" {
     building laundry supply=s1 return=r0 heat=160 return_temperature=60
     """)
   expect diagnosis_of(network)?.fault == :backward_plant
+}
+
+// Adds a plant of either kind beside a building, with too little pressure to send any water there.
+fn add_standby(edit town: PlannedTown, edit rng: random.Rng) {
+  building = town.network.buildings[rng.below(town.draws.size)]
+  high = town.pressures[building.supply_junction]
+  low = town.pressures[building.return_junction]
+  short = (high - low) * spread(edit rng, 1e-4, 0.9)
+  supply_junction = add_stub(edit town.network, building.supply_junction)
+  return_junction = add_stub(edit town.network, building.return_junction)
+  town.network.plants.push(Plant {
+    name: "standby",
+    supply_junction,
+    return_junction,
+    temperature: 60.0 + 40.0 * rng.float(),
+    pressures: if rng.chance(0.7) { :lift(high - low - short) } else { :held(high - short, low) },
+  })
+
+  town.pressures.extend([high, low])
+  town.temperatures.extend([10.0, 10.0])
+  town.flows.extend([0.0, 0.0])
+  town.sent.push(0.0)
+  town.received.push(0.0)
+}
+
+// A few have a second steady state, in which a building draws enough to start a cool standby plant.
+test "a town is solved with any standby plants, which change nothing while they're idle" {
+  var unchanged = 0
+  for seed in 0..300 {
+    var town = planned_town(seed, 0.1, has_bypass: seed % 2 == 0), rng = random.new(seed)
+    working = town.sent.size
+    for _ in 0..1 + rng.below(4) { add_standby(edit town, edit rng) }
+    expect (seed, diagnosis_of(town.network)) == (seed, none)
+    if solve(town.network).plants[working..].any(plant => plant.sent > 0.0) { continue }
+    expect_as_planned(town)
+    unchanged += 1
+  }
+
+  expect unchanged >= 280
+}
+
+// Says whether every junction's pressure follows from settings that plants really hold.
+fn has_pressure_from_plants(network: Network, answer: Solution) -> Bool {
+  var links = network.pipes.map(pipe => (pipe.from, pipe.to)), held = List<Size>()
+  for plant in network.plants {
+    high = answer.junctions[plant.supply_junction].pressure
+    low = answer.junctions[plant.return_junction].pressure
+    match plant.pressures {
+      :held(at_supply, _) => {
+        held.push(plant.return_junction)
+        if high == at_supply { held.push(plant.supply_junction) }
+      }
+      :lift(lift) => if (high - low).is_near(lift, 1e-6) {
+        links.push((plant.supply_junction, plant.return_junction))
+      }
+    }
+  }
+
+  reaches_all(network, held, links)
+}
+
+test "however plants are joined, none pushes water into another, and all pressure comes from them" {
+  var solved = 0
+  for seed in 0..600 {
+    network = rival_plants(seed)
+    if not is_connected(network) { continue }
+    answer = solve(network) catch diagnosis {
+      expect diagnosis.reasons.filter(reason => not reason.contains("drawn out of")) == []
+      continue
+    }
+
+    expect (seed, has_pressure_from_plants(network, answer)) == (seed, true)
+    solved += 1
+  }
+
+  expect solved >= 300
 }
