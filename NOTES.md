@@ -13,8 +13,6 @@
 - **What if several plants each set both pressures?** Then nothing makes a plant get back as much
   water as it sends. The network is solved as stated, and the report says how much make-up water
   each plant adds or drains. To keep the network closed, give the other plants only a `lift`.
-- **What if one plant overpowers another?** Water would be pushed through the weaker one backward,
-  so it couldn't set its supply temperature. That gets a diagnosis and no solution.
 - **Should water that would freeze or boil be pointed out?** It isn't: 180 °C at a negative pressure
   is "Solved". The file doesn't say what pressures are measured from.
 - **Are two separate networks in one file "disconnected", if each has a plant?** They're taken to be.
@@ -23,14 +21,16 @@
 1. At every junction, as much water leaves as arrives.
 2. Water leaves a junction at the flow-weighted temperature of what really arrives, whichever way
    the pipes were drawn, and all the heat that plants put in is accounted for.
-3. Every pipe's pressure drop and heat loss follow from its coefficients, and every plant holds the
-   temperature and pressures that I gave it.
+3. Every pipe's pressure drop and heat loss follow from its coefficients, and every plant that sends
+   water holds the temperature and pressures that I gave it. No plant runs backward, none is idle
+   where its settings would let it send water, and all pressure comes from a plant.
 4. Every building gets its stated heat, from water that's warmer than it returns and that has the
    pressure to get through it.
 5. Redrawing a pipe backward changes only its flow's sign.
 6. A network that's disconnected, can't meet demand or won't converge gets a diagnosis, and never
    anything that looks like a solution.
-7. A network that works isn't refused just because it's looped, lightly loaded or partly stagnant.
+7. A network that works isn't refused just because it's looped, lightly loaded or partly stagnant,
+   or because it has dead ends or an overpowered plant.
 
 ## Other rules
 - A building with `heat=0` draws nothing, and needs neither pressure nor warm water.

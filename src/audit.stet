@@ -71,6 +71,17 @@ fn pipe_is_right(
     and is_same_heat(network, state.heat_loss, capacity * (inlet.temperature - cooled), flow)
 }
 
+fn holds_pressures(plant: Plant, junctions: [JunctionState]) -> Bool {
+  claim result == laws.holds_settings(plant, junctions)
+
+  outlet = junctions[plant.supply_junction]
+  inlet = junctions[plant.return_junction]
+  match plant.pressures {
+    :held(at_supply, at_return) => outlet.pressure == at_supply and inlet.pressure == at_return
+    :lift(lift) => is_same_pressure(outlet.pressure - inlet.pressure, lift)
+  }
+}
+
 fn plant_is_right(
   network: Network,
   plant: Plant,
@@ -81,10 +92,9 @@ fn plant_is_right(
 
   outlet = junctions[plant.supply_junction]
   inlet = junctions[plant.return_junction]
-  holds_pressures = match plant.pressures {
-    :held(at_supply, at_return) => outlet.pressure == at_supply and inlet.pressure == at_return
-    :lift(lift) =>
-      is_same_pressure(outlet.pressure - inlet.pressure, lift) and state.sent == state.received
+  is_idle = state.sent == 0.0 and match plant.pressures {
+    :held(at_supply, at_return) => outlet.pressure > at_supply and inlet.pressure == at_return
+    :lift(lift) => outlet.pressure - inlet.pressure > lift
   }
 
   heat_out = network.heat_capacity * state.sent * (plant.temperature - network.ground_temperature)
@@ -97,7 +107,8 @@ fn plant_is_right(
   }
 
   flow = state.sent + state.received
-  holds_pressures
+  (is_idle or holds_pressures(plant, junctions))
+    and (plant.pressures is :held(_, _) or state.sent == state.received)
     and state.sent >= 0.0
     and state.received >= 0.0
     and is_same_heat(network, state.drained_heat, drained, flow)
@@ -259,5 +270,9 @@ pub fn first_breach(network: Network, solution: Solution) -> Text? {
   }
 
   if not heat_is_accounted_for(network, solution) { return "the total heat" }
+  if not network.plants.any(plant => holds_pressures(plant, solution.junctions)) {
+    return "the plants' pressures"
+  }
+
   none
 }

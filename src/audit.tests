@@ -143,6 +143,71 @@ test "a plant with a lift can't add or drain water" {
   expect first_breach(network, village_answer()) == place
 }
 
+// Adds a plant that sends nothing, with 560 kPa at its supply junction and 200 at its return.
+fn street_with_standby(pressures: Pressures) -> (Network, Solution) {
+  var network = street(), answer = worked_by_hand()
+  network.junctions.push("r1")
+  network.pipes.push(Pipe { ..network.pipes[1], from: 1, to: 4 })
+  network.plants.push(Plant {
+    name: "standby",
+    supply_junction: 3,
+    return_junction: 4,
+    temperature: 80.0,
+    pressures,
+  })
+
+  answer.junctions.push(JunctionState { ..answer.junctions[3], pressure: 200.0 })
+  answer.pipes.push(answer.pipes[1])
+  answer.plants.push(PlantState { sent: 0.0, received: 0.0, heat: 0.0, drained_heat: 0.0 })
+  (network, answer)
+}
+
+test "a plant may stand idle if it's overpowered or just matched" {
+  (network, answer) = street_with_standby(
+    each(Pressures.lift(1.0), :lift(360.0 + 0.9e-6), :held(300.0, 200.0), :held(560.0, 200.0))
+  )
+  expect first_breach(network, answer) is none
+}
+
+test "a plant can't stand idle if it could send water, or let go of its return pressure" {
+  (network, answer) = street_with_standby(
+    each(Pressures.lift(360.0 + 1.1e-6), :held(560.0 + 1e-9, 200.0), :held(300.0, 200.0 + 1e-9))
+  )
+  expect first_breach(network, answer) == "plant standby"
+}
+
+test "an overpowered plant can't send water, and one with a lift can't receive any" {
+  (pressures, state) = each(
+    (
+      Pressures.lift(300.0),
+      PlantState { sent: 1.0, received: 1.0, heat: 280.0, drained_heat: 0.0 },
+    ),
+    (Pressures.lift(300.0), PlantState { sent: 0.0, received: 1.0, heat: 0.0, drained_heat: 0.0 }),
+    (
+      Pressures.held(500.0, 200.0),
+      PlantState { sent: 1.0, received: 0.0, heat: 280.0, drained_heat: 0.0 },
+    ),
+  )
+  (network, right) = street_with_standby(pressures)
+  expect first_breach(network, Solution { ..right, plants: [right.plants[0], state] })
+    == "plant standby"
+}
+
+test "pressure has to come from a plant" {
+  var network = street(), answer = worked_by_hand()
+  network.buildings[0].heat = 0.0
+  answer.junctions = [601.0, 200.0, 601.0, 601.0].map(pressure => JunctionState {
+    pressure,
+    temperature: 10.0,
+    is_stagnant: true,
+  })
+
+  answer.pipes[0] = answer.pipes[1]
+  answer.plants[0] = PlantState { sent: 0.0, received: 0.0, heat: 0.0, drained_heat: 0.0 }
+  answer.buildings[0] = BuildingState { flow: 0.0, heat: 0.0 }
+  expect first_breach(network, answer) == "the plants' pressures"
+}
+
 test "drained water's heat can't be left out, or taken off its plant's" {
   var wrong = village_answer()
   wrong.plants[2].heat = -40.0

@@ -57,7 +57,22 @@ pub spec fn pipe_obeys(
     and state.heat_loss == 0.0
 }
 
+pub spec fn holds_settings(plant: Plant, junctions: [JunctionState]) -> Bool {
+  supply = junctions.get(plant.supply_junction) else return false
+  back = junctions.get(plant.return_junction) else return false
+  match plant.pressures {
+    :held(at_supply, at_return) => supply.pressure == at_supply and back.pressure == at_return
+    :lift(lift) => same_pressure(supply.pressure - back.pressure, lift)
+  }
+}
+
+// Pressure has to come from a plant, so they can't all be idle.
+pub spec fn is_pressurized(network: Network, junctions: [JunctionState]) -> Bool {
+  any plant in network.plants { holds_settings(plant, junctions) }
+}
+
 // Rule 3, for a plant. Its temperature is held by the stream that it sends to its supply junction.
+// An overpowered plant sends nothing, and any other holds its settings.
 pub spec fn plant_obeys(
   network: Network,
   plant: Plant,
@@ -70,10 +85,9 @@ pub spec fn plant_obeys(
 
   supply = junctions[plant.supply_junction]
   back = junctions[plant.return_junction]
-  holds_pressures = match plant.pressures {
-    :held(at_supply, at_return) => supply.pressure == at_supply and back.pressure == at_return
-    :lift(lift) =>
-      same_pressure(supply.pressure - back.pressure, lift) and state.sent == state.received
+  is_overpowered = match plant.pressures {
+    :held(at_supply, at_return) => supply.pressure > at_supply and back.pressure == at_return
+    :lift(lift) => supply.pressure - back.pressure > lift
   }
 
   ground = network.ground_temperature
@@ -86,7 +100,8 @@ pub spec fn plant_obeys(
   }
 
   flow = state.sent + state.received
-  holds_pressures
+  (holds_settings(plant, junctions) or (is_overpowered and state.sent == 0.0))
+    and (plant.pressures is :held(_, _) or state.sent == state.received)
     and state.sent >= 0.0
     and state.received >= 0.0
     and same_heat(network, state.drained_heat, drained, flow)
@@ -232,4 +247,5 @@ pub spec fn is_steady_state(network: Network, solution: Solution) -> Bool {
       junction_obeys(network, state, water_at(i, all, all.size), allowed)
     }
     and heat_adds_up(network, solution)
+    and is_pressurized(network, solution.junctions)
 }

@@ -218,6 +218,22 @@ pub fn solve(network: Network) -> Solution {
     }
   }
 
+  // No plant is said to send water against more pressure than it was given, and none is said to
+  // stand by while the pressure at its outlet falls short.
+  claim if succeeds {
+    every i, plant in network.plants {
+      outlet = result.junctions[plant.supply_junction].pressure
+      inlet = result.junctions[plant.return_junction].pressure
+      is_sending = result.plants[i].sent > 0.0
+      match plant.pressures {
+        :held(at_supply, at_return) =>
+          inlet == at_return and outlet >= at_supply and not (is_sending and outlet > at_supply)
+        :lift(lift) =>
+          (outlet - inlet - lift).abs() <= 1e-6 or (outlet - inlet > lift and not is_sending)
+      }
+    }
+  }
+
   forward = steady_state(orientation.drawn_forward(network))
   proof orientation.laws_hold_as_drawn(network, forward)
   orientation.as_drawn(network, forward)
