@@ -36,7 +36,7 @@ pub data Trial { settled: Settled, mixed: Mixed, intakes: List<Intake> }
 
 pub fn Trial.is_settled(self) -> Bool { @intakes.all(intake => intake.is_settled()) }
 
-type Search { network: read Network, pipes: Hydraulics, limits: List<Limits> }
+type Search { network: read Network, limits: List<Limits> }
 
 fn Search.trial(self, take settled: Settled) -> Trial? {
   mixed = try thermal.mix(@network, settled.flows)
@@ -91,7 +91,7 @@ fn Search.step(self, current: Trial, valves: [Valve]) -> List<F64> {
       draw_changes[valve.building] = growths[i] * flows.buildings[valve.building]
     }
 
-    changes = @pipes.response(@network, current.settled, draw_changes)
+    changes = current.settled.response(@network, draw_changes)
     rises = current.mixed.response(@network, flows, changes)
     List.filled_by(valves.size, i => {
       valve = valves[i]
@@ -110,7 +110,7 @@ fn Search.after(self, current: Trial, valves: [Valve], growths: [F64]) -> Trial?
     draws[valve.building] = min(max(wanted, limits.least), limits.most)
   }
 
-  @trial(try @pipes.resettle(@network, draws, current.settled))
+  @trial(try current.settled.resettle(@network, draws))
 }
 
 // What a step's outcome does to the damping.
@@ -144,11 +144,12 @@ fn judge(current: Trial, next: Trial, valves: [Valve], growths: [F64]) -> Verdic
 // the first settled trial, or else the last one that it reached. Returns none if even the first
 // can't be worked out.
 pub fn search(network: Network, max_steps: Size, openings: [F64] = []) -> Trial? {
-  state = Search { network, pipes: Hydraulics.new(network), limits: draw_limits.limits(network) }
+  state = Search { network, limits: draw_limits.limits(network) }
   var first = state.limits.map(limits => limits.least)
   for i, opening in openings { first[i] = state.limits[i].between(opening) }
 
-  var current = try state.trial(try state.pipes.settle(network, first)), damping = first_damping
+  var current = try state.trial(try Hydraulics.new(network).settle(network, first))
+  var damping = first_damping
   for _ in 0..max_steps {
     if current.is_settled() or damping > hopeless_damping { break }
 

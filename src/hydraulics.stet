@@ -5,7 +5,7 @@
 // corrections, so a flow stays accurate even if its pressure drop is lost in a pressure's rounding.
 import math
 import ./linear_network { Factors, Plan }
-import ./network { Network, Pipe }
+import ./network { Network, Pipe, Plant }
 import ./precise { Precise }
 
 const max_steps = 200
@@ -24,8 +24,9 @@ const stagnant_flow = 1e-11
 const drop_tolerance = 1e-7
 const relative_drop_tolerance = 1e-12
 
-// What's left of the error in the buildings' draws can seem to push an idle plant backward by more
-// than a stagnant flow. This much is ignored, which is half of what the audit allows a junction.
+// What's left of the error in the buildings' draws can seem to push a plant that's just matched
+// backward by more than a stagnant flow. This much is ignored, which is half of what the audit
+// allows a junction.
 const negligible_backflow = 5e-10
 
 // A valve with this resistance is stagnant under any real pressure. A higher one is taken as this,
@@ -36,28 +37,35 @@ const shut_resistance = 1e30
 pub data Flows { pipes: List<F64>, buildings: List<F64>, sent: List<F64>, received: List<F64> }
 
 // A junction's pressure is its offset plus its node's potential. Held junctions all belong to the
-// reference node, and the two junctions of a plant with a lift share a node.
-pub type Hydraulics { nodes: List<Size>, offsets: List<F64>, plan: Plan }
+// reference node, and the two junctions of a plant that holds a lift share a node.
+pub type Hydraulics {
+  idle: Set<Size>,  // the plants whose check valves are shut
+  nodes: List<Size>,
+  offsets: List<F64>,
+  plan: Frozen<Plan>,
+}
 
-pub fn Hydraulics.new(network: Network) -> Hydraulics {
+// The plants that aren't idle have to decide every junction's pressure.
+pub fn Hydraulics.new(network: Network, idle: Set<Size> = Set()) -> Hydraulics {
   count = network.junctions.size
   var offsets = List.filled(count, 0.0), assigned = Map<Size, Size>(), node_count: Size = 1
-  for plant in network.plants {
-    var node: Size = 0
+  for i, plant in network.plants {
     match plant.pressures {
       :held(at_supply, at_return) => {
-        offsets[plant.supply_junction] = at_supply
         offsets[plant.return_junction] = at_return
+        assigned[plant.return_junction] = 0
+        if idle.has(i) { continue }
+        offsets[plant.supply_junction] = at_supply
+        assigned[plant.supply_junction] = 0
       }
       :lift(lift) => {
+        if idle.has(i) { continue }
         offsets[plant.supply_junction] = lift
-        node = node_count
+        assigned[plant.supply_junction] = node_count
+        assigned[plant.return_junction] = node_count
         node_count += 1
       }
     }
-
-    assigned[plant.supply_junction] = node
-    assigned[plant.return_junction] = node
   }
 
   var nodes = List<Size>()
@@ -67,7 +75,7 @@ pub fn Hydraulics.new(network: Network) -> Hydraulics {
   }
 
   links = network.pipes.map(pipe => (nodes[pipe.from], nodes[pipe.to]))
-  Hydraulics { nodes, offsets, plan: Plan.new(node_count, links) }
+  Hydraulics { idle, nodes, offsets, plan: Frozen.of(Plan.new(node_count, links)) }
 }
 
 // Working the pressures out afresh keeps rounding from building up in a plant's lift.
@@ -149,15 +157,15 @@ fn Hydraulics.balance(
 }
 
 // The plants make up the balance at their own junctions.
-fn with_plants(network: Network, take pipes: List<F64>, draws: [F64]) -> Flows {
+fn Hydraulics.with_plants(self, network: Network, take pipes: List<F64>, draws: [F64]) -> Flows {
   surplus = surpluses(network, pipes, draws).map(sum => sum.rounded)
-  sent = network.plants.map(plant => -surplus[plant.supply_junction])
-  received = network.plants.map(plant => {
-    if plant.pressures is :lift(_) {
-      -surplus[plant.supply_junction]
-    } else {
-      surplus[plant.return_junction]
-    }
+  sent = List.filled_by(network.plants.size, i => {
+    if @idle.has(i) { 0.0 } else { -surplus[network.plants[i].supply_junction] }
+  })
+
+  received = List.filled_by(network.plants.size, i => {
+    plant = network.plants[i]
+    if plant.pressures is :lift(_) { sent[i] } else { surplus[plant.return_junction] }
   })
 
   Flows { pipes, buildings: copy draws, sent, received }
@@ -169,12 +177,29 @@ fn with_plants(network: Network, take pipes: List<F64>, draws: [F64]) -> Flows {
 // rounding, which would then keep that pipe's flow from settling.
 pub type Settled {
   pub readonly flows: Flows,
+  hydraulics: Hydraulics,
   potentials: List<Precise>,  // the nodes'
   precise: List<Precise>,     // the junctions' pressures
   linearized: Linearized,
 }
 
 pub fn Settled.pressures(self) -> List<F64> { @precise.map(pressure => pressure.rounded) }
+
+pub fn Settled.idle_plants(self) -> read Set<Size> { @hydraulics.idle }
+
+// Says whether water is pushed into some plant at its supply junction.
+pub fn Settled.has_backflow(self) -> Bool { @flows.sent.any(flow => flow < 0.0) }
+
+// Returns how far the pressure that a plant has to pump against is above its setting.
+pub fn Settled.overpressure(self, plant: Plant) -> F64 {
+  var setting = @precise[plant.return_junction]
+  match plant.pressures {
+    :held(at_supply, _) => setting = Precise { rounded: at_supply }
+    :lift(lift) => setting.add(lift)
+  }
+
+  @precise[plant.supply_junction].above(setting)
+}
 
 fn largest(values: [F64]) -> F64 {
   var size = 0.0
@@ -235,10 +260,10 @@ fn Hydraulics.iterate(
     change = largest(List.filled_by(flows.size, i => flows[i] - before[i]))
     if change <= tolerance and imbalance <= tolerance and drops_match(network, flows, pressures) {
       drop_stagnant(edit flows, scale)
-      var all = with_plants(network, flows, draws)
+      var all = @with_plants(network, flows, draws)
       drop_idle(edit all.sent, scale)
       drop_idle(edit all.received, scale)
-      return Settled { flows: all, potentials, precise: pressures, linearized }
+      return Settled { flows: all, hydraulics: self, potentials, precise: pressures, linearized }
     }
   }
 
@@ -255,17 +280,17 @@ pub fn Hydraulics.settle(self, network: Network, draws: [F64]) -> Settled? {
   )
 }
 
-// Does the same in fewer steps, given the answer for similar draws.
-pub fn Hydraulics.resettle(self, network: Network, draws: [F64], nearby: Settled) -> Settled? {
-  @iterate(network, draws, nearby.flows.pipes, nearby.potentials)
+// Does the same in fewer steps for similar draws, with the same plants idle.
+pub fn Settled.resettle(self, network: Network, draws: [F64]) -> Settled? {
+  @hydraulics.iterate(network, draws, @flows.pipes, @potentials)
 }
 
 // Returns how all the flows change, to first order, when the buildings' draws change.
-pub fn Hydraulics.response(self, network: Network, settled: Settled, draw_changes: [F64]) -> Flows {
+pub fn Settled.response(self, network: Network, draw_changes: [F64]) -> Flows {
   var changes = List.filled(network.pipes.size, 0.0)
   for _ in 0..balancing_passes {
-    _ = @balance(network, settled.linearized, edit changes, draw_changes)
+    _ = @hydraulics.balance(network, @linearized, edit changes, draw_changes)
   }
 
-  with_plants(network, changes, draw_changes)
+  @hydraulics.with_plants(network, changes, draw_changes)
 }

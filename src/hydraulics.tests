@@ -71,10 +71,9 @@ test "plants that both hold their pressures need not" {
 
 test "the response predicts a small change in a draw" {
   network = with_plant("{second_plant} lift=410")
-  hydraulics = Hydraulics.new(network)
   before = settled(network, [6.0])
-  after = hydraulics.resettle(network, [6.001], before) else panic("it didn't converge")
-  response = hydraulics.response(network, before, [0.001])
+  after = before.resettle(network, [6.001]) else panic("it didn't converge")
+  response = before.response(network, [0.001])
   expect are_near(
     List.filled_by(3, i => after.flows.pipes[i] - before.flows.pipes[i]),
     response.pipes,
@@ -123,8 +122,7 @@ test "rounding in a sum of many small flows doesn't start an idle plant" {
 test "a plant keeps its lift after the search has tried an enormous draw" {
   network = with_plant("{second_plant} lift=400.1")
   enormous = settled(network, [each(4e5, 4e9, 4e13, 4e17)])
-  after =
-    Hydraulics.new(network).resettle(network, [6.0], enormous) else panic("it didn't converge")
+  after = enormous.resettle(network, [6.0]) else panic("it didn't converge")
   pressures = after.pressures()
   expect (pressures[3] - pressures[4]).is_near(400.1, 1e-9)
 }
@@ -134,7 +132,7 @@ test "flows and pressures don't depend on the draws that were tried before" {
   draws = network.buildings.map(building => building.heat / 100.0)
   factor = each(1e-3, 1e3, 1e6)
   before = settled(network, draws.map(draw => draw * factor))
-  after = Hydraulics.new(network).resettle(network, draws, before) else panic("it didn't converge")
+  after = before.resettle(network, draws) else panic("it didn't converge")
   direct = settled(network, draws)
   expect are_near(after.pressures(), direct.pressures(), 1e-6)
   expect are_near(after.flows.pipes, direct.flows.pipes)

@@ -3,19 +3,16 @@
 // A cold building's thermostat opens its valve. If that draws in so much cool water that it gets
 // less heat, it keeps on opening, and so leaves the state that it was in.
 import ./draws { Trial }
-import ./hydraulics { Hydraulics }
 import ./network { Network }
 
 // For each building that takes heat, returns how all of their excesses change as its flow grows.
 fn effects(network: Network, trial: Trial) -> List<List<F64>> {
-  pipes = Hydraulics.new(network)
   flows = trial.settled.flows
   drawing = List.filled_by(flows.buildings.size, i => i).filter(i => flows.buildings[i] > 0.0)
   drawing.map(opened => {
     var draw_changes = List.filled(flows.buildings.size, 0.0)
     draw_changes[opened] = flows.buildings[opened]
-    rises =
-      trial.mixed.response(network, flows, pipes.response(network, trial.settled, draw_changes))
+    rises = trial.mixed.response(network, flows, trial.settled.response(network, draw_changes))
     drawing.map(i => {
       own = if i == opened { trial.intakes[i].cooling } else { 0.0 }
       own + rises[network.buildings[i].supply_junction]
