@@ -7,6 +7,7 @@
 // open a valve while its building is cold, by implicit steps in the logarithms of the flows. As the
 // steps prove predictable their damping falls away, and they become Newton's. This is known as
 // pseudo-transient continuation.
+import ./check_valves
 import ./draw_limits { Limits }
 import ./gmres
 import ./hydraulics { Hydraulics, Settled }
@@ -32,13 +33,20 @@ pub data Intake {
 pub fn Intake.is_settled(self) -> Bool { @is_starved or @excess.abs() <= temperature_tolerance }
 
 // The whole network's state for one choice of the buildings' flows.
-pub data Trial { settled: Settled, mixed: Mixed, intakes: List<Intake> }
+pub data Trial {
+  settled: Settled,
+  mixed: Mixed,
+  intakes: List<Intake>,
+  has_met_backflow: Bool,  // whether a plant ran backward here, or in a trial that led here
+}
 
 pub fn Trial.is_settled(self) -> Bool { @intakes.all(intake => intake.is_settled()) }
 
-type Search { network: read Network, limits: List<Limits> }
+type Search { network: read Network, limits: List<Limits>, has_check_valves: Bool }
 
-fn Search.trial(self, take settled: Settled) -> Trial? {
+fn Search.trial(self, take start: Settled, had_backflow: Bool) -> Trial? {
+  settled = if @has_check_valves { try check_valves.adjusted(@network, start) } else { start }
+  has_met_backflow = had_backflow or settled.has_backflow()
   mixed = try thermal.mix(@network, settled.flows)
   intakes = List.filled_by(@network.buildings.size, i => {
     building = @network.buildings[i]
@@ -54,7 +62,7 @@ fn Search.trial(self, take settled: Settled) -> Trial? {
     Intake { cooling, excess, is_starved }
   })
 
-  Trial { settled, mixed, intakes }
+  Trial { settled, mixed, intakes, has_met_backflow }
 }
 
 // A building whose flow a step may change.
@@ -110,7 +118,7 @@ fn Search.after(self, current: Trial, valves: [Valve], growths: [F64]) -> Trial?
     draws[valve.building] = min(max(wanted, limits.least), limits.most)
   }
 
-  @trial(try current.settled.resettle(@network, draws))
+  @trial(try current.settled.resettle(@network, draws), current.has_met_backflow)
 }
 
 // What a step's outcome does to the damping.
@@ -142,14 +150,19 @@ fn judge(current: Trial, next: Trial, valves: [Valve], growths: [F64]) -> Verdic
 
 // Starts from the least flows, or else with each building's valve opened as in `openings`. Returns
 // the first settled trial, or else the last one that it reached. Returns none if even the first
-// can't be worked out.
-pub fn search(network: Network, max_steps: Size, openings: [F64] = []) -> Trial? {
-  state = Search { network, limits: draw_limits.limits(network) }
+// can't be worked out. Without check valves, plants hold their settings even if they run backward.
+pub fn search(
+  network: Network,
+  max_steps: Size,
+  openings: [F64] = [],
+  has_check_valves: Bool = true,
+) -> Trial? {
+  state = Search { network, limits: draw_limits.limits(network), has_check_valves }
   var first = state.limits.map(limits => limits.least)
   for i, opening in openings { first[i] = state.limits[i].between(opening) }
 
-  var current = try state.trial(try Hydraulics.new(network).settle(network, first))
-  var damping = first_damping
+  start = try Hydraulics.new(network).settle(network, first)
+  var current = try state.trial(start, had_backflow: false), damping = first_damping
   for _ in 0..max_steps {
     if current.is_settled() or damping > hopeless_damping { break }
 

@@ -94,11 +94,30 @@ test "a starved building is diagnosed even if another hasn't settled" {
   expect diagnosis_of(lines, max_steps: 6)?.fault == :unmet_demand
 }
 
-test "a plant that's overpowered would run backward" {
-  expect diagnosis_of(east("temperature=90 lift=392")) == Diagnosis {
-    fault: :backward_plant,
-    reasons: ["2 kg/s would be pushed into plant east at its supply junction"],
-  }
+// With its valve open, the weak plant would take so much water that the school had no pressure.
+test "a shortfall is judged with the idle plants shut" {
+  weak = east("temperature=90 lift=8") + """
+    junctions s2
+    building school supply=s2 return=r1 heat=400 return_temperature=40
+    pipe service from=s1 to=s2 heat_loss=0
+    """
+  expect diagnosis_of("{weak} resistance=98") is none
+  expect diagnosis_of("{weak} resistance=99")
+    == unmet("building school needs 2 kg/s, but its supply would then be 4 kPa below its return")
+}
+
+test "a plant would run backward only if water has nowhere else to go, or is drawn from its return" {
+  expect diagnosis_of(east("temperature=90 lift=392")) is none
+  expect diagnosis_of("""
+    junctions s1 r1
+    plant east supply=s1 return=r1 temperature=90 lift=100
+    pipe back from=r0 to=r1 resistance=1 heat_loss=0
+    building school supply=s0 return=s1 heat=400 return_temperature=40
+    """)
+    == Diagnosis {
+      fault: :backward_plant,
+      reasons: ["2 kg/s would be pushed into plant east at its supply junction"],
+    }
 
   expect diagnosis_of(east("temperature=90 supply_pressure=600 return_pressure=209")) == Diagnosis {
     fault: :backward_plant,

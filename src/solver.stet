@@ -100,6 +100,28 @@ fn accepted(network: Network, trial: Trial) -> Solution {
   audited(network, solution_of(network, trial))
 }
 
+fn usable(network: Network, trial: Trial, must_be_stable: Bool) -> Solution? {
+  claim if result is some(found) { laws.is_steady_state(network, found) }
+
+  found = accepted(network, trial) catch _ { return none }
+  if must_be_stable and not stability.is_stable(network, trial) { none } else { found }
+}
+
+fn has_idle_plant(solution: Solution) -> Bool { solution.plants.any(plant => plant.sent == 0.0) }
+
+// Makes a later search from these openings, first without check valves, as `working_state` does.
+fn state_from(network: Network, openings: [F64], must_be_stable: Bool) -> Solution? {
+  claim if result is some(found) { laws.is_steady_state(network, found) }
+
+  open = try draws.search(network, max_later_steps, openings, has_check_valves: false)
+  if usable(network, open, must_be_stable) is some(found) { return found }
+  if not open.has_met_backflow { return none }
+
+  checked = try draws.search(network, max_later_steps, openings, has_check_valves: true)
+  found = try usable(network, checked, must_be_stable)
+  if has_idle_plant(found) { found } else { none }
+}
+
 // Under a light load, one building can end up drawing enough to keep the pipes warm for all, and
 // run out of pressure, though the network works if the others do that job. Starting again with
 // their valves wide open usually finds that state.
@@ -118,8 +140,7 @@ fn rival_state(network: Network, refused: Trial) -> Solution? {
   })
 
   if not openings.has(1.0) { return none }  // The search would only repeat itself.
-  trial = try draws.search(network, max_later_steps, openings)
-  accepted(network, trial) catch _ { return none }
+  state_from(network, openings, must_be_stable: false)
 }
 
 fn is_small(network: Network) -> Bool {
@@ -137,16 +158,20 @@ fn scattered_state(network: Network) -> Solution? {
   var rng = random.new(0)
   for _ in 0..scattered_starts {
     openings = List.filled_by(network.buildings.size, _ => rng.float())
-    trial = draws.search(network, max_later_steps, openings) else continue
-    found = accepted(network, trial) catch _ { continue }
-    if stability.is_stable(network, trial) { return found }
+    if state_from(network, openings, must_be_stable: true) is some(found) { return found }
   }
 
   none
 }
 
-fn first_trial(network: Network) -> Trial {
-  draws.search(network, max_steps) else fail Diagnosis {
+fn later_state(network: Network, refused: Trial) -> Solution? {
+  claim if result is some(found) { laws.is_steady_state(network, found) }
+
+  rival_state(network, refused) else scattered_state(network)
+}
+
+fn first_trial(network: Network, has_check_valves: Bool) -> Trial {
+  draws.search(network, max_steps, [], has_check_valves) else fail Diagnosis {
     fault: :no_convergence,
     reasons: [
       "the pipes' flows didn't settle. Look for a resistance, heat or pressure that's far too large or small",
@@ -154,12 +179,30 @@ fn first_trial(network: Network) -> Trial {
   }
 }
 
-// Returns the first search's state if it works, or else a later one's.
-fn working_state(network: Network, first: Trial) -> Solution {
+fn state_with_check_valves(network: Network) -> Solution {
   claim if succeeds { laws.is_steady_state(network, result) }
 
-  accepted(network, first) catch diagnosis {
-    rival_state(network, first) else scattered_state(network) else fail diagnosis
+  trial = first_trial(network, has_check_valves: true)
+  accepted(network, trial) catch diagnosis { rival_state(network, trial) else fail diagnosis }
+}
+
+// Returns the first search's state if it works, or else a later one's.
+//
+// That search, `open`, ignores the check valves. One that shuts for a few steps can steer a search
+// to another steady state, and a valve that ends up open mustn't change a network's answer. So they
+// come in only if the search fails after meeting backflow, and a state in which they all end up
+// open is the last resort.
+fn working_state(network: Network, open: Trial) -> Solution {
+  claim if succeeds { laws.is_steady_state(network, result) }
+
+  accepted(network, open) catch open_diagnosis {
+    if not open.has_met_backflow { return later_state(network, open) else fail open_diagnosis }
+
+    found = state_with_check_valves(network) catch diagnosis {
+      return later_state(network, open) else fail diagnosis
+    }
+
+    if has_idle_plant(found) { found } else { later_state(network, open) else found }
   }
 }
 
@@ -176,7 +219,7 @@ fn state_without_dead_ends(network: Network, refused: Trial) -> Solution? {
     is_small(live) == is_small(network) and draw_limits.limits(live) == draw_limits.limits(network)
   if has_had_them or not gets_later_searches { return none }
 
-  found = working_state(live, first_trial(live)) catch _ { return none }
+  found = working_state(live, first_trial(live, has_check_valves: false)) catch _ { return none }
   audited(network, trimmed.restore(network, found)) catch _ { return none }
 }
 
@@ -185,9 +228,9 @@ fn steady_state(network: Network) -> Solution {
 
   connectivity.check(network)
   shortfalls.check_temperatures(network)
-  first = first_trial(network)
-  working_state(network, first) catch diagnosis {
-    state_without_dead_ends(network, first) else fail diagnosis
+  open = first_trial(network, has_check_valves: false)
+  working_state(network, open) catch diagnosis {
+    state_without_dead_ends(network, open) else fail diagnosis
   }
 }
 

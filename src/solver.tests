@@ -228,15 +228,19 @@ test "finds the village's answer that was worked out by hand" {
   )
 }
 
-fn expect_as_planned(town: PlannedTown) {
-  answer = solve(town.network)
+fn expect_planned_flows(town: PlannedTown, answer: Solution) {
   expect are_near(answer.pipes.map(pipe => pipe.flow), town.flows, 1e-7)
-  expect answer.pipes.map(pipe => pipe.flow == 0.0) == town.flows.map(flow => flow == 0.0)
   expect are_near(answer.junctions.map(junction => junction.pressure), town.pressures, 1e-6)
-  expect are_near(answer.junctions.map(junction => junction.temperature), town.temperatures, 1e-7)
   expect are_near(answer.buildings.map(building => building.flow), town.draws, 1e-7)
   expect are_near(answer.plants.map(plant => plant.sent), town.sent, 1e-7)
   expect are_near(answer.plants.map(plant => plant.received), town.received, 1e-7)
+}
+
+fn expect_as_planned(town: PlannedTown) {
+  answer = solve(town.network)
+  expect_planned_flows(town, answer)
+  expect answer.pipes.map(pipe => pipe.flow == 0.0) == town.flows.map(flow => flow == 0.0)
+  expect are_near(answer.junctions.map(junction => junction.temperature), town.temperatures, 1e-7)
 }
 
 // The seeds are fixed, since a rare town has a second steady state that's just as right.
@@ -300,10 +304,10 @@ fn street_with_standby(heat_loss: F64, short: F64) -> Network {
     """)
 }
 
-test "a standby plant that just matches the network's pressure is idle, and a weaker one is refused" {
+test "a standby plant that just matches the network's pressure is idle, and so is a weaker one" {
   heat_loss = 0.1 * F64(each(0..40))
   expect solve(street_with_standby(heat_loss, each(0.0, 2e-9))).plants[1].sent.is_near(0.0, 1e-9)
-  expect diagnosis_of(street_with_standby(heat_loss, 1e-7))?.fault == :backward_plant
+  expect solve(street_with_standby(heat_loss, 1e-7)).plants[1].sent == 0.0
 }
 
 test "a lightly loaded town isn't refused because the first steady state found is short of pressure" {
@@ -347,6 +351,7 @@ fn is_connected(network: Network) -> Bool {
 }
 
 test "a small network of any shape is called disconnected just when it is, and always converges" {
+  set_time_limit(120s)
   var outcomes = Set<Text>()
   for seed in 0..3000 {
     network = small_network(seed)
@@ -529,8 +534,9 @@ fn cool_and_hot() -> Network {
     """)
 }
 
-test "a well insulated network isn't refused because its first steady state has a plant backward" {
-  expect solve(cool_and_hot()).buildings[0].flow.is_near(0.8518, 1e-4)
+test "a well insulated network isn't refused because its first steady state overpowers a plant" {
+  answer = solve(cool_and_hot())
+  expect answer.plants[0].sent == 0.0 and answer.buildings[0].flow.is_near(0.2357, 1e-4)
 }
 
 // Hangs a new junction from this one by a pipe, and returns it.
@@ -573,12 +579,13 @@ fn add_dead_ends(edit network: Network, edit rng: random.Rng, count: Size) {
 }
 
 fn is_solved_at_once(network: Network) -> Bool {
-  trial = draws.search(network, max_steps) else return false
+  trial = draws.search(network, max_steps, has_check_valves: false) else return false
   _ = accepted(network, trial) catch _ { return false }
   true
 }
 
 test "a town that only a later search solves is solved with dead ends of any number and shape" {
+  set_time_limit(120s)
   count = each(40, 1100)
   var tried = 0
   for seed in 0..400 {
@@ -598,9 +605,7 @@ test "a few wide stubs don't lead the later searches astray" {
   town = planned_town(seed, 3.0, style: :lukewarm)
   expect solve(town.network) succeeds
 
-  is_solved = seed != 7569  // That town's state is found only thanks to its own few dead ends.
-  expect (diagnosis_of(dead_ends.trim(town.network).network) is none) == is_solved
-  expect (diagnosis_of(with_dead_ends(town, 1e-3, is_ring: false).network) is none) == is_solved
+  expect solve(with_dead_ends(town, 1e-3, is_ring: false).network) succeeds
 }
 
 test "a lightly loaded town isn't refused because two searches both miss the state that works" {
@@ -620,14 +625,35 @@ test "most planned towns are stable, even lukewarm ones" {
 // The hot plant pushes 2 kg/s at 90 °C into s1, which would give the laundry 240 kW. It needs only
 // 160, so it overpowers the cool plant, unless it also draws 1 kg/s of that plant's water at 40 °C.
 // That balances, but a thermostat would leave it, since drawing more gives less heat.
-test "a steady state that thermostats would leave doesn't replace a diagnosis" {
-  network = with_plant("""
-    junctions s1 r1
-    plant cool supply=s1 return=r1 temperature=40 supply_pressure=596 return_pressure=200
-    pipe main from=s0 to=s1 resistance=1 heat_loss=0
-    building laundry supply=s1 return=r0 heat=160 return_temperature=60
-    """)
+const laundry = """
+  junctions s1 r1
+  plant cool supply=s1 return=r1 temperature=40 supply_pressure=596 return_pressure=204
+  pipe main from=s0 to=s1 resistance=1 heat_loss=0
+  building laundry supply=s1 return=r1 heat=160 return_temperature=60
+
+  """
+
+test "a steady state that thermostats would leave doesn't replace one with an idle plant" {
+  expect are_near(solve(with_plant(laundry)).plants.map(plant => plant.sent), [4.0 / 3.0, 0.0])
+}
+
+// The return pipe takes 2 kg/s from r1, which the laundry brings only in the unstable state.
+test "nor does it replace a diagnosis" {
+  network = with_plant(laundry + "pipe back from=r1 to=r0 resistance=1 heat_loss=0")
   expect diagnosis_of(network)?.fault == :backward_plant
+}
+
+test "a check valve that ends up open doesn't steer a town to another steady state" {
+  network = planned_town(each(97, 169, 188), 3.0, style: :lukewarm).network
+  open = accepted(network, first_trial(network, has_check_valves: false))
+  expect are_near(
+    solve(network).buildings.map(building => building.flow),
+    open.buildings.map(building => building.flow),
+  )
+}
+
+test "or away from the only one that's found to work" {
+  expect solve(planned_town(each(4954, 6181, 6458), 3.0, style: :lukewarm).network) succeeds
 }
 
 // Adds a plant of either kind beside a building, with too little pressure to send any water there.
@@ -647,7 +673,6 @@ fn add_standby(edit town: PlannedTown, edit rng: random.Rng) {
   })
 
   town.pressures.extend([high, low])
-  town.temperatures.extend([10.0, 10.0])
   town.flows.extend([0.0, 0.0])
   town.sent.push(0.0)
   town.received.push(0.0)
@@ -661,8 +686,11 @@ test "a town is solved with any standby plants, which change nothing while they'
     working = town.sent.size
     for _ in 0..1 + rng.below(4) { add_standby(edit town, edit rng) }
     expect (seed, diagnosis_of(town.network)) == (seed, none)
-    if solve(town.network).plants[working..].any(plant => plant.sent > 0.0) { continue }
-    expect_as_planned(town)
+    answer = solve(town.network)
+    if answer.plants[working..].any(plant => plant.sent > 0.0) { continue }
+    expect_planned_flows(town, answer)
+    temperatures = answer.junctions.map(junction => junction.temperature)
+    expect are_near(temperatures[..town.temperatures.size], town.temperatures, 1e-7)
     unchanged += 1
   }
 
