@@ -101,6 +101,23 @@ fn junctions(network: Network, solution: Solution) -> Text {
   section(["Junction", "Pressure kPa", "Temperature °C"], 1, rows)
 }
 
+// Points out each plant that's overpowered, by enough to show in the tables.
+fn idle_notes(network: Network, solution: Solution) -> Text {
+  var notes = ""
+  for plant in network.plants {
+    supply = solution.junctions[plant.supply_junction].pressure
+    excess = match plant.pressures {
+      :held(at_supply, _) => supply - at_supply
+      :lift(lift) => supply - solution.junctions[plant.return_junction].pressure - lift
+    }
+
+    if amount(excess) == amount(0.0) { continue }
+    notes.add("Plant {plant.name} stands idle, overpowered by {amount(excess)} kPa.\n")
+  }
+
+  notes
+}
+
 // Points out each plant that doesn't get back what it sends, by enough to show in the tables.
 fn make_up_notes(network: Network, solution: Solution) -> Text {
   var notes = ""
@@ -132,6 +149,7 @@ fn summary(solution: Solution) -> Text {
 
 pub fn tables(network: Network, solution: Solution) -> Text {
   summary(solution)
+    + idle_notes(network, solution)
     + make_up_notes(network, solution)
     + plants(network, solution)
     + buildings(network, solution)

@@ -38,6 +38,17 @@ test "make-up water is pointed out" {
   expect lines.has("works 2.0000 1.0000 400.00 90.00 40.00 520.00")
 }
 
+test "an idle plant is pointed out only if its excess would show" {
+  (lift, line) = each((399.996, ""), (399.994, "Plant east stands idle, overpowered by 0.01 kPa."))
+  lines = lines_for("""
+    junctions s1 r1
+    plant east supply=s1 return=r1 temperature=80 lift={lift}
+    pipe out from=s0 to=s1 resistance=1 heat_loss=0
+    pipe back from=r0 to=r1 resistance=1 heat_loss=0
+    """)
+  expect lines[1] == line
+}
+
 test "every number of the village's answer is in its own row and column" {
   lines = tables(village(), village_answer()).lines().map(line => line.words().list().join(" "))
   expect lines.join("\n") == """
