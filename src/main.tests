@@ -376,3 +376,30 @@ test "but water can't be drawn out of it" with scenarios {
     }
   })
 }
+
+test "a building that takes next to no heat is told to take none" with scenarios {
+  input = """
+    water heat_capacity=4.19
+    ground temperature=8
+    junctions s0 s1 s2 r0 r1 r2
+    plant works supply=s0 return=r0 temperature=90 supply_pressure=600 return_pressure=200
+    pipe out from=s0 to=s1 resistance=2 heat_loss=0.12
+    pipe back from=r1 to=r0 resistance=2 heat_loss=0.12
+    pipe in from=s1 to=s2 resistance=2 heat_loss=0
+    pipe away from=r2 to=r1 resistance=2 heat_loss=0
+    building school supply=s1 return=r1 heat=500 return_temperature=45
+    building shed supply=s2 return=r2 heat=1e-9 return_temperature=45
+    """
+  with_tool(() => {
+    expect run_command("-", input: input) == CommandResult {
+      exit_code: 1,
+      stderr: """
+        heatnet: no solution: the calculation didn't converge
+          building shed takes too little heat to solve for. Give it heat=0
+
+        """,
+    }
+
+    expect run_command("-", input: input.replace("heat=1e-9", "heat=0")).exit_code == 0
+  })
+}
