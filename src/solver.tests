@@ -733,3 +733,42 @@ test "however plants are joined, none pushes water into another, and all pressur
 
   expect solved >= 300
 }
+
+// Adds a building at the end of up to four parallel pipes that lose no heat.
+fn add_shed(edit network: Network, edit rng: random.Rng, take name: Text, heat: F64) {
+  neighbor = copy network.buildings[0]
+  (from, to) = (neighbor.supply_junction, network.junctions.size)
+  network.junctions.push(name)
+  for _ in 0..1 + rng.below(4) {
+    resistance = spread(edit rng, 0.5, 2.0)
+    network.pipes.push(Pipe { name, from, to, resistance, heat_loss: 0.0 })
+  }
+
+  network.buildings.push(Building { ..neighbor, name, supply_junction: to, heat })
+}
+
+test "if tiny buildings get a town refused, the diagnosis names them, and its advice works" {
+  var refused = 0
+  for seed in 0..120 {
+    var town = planned_town(seed, 0.1).network, rng = random.new(seed)
+    for i in 0..1 + rng.below(2) {
+      heat = if rng.chance(0.1) { 5e-324 } else { spread(edit rng, 1e-12, 1e-6) }
+      add_shed(edit town, edit rng, "shed{i}", heat)
+    }
+
+    while diagnosis_of(town) is some(diagnosis) {
+      var followed = List<Text>()
+      for edit building in town.buildings {
+        advice = "building {building.name} takes too little heat to solve for. Give it heat=0"
+        if not (0.0 < building.heat <= 1e-6 and diagnosis.reasons.has(advice)) { continue }
+        building.heat = 0.0
+        followed.push(advice)
+      }
+
+      expect (seed, diagnosis) == (seed, Diagnosis { fault: :no_convergence, reasons: followed })
+      refused += 1
+    }
+  }
+
+  expect refused >= 40
+}
