@@ -49,4 +49,5 @@
 - If a building can't get its heat at any flow, the diagnosis leaves out other buildings' shortages of
   pressure. Otherwise those are listed with the worst first.
 - A building whose flow is small enough to count as stagnant, under 10⁻¹¹ of the total or of 1 kg/s,
-  can get "didn't converge".
+  can get "didn't converge". Each such building is told to take `heat=0`. If there's none, so is one
+  that hasn't settled at up to 100 times that flow, since parallel pipes may share it.

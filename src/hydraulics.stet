@@ -177,6 +177,7 @@ fn Hydraulics.with_plants(self, network: Network, take pipes: List<F64>, draws: 
 // rounding, which would then keep that pipe's flow from settling.
 pub type Settled {
   pub readonly flows: Flows,
+  pub readonly stagnant_limit: F64,  // the most flow that counts as none
   hydraulics: Hydraulics,
   potentials: List<Precise>,  // the nodes'
   precise: List<Precise>,     // the junctions' pressures
@@ -263,7 +264,14 @@ fn Hydraulics.iterate(
       var all = @with_plants(network, flows, draws)
       drop_idle(edit all.sent, scale)
       drop_idle(edit all.received, scale)
-      return Settled { flows: all, hydraulics: self, potentials, precise: pressures, linearized }
+      return Settled {
+        flows: all,
+        stagnant_limit: stagnant_flow * scale,
+        hydraulics: self,
+        potentials,
+        precise: pressures,
+        linearized,
+      }
     }
   }
 

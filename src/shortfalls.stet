@@ -6,6 +6,9 @@ import ./draw_limits
 import ./draws { Trial }
 import ./network { Building, Network }
 
+// A flow of this many times the stagnant limit can still be lost, if parallel pipes share it.
+const trickle_factor = 100.0
+
 fn number(value: F64) -> Text { printf.format_double(value, 'g', 6) }
 
 fn arriving_temperature(network: Network, trial: Trial, building: Building) -> F64 {
@@ -75,6 +78,27 @@ fn backward_plants(network: Network, trial: Trial) -> List<Text> {
   reasons
 }
 
+// Finds the buildings that can't settle because their pipes count as stagnant at the flow that they
+// need. The search stops on either side of that limit, so a building's last flow may be above it.
+fn tiny_buildings(network: Network, trial: Trial) -> List<Text> {
+  stagnant = trial.settled.stagnant_limit
+  trickling = List.filled_by(network.buildings.size, i => i).filter(i => {
+    arriving = trial.mixed.inflows[network.buildings[i].supply_junction]
+    flow = trial.settled.flows.buildings[i]
+    has_underflowed = flow < F64.smallest_normal()
+    not trial.intakes[i].is_settled()
+      and (max(arriving, flow) <= trickle_factor * stagnant or has_underflowed)
+  })
+
+  // One such building holds up the whole search, so a larger one may only be waiting for it.
+  limits = draw_limits.limits(network)
+  tiniest = trickling.filter(i => limits[i].least <= stagnant)
+  blamed = if tiniest.is_empty() { trickling } else { tiniest }
+  blamed.map(i => {
+    "building {network.buildings[i].name} takes too little heat to solve for. Give it heat=0"
+  })
+}
+
 // Names the building that's furthest from its answer.
 fn furthest_building(network: Network, trial: Trial) -> Text {
   worst = trial.intakes.find_max_by(intake => if intake.is_settled() {
@@ -98,6 +122,8 @@ pub fn check_outcome(network: Network, trial: Trial) {
   if not starved.is_empty() { fail Diagnosis { fault: :unmet_demand, reasons: starved } }
 
   if not trial.is_settled() {
+    tiny = tiny_buildings(network, trial)
+    if not tiny.is_empty() { fail Diagnosis { fault: :no_convergence, reasons: tiny } }
     fail Diagnosis { fault: :no_convergence, reasons: [furthest_building(network, trial)] }
   }
 

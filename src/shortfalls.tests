@@ -135,3 +135,17 @@ test "a search that runs out of steps names the building that's furthest off" {
     ],
   }
 }
+
+test "only the buildings that are too small to solve for are told so" {
+  diagnosis = diagnosis_of(
+    street(1.0, heat_loss: 1.0) + """
+      junctions s2 s3
+      pipe to_shed from=s1 to=s2 resistance=1 heat_loss=0
+      pipe to_kiosk from=s1 to=s3 resistance=1 heat_loss=0
+      building porch supply=s1 return=r0 heat=1e-9 return_temperature=40
+      building shed supply=s2 return=r0 heat=1e-9 return_temperature=40
+      building kiosk supply=s3 return=r0 heat=1e-7 return_temperature=40
+      """
+  ) else panic("it was solved")
+  expect diagnosis.reasons == ["building shed takes too little heat to solve for. Give it heat=0"]
+}

@@ -748,8 +748,10 @@ fn add_shed(edit network: Network, edit rng: random.Rng, take name: Text, heat: 
 }
 
 test "if tiny buildings get a town refused, the diagnosis names them, and its advice works" {
+  set_time_limit(120s)
+  first = 20 * each(0..6)
   var refused = 0
-  for seed in 0..120 {
+  for seed in first..first + 20 {
     var town = planned_town(seed, 0.1).network, rng = random.new(seed)
     for i in 0..1 + rng.below(2) {
       heat = if rng.chance(0.1) { 5e-324 } else { spread(edit rng, 1e-12, 1e-6) }
@@ -770,5 +772,5 @@ test "if tiny buildings get a town refused, the diagnosis names them, and its ad
     }
   }
 
-  expect refused >= 40
+  expect refused >= 7
 }
