@@ -27,12 +27,14 @@ def city(load):
     return pipes, buildings
 
 
-def solve(pipes, buildings):
+def solve(pipes, buildings, standby=()):
     lines = [f"water heat_capacity={HEAT_CAPACITY}", f"ground temperature={GROUND}"]
     lines += [f"junctions s{i} r{i}" for i in range(WIDTH * WIDTH)]
     for at, temperature in PLANTS.items():
         pressures = "supply_pressure=900 return_pressure=200" if at == 0 else "lift=700"
         lines.append(f"plant {at} supply=s{at} return=r{at} temperature={temperature} {pressures}")
+    for at in standby:
+        lines.append(f"plant {at} supply=s{at} return=r{at} temperature=85 lift=600")
     for i, (start, end, resistance, loss) in enumerate(pipes):
         lines.append(f"pipe {i} from={start} to={end} resistance={resistance} heat_loss={loss}")
     for at, heat, back in buildings:
@@ -78,6 +80,9 @@ for load in (1.0, 0.03):
     pipes, buildings = city(load)
     answer = solve(pipes, buildings)
     check(pipes, buildings, answer)
+
+# The check leaves standby plants out of its balances, so it passes only if they're all idle.
+check(pipes, buildings, solve(pipes, buildings, standby=range(100, WIDTH * WIDTH, 170)))
 
 redrawn = solve([(end, start, *rest) for start, end, *rest in pipes], buildings)
 for state in redrawn["pipes"].values():
