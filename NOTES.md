@@ -1,21 +1,10 @@
 # Notes
 
 ## Open questions about the spec
-- **How hard should it look for a steady state that works?** A network can have several, and the
-  searches can miss one, so rule 7 can still fail. Of 120,000 small towns that were planned to work,
-  268 are refused. All but 2 of those were planned from a state that fails the test of whether
-  thermostats could hold it. `planned_town(8548, 3.0, style: :lukewarm)` is one of the 2. Above 1,000
-  pipes and buildings there are at most two searches, so a miss is likelier. More searches would
-  slow down true diagnoses.
-- **Should it say when another steady state works too?** It doesn't look. Of those towns, 1,820 get
-  an answer other than the stable one that they were planned from, nearly all where pipes can lose
-  most of their water's warmth. Looking would slow down every solution.
-- **What if several plants each set both pressures?** Then nothing makes a plant get back as much
-  water as it sends. The network is solved as stated, and the report says how much make-up water
-  each plant adds or drains. To keep the network closed, give the other plants only a `lift`.
-- **Should water that would freeze or boil be pointed out?** It isn't: 180 °C at a negative pressure
-  is "Solved". The file doesn't say what pressures are measured from.
-- **Are two separate networks in one file "disconnected", if each has a plant?** They're taken to be.
+- **Can a leak through closed valves overpower a plant?** Not if it's under half the mass tolerance.
+  That plant is shown holding its settings with no flow, and isn't said to be idle.
+- **Which of two plants in series holds its lift, if together they're overpowered?** No water moves
+  through them, so either could. One does, and the other is shown with the whole excess.
 
 ## Rules that must always hold
 1. At every junction, as much water leaves as arrives.
@@ -30,7 +19,8 @@
 6. A network that's disconnected, can't meet demand or won't converge gets a diagnosis, and never
    anything that looks like a solution.
 7. A network that works isn't refused just because it's looped, lightly loaded or partly stagnant,
-   or because it has dead ends or an overpowered plant.
+   or because it has dead ends or an overpowered plant. The search can still miss a state that works,
+   as README.md's limits say.
 
 ## Other rules
 - A building with `heat=0` draws nothing, and needs neither pressure nor warm water.

@@ -49,33 +49,63 @@ A pipe's flow, in kg/s, is positive from `from` to `to`. Its pressure drop, and 
 temperatures, go the way that the water does. A stagnant pipe has no flow and loses no heat, and its
 water is at the ground's temperature. So is a junction's, if nothing arrives there.
 
+Every plant has a check valve at its outlet, so it either holds its settings or stands idle. An idle
+plant sends no water and makes no heat, though pipes and buildings still use its junctions.
+- A plant with a `lift` is idle when the rest of the network keeps more than that across its junctions.
+  It receives no water either.
+- A plant that holds both pressures is idle when the rest keeps its supply junction above its
+  `supply_pressure`. It still holds its `return_pressure`, and so may drain water.
+- Pressure has to come from a plant, so even when no water moves, the strongest holds its settings.
+
+The report gives each idle plant's excess over its setting, unless that would show as 0.00:
+
+    Plant east stands idle, overpowered by 11.99 kPa.
+
+In its row, "Lift kPa" is the real difference across its junctions, and "Supply °C" is still its
+setting. In the JSON, its `sent` is 0.
+
 | Diagnosis | When |
 |-|-|
 | The network is disconnected | It's in separate pieces, or no pipes join a junction to a plant that holds its pressures |
-| The network can't meet demand | A building's water would be too cool, or its supply pressure would be below its return's |
-| A plant would run backward | Other plants overpower it. Raise its pressure, or take it out |
+| The network can't meet demand | A building's water would be too cool, or its supply pressure would be below its return's, with the idle plants shut |
+| A plant would run backward | Water would be drawn out of it at its return junction, or has nowhere to go but backward through it |
 | The calculation didn't converge | The search didn't settle, or its answer failed the final check |
 
-A network can have more than one steady state, mostly under a light load or where hot and cool
-plants' water meets. The program reports the first that it finds to work, and doesn't say whether
-there are others. It starts from the buildings' least flows. If that fails, it may try with their
-valves wide open, and then, for a network of up to 1,000 pipes and buildings, from 64 scattered
-starts, which count only if thermostats could hold the state that they reach. Dead ends don't
-count toward the 1,000, and where they changed those starts, it also tries the network without them.
-If all fail, it diagnoses the first. So a network can be refused though it has a state that works.
-NOTES.md says how often.
+A building that takes next to nothing, such as 1e-9 kW, can get "didn't converge", because its flow
+counts as stagnant. The diagnosis then says to give it `heat=0`.
+
+## Limits
+
+- **A network can be refused though it has a state that works.** That happens to 90 of 60,000 small
+  towns that were planned to work, nearly all with lukewarm plants or very light loads. The search
+  starts from the buildings' least flows. If that fails, it may try with their valves wide open, and
+  then, for a network of up to 1,000 pipes and buildings, from 64 scattered starts, which count only
+  if thermostats could hold the state that they reach. Dead ends don't count toward the 1,000, and
+  where they moved those starts, it also tries the network without them. If all fail, it diagnoses
+  the first.
+- **It doesn't look for a second steady state.** A network can have several, mostly under a light load
+  or where hot and cool plants' water meets, and a plant may be idle in only some of them. The program
+  reports the first that it finds to work.
+- **Several plants may hold both pressures,** and then nothing keeps the network closed. It's solved as
+  stated, with the make-up water reported.
+- **Two networks in one file are disconnected,** even if each has its own plant.
+- **Nothing checks for freezing or boiling.** Water at −20 °C, or at 180 °C and no pressure, is "Solved".
 
 The method is Newton's, for the pipes' flows (src/hydraulics.stet) and with damping for the
 buildings' (src/draws.stet). A grid of 25,000 pipes takes a few seconds, and one of 250,000 takes
 about a minute and 300 MB. A very light load takes several times as long, and a second search can
-double that. The scattered starts can hold up a diagnosis by a few seconds.
+double that. So can an idle plant, since each search is first made without check valves
+(src/check_valves.stet), and many idle plants take longer still. The scattered starts can hold up a
+diagnosis by several seconds.
 
 ## How sure it is
 
 src/laws.stet states these laws, sharing no code with the solver or with the audit that checks them:
 - Mass balances at every junction, and water leaves at the flow-weighted temperature of what arrives.
-- Every pipe's pressure drop and heat loss follow the formulas above, every plant holds its settings
-  and runs forward, and the heat that's produced is all accounted for.
+- Every pipe's pressure drop and heat loss follow the formulas above, and the heat that's produced is
+  all accounted for.
+- No plant runs backward. Each holds its settings, or else is overpowered and sends no water, and at
+  least one holds them.
 - Every building gets its heat, from water that's warmer than it returns, with enough pressure. One
   that takes no heat draws no water.
 
@@ -108,11 +138,15 @@ valves, whose leaks are under the mass tolerance.
 - That src/laws.stet has the physics right. The audit is tried on two answers that were worked out by
   hand, with each number spoiled, and with single laws broken by just under and over their tolerances.
 - That a solution is found when there is one. The tests use random looped networks, a grid of 14,000
-  pipes, and towns planned backward from their answers, with lifts, make-up water, bypasses and dead
-  ends. As "The answer" says, this isn't always so.
+  pipes, and towns planned backward from their answers, with lifts, make-up water, bypasses, standby
+  plants and dead ends. As "Limits" says, this isn't always so.
+- That every junction's pressure comes from a plant that holds its settings. The laws only ask that
+  some plant does.
 - The two things that the tolerances leave open, against answers that are known beforehand.
 - That diagnoses are true. "Disconnected" is compared with a plain model on 3,000 small networks, and
-  planned towns are tried with just enough pressure and just too little. The rest have examples.
+  planned towns are tried with just enough pressure and just too little. Whether water has nowhere to go
+  but backward is compared with a plain model too, and the advice for tiny buildings is followed until
+  their towns are solved. The rest have examples.
 - Which flows are rounded to none: those under a hundredth of the mass tolerance, and a plant's
   backward flow of under half of it.
-- Reading the file, printing the tables and the JSON, and that no input crashes the program.
+- Reading the file, printing the report and the JSON, and that no input crashes the program.
