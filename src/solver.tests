@@ -163,7 +163,8 @@ fn diagnosis_of(network: Network) -> Diagnosis? {
 
 test "redrawing pipes changes only their flows' signs, to the last bit" (seed: u32) {
   var rng = random.new(seed)
-  network = random_town(Int(seed), 1 + rng.below(2))
+  var network = random_town(Int(seed), 1 + rng.below(2))
+  if rng.chance(0.1) { network.buildings[0].heat = 1e7 }  // This usually gets it refused.
   is_redrawn = List.filled_by(network.pipes.size, _ => rng.chance(0.5))
   var redrawn = copy network
   for i, pipe in network.pipes {
