@@ -93,10 +93,10 @@ counts as stagnant. The diagnosis then says to give it `heat=0`.
 
 The method is Newton's, for the pipes' flows (src/hydraulics.stet) and with damping for the
 buildings' (src/draws.stet). A grid of 25,000 pipes takes a few seconds, and one of 250,000 takes
-about a minute and 300 MB. A very light load takes several times as long, and a second search can
+about a minute and 400 MB. A very light load takes several times as long, and a second search can
 double that. So can an idle plant, since each search is first made without check valves
-(src/check_valves.stet), and many idle plants take longer still. The scattered starts can hold up a
-diagnosis by several seconds.
+(src/check_valves.stet), and that grid then needs 700 MB. Many idle plants take longer still. The
+scattered starts can hold up a diagnosis by several seconds.
 
 ## How sure it is
 
