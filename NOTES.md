@@ -1,34 +1,46 @@
 # Notes
 
 ## Open questions about the spec
-- **Can a leak through closed valves overpower a plant?** Not if it's under half the mass tolerance.
-  That plant is shown holding its settings with no flow, and isn't said to be idle.
-- **Which of two plants in series holds its lift, if together they're overpowered?** No water moves
-  through them, so either could. One does, and the other is shown with the whole excess.
+- **Does a file with no `min_drop`, `max_heat` or `priority` get the JSON's `state` and
+  `worst_placed`?** No, since it keeps its output. Any one of them brings both, even `min_drop=0`.
+- **What if a plant with a priority is needed for its warmth, and leaves pressure to spare however
+  gently it runs?** Rule 9 allows no such state, so the network gets "didn't converge", which names it.
+- **What if a `max_heat` is too low, and other plants have heat to spare but no way to bring it?**
+  That's "can't meet demand" too, and the reason says what the plant would have to make.
 
 ## Rules that must always hold
 1. At every junction, as much water leaves as arrives.
 2. Water leaves a junction at the flow-weighted temperature of what really arrives, whichever way
    the pipes were drawn, and all the heat that plants put in is accounted for.
-3. Every pipe's pressure drop and heat loss follow from its coefficients, and every plant that sends
-   water holds the temperature and pressures that I gave it. No plant runs backward, none is idle
-   where its settings would let it send water, and all pressure comes from a plant.
-4. Every building gets its stated heat, from water that's warmer than it returns and that has the
-   pressure to get through it.
+3. Every pipe's pressure drop and heat loss follow from its coefficients, and every plant keeps the
+   temperature and any return pressure that I gave it. None runs backward or sends water above its
+   setting, and all pressure comes from a plant. A plant falls below its setting only at its
+   `max_heat`, or if it has a priority and some building takes heat.
+4. Every building gets its stated heat, from water that's warmer than it returns and whose supply
+   is at least its `min_drop` above its return.
 5. Redrawing a pipe backward changes only its flow's sign.
 6. A network that's disconnected, can't meet demand or won't converge gets a diagnosis, and never
    anything that looks like a solution.
 7. A network that works isn't refused just because it's looped, lightly loaded or partly stagnant,
    or because it has dead ends or an overpowered plant. The search can still miss a state that works,
    as README.md's limits say.
+8. No plant makes more than its `max_heat`.
+9. While any building takes heat, a plant with a priority sends water only if those before it are flat
+   out and the worst-placed building has nothing to spare.
 
 ## Other rules
 - A building with `heat=0` draws nothing, and needs neither pressure nor warm water.
-- A building needs no pressure drop of its own: its supply only mustn't be below its return.
 - A building may be fed from the return side, and a pipe may join the two sides, as a bypass.
 - Two plants can't share a junction, and nothing can have both ends at one junction.
 - A plant's water mixes with whatever else arrives at its supply junction.
-- A plant that would run backward by under half the mass tolerance is shown with no flow there.
+- A plant that would run backward by under half the mass tolerance is shown with no flow there. So
+  such a leak through closed valves doesn't overpower it, and it's shown holding its settings.
+- If two plants in series are overpowered together, one holds its lift, and the other is shown with
+  the whole excess.
+- A plant that isn't needed holds its setting, with no flow, if nothing else gives some junction a
+  pressure.
+- The last plant that's called on is said to follow demand even if that takes just its `max_heat`.
+- A priority is written in digits, so `2.0` is a mistake.
 - A plant that gets back hotter water than it sends is shown with negative heat.
 - Make-up water comes in at the ground's temperature, and drained water's heat is counted above it.
 - Water that's colder than the ground gains heat, which is shown as a negative loss.
