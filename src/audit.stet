@@ -130,7 +130,7 @@ fn building_is_right(
   taken = network.heat_capacity * state.flow * (inlet.temperature - building.return_temperature)
   state.flow > 0.0
     and inlet.temperature > building.return_temperature
-    and inlet.pressure - outlet.pressure >= -pressure_tolerance
+    and inlet.pressure - outlet.pressure >= (building.min_drop else 0.0) - pressure_tolerance
     and is_same_heat(network, taken, building.heat, state.flow)
     and is_same_heat(network, state.heat, taken, state.flow)
 }

@@ -292,3 +292,11 @@ test "an answer has one state for each part of the network" {
 
   expect first_breach(village(), wrong) == "the number of parts"
 }
+
+test "a building has to have its min_drop, unless it takes no heat" {
+  share = each(0.9, 1.1)
+  var network = village()
+  network.buildings[0].min_drop = 328.0 + share * 1e-6
+  network.buildings[1].min_drop = 900.0
+  expect first_breach(network, village_answer()) == breach_if_over(share, "building school")
+}

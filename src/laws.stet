@@ -122,9 +122,10 @@ pub spec fn building_obeys(
 
   supply = junctions[building.supply_junction]
   taken = network.heat_capacity * state.flow * (supply.temperature - building.return_temperature)
+  drop = supply.pressure - junctions[building.return_junction].pressure
   state.flow > 0.0
     and supply.temperature > building.return_temperature
-    and supply.pressure - junctions[building.return_junction].pressure >= -1e-6
+    and drop >= (building.min_drop else 0.0) - 1e-6
     and same_heat(network, taken, building.heat, state.flow)
     and same_heat(network, state.heat, taken, state.flow)
 }

@@ -37,6 +37,12 @@ pub data Building {
   return_junction: Junction,
   heat: NonNegative,
   return_temperature: Celsius,
+  min_drop: NonNegative? = none,  // none if the file leaves it out, which asks as much as 0 does
+}
+
+// Returns how much more pressure it has than it needs, given every junction's.
+pub fn Building.spare(self, pressures: [F64]) -> F64 {
+  pressures[@supply_junction] - pressures[@return_junction] - (@min_drop else 0.0)
 }
 
 // No junction belongs to two plants, and nothing has both ends at one junction.

@@ -154,11 +154,18 @@ fn Names.plant(edit self, statement: Statement) -> Plant {
 }
 
 fn Names.building(edit self, statement: Statement) -> Building {
-  (name, settings) = @item(statement, ["supply", "return", "heat", "return_temperature"])
+  (name, settings) =
+    @item(statement, ["supply", "return", "heat", "return_temperature", "min_drop"])
   (supply_junction, return_junction) = @ends(settings, "supply", "return")
   heat = settings.non_negative("heat")
   return_temperature = settings.celsius("return_temperature")
-  Building { name, supply_junction, return_junction, heat, return_temperature }
+  min_drop: NonNegative? = if settings.values.has("min_drop") {
+    settings.non_negative("min_drop")
+  } else {
+    none
+  }
+
+  Building { name, supply_junction, return_junction, heat, return_temperature, min_drop }
 }
 
 // Returns the settings of a line that the file has to have exactly once.

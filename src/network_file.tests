@@ -114,3 +114,11 @@ expect parse("") fails Mistake {
   line: none,
   message: `the line "water heat_capacity=..." is missing`,
 }
+
+test "a building may have a min_drop of 0 or more" {
+  building = "building h supply=a return=b heat=1 return_temperature=40"
+  expect parse("{start}{building} min_drop=70.5").buildings[0].min_drop == 70.5
+  expect parse("{start}{building} min_drop=0").buildings[0].min_drop == 0.0
+  expect mistake_in("{building} min_drop=-1") == "min_drop can't be negative"
+  expect mistake_in("{building} min_drop=") == `min_drop must be a number, but is ""`
+}

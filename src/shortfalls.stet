@@ -46,15 +46,16 @@ fn buildings_short_of_pressure(network: Network, trial: Trial) -> List<Text> {
   pressures = trial.settled.pressures()
   var found = List<(F64, Text)>()
   for i, building in network.buildings {
-    short = pressures[building.return_junction] - pressures[building.supply_junction]
+    short = -building.spare(pressures)
     if building.heat == 0.0 or short <= audit.pressure_tolerance { continue }
     flow = number(trial.settled.flows.buildings[i])
-    found.push(
-      (
-        short,
-        "building {building.name} needs {flow} kg/s, but its supply would then be {number(short)} kPa below its return",
-      )
-    )
+    lack = if (building.min_drop else 0.0) > 0.0 {
+      "would then be {number(short)} kPa short of its min_drop"
+    } else {
+      "its supply would then be {number(short)} kPa below its return"
+    }
+
+    found.push((short, "building {building.name} needs {flow} kg/s, but {lack}"))
   }
 
   found.sorted_by(((short, _)) => -short).map(((_, reason)) => reason)

@@ -149,3 +149,22 @@ test "only the buildings that are too small to solve for are told so" {
   ) else panic("it was solved")
   expect diagnosis.reasons == ["building shed takes too little heat to solve for. Give it heat=0"]
 }
+
+test "buildings that lack pressure are listed with the least to spare first" {
+  diagnosis = diagnosis_of(
+    street(6.5) + """
+      building shop supply=s1 return=r0 heat=400 return_temperature=40 min_drop=0
+      building clinic supply=s1 return=r0 heat=800 return_temperature=40 min_drop=70
+      building hall supply=s0 return=r0 heat=200 return_temperature=40 min_drop=401
+      building inn supply=s0 return=r0 heat=200 return_temperature=40 min_drop=400
+      building empty supply=s1 return=r0 heat=0 return_temperature=40 min_drop=900
+      """
+  ) else panic("it was solved")
+  expect diagnosis.fault == :unmet_demand
+  expect diagnosis.reasons == [
+    "building clinic needs 4 kg/s, but would then be 86 kPa short of its min_drop",
+    "building school needs 2 kg/s, but its supply would then be 16 kPa below its return",
+    "building shop needs 2 kg/s, but its supply would then be 16 kPa below its return",
+    "building hall needs 1 kg/s, but would then be 1 kPa short of its min_drop",
+  ]
+}

@@ -254,6 +254,17 @@ pub fn solve(network: Network) -> Solution {
     }
   }
 
+  // No town is said to be solved while a building that takes heat lacks its min_drop.
+  claim if succeeds {
+    every building in network.buildings {
+      if building.heat > 0.0 and building.min_drop is some(needed) {
+        inlet = result.junctions[building.supply_junction]
+        outlet = result.junctions[building.return_junction]
+        inlet.pressure - outlet.pressure >= needed - 1e-6
+      }
+    }
+  }
+
   // No plant is said to run backward.
   claim if succeeds {
     every i in 0..network.plants.size {
