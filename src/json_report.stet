@@ -2,6 +2,7 @@
 import json { Json }
 import ./network { Network }
 import ./solution { BuildingState, HeatTotals, JunctionState, PipeState, PlantState, Solution }
+import ./standings { WorstPlaced }
 
 // Each part of the network is under its name, in the file's order.
 data Report is Json {
@@ -10,6 +11,7 @@ data Report is Json {
   buildings: Map<Text, BuildingState>,
   pipes: Map<Text, PipeState>,
   junctions: Map<Text, JunctionState>,
+  worst_placed: WorstPlaced??,  // left out for a file with no optional settings
 }
 
 fn by_name<T: Copy + Owned>(names: [Text], states: [T]) -> Map<Text, T> {
@@ -25,6 +27,11 @@ pub fn document(network: Network, solution: Solution) -> Text {
     buildings: by_name(network.buildings.map(building => building.name), solution.buildings),
     pipes: by_name(network.pipes.map(pipe => pipe.name), solution.pipes),
     junctions: by_name(network.junctions, solution.junctions),
+    worst_placed: if network.has_options() {
+      some(standings.worst_placed(network, solution))
+    } else {
+      none
+    },
   }
 
   json.pretty(json.encode(report)) + "\n"

@@ -1,3 +1,4 @@
+import ./helpers { with_plant }
 import ./planned_town { planned_town }
 import ./solver
 
@@ -14,4 +15,16 @@ test "every number reads back to the last digit, under its own part's name" {
   expect printed.plants.values() == solution.plants
   expect printed.buildings.keys() == network.buildings.map(building => building.name)
   expect printed.buildings.values() == solution.buildings
+}
+
+fn document_for(school: Str) -> Text {
+  network = with_plant("building school supply=s0 return=r0 return_temperature=40 {school}")
+  document(network, solver.solve(network)).words().list().join("")
+}
+
+test "the worst placed is given, or null, only if the file has an optional setting" {
+  expect document_for("heat=400 min_drop=70.5")
+    .contains(`"worst_placed":{"building":"school","spare":329.5}`)
+  expect document_for("heat=0 min_drop=0").contains(`"worst_placed":null`)
+  expect not document_for("heat=400").contains("worst_placed")
 }

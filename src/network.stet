@@ -54,3 +54,14 @@ pub data Network {
   plants: List<Plant>,
   buildings: List<Building>,
 }
+
+// Says whether its file gives any of the optional settings.
+pub fn Network.has_options(self) -> Bool {
+  @buildings.any(building => building.min_drop is not none)
+}
+
+// Of the buildings that take heat, returns the one with the least pressure to spare.
+pub fn Network.least_supplied(self, pressures: [F64]) -> read Building? {
+  found = try @buildings.min_by(building => (building.heat == 0.0, building.spare(pressures)))
+  if found.heat > 0.0 { found } else { none }
+}

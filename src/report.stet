@@ -2,6 +2,7 @@
 import unicode { Align }
 import ./network { Network }
 import ./solution { Solution }
+import ./standings
 
 // A number that rounds to zero has no minus sign.
 fn fixed(value: F64, places: Int) -> Text {
@@ -118,6 +119,12 @@ fn idle_notes(network: Network, solution: Solution) -> Text {
   notes
 }
 
+fn worst_placed_note(network: Network, solution: Solution) -> Text {
+  if not network.has_options() { return "" }
+  worst = standings.worst_placed(network, solution) else return ""
+  "Building {worst.building} is worst placed, with {amount(worst.spare)} kPa to spare.\n"
+}
+
 // Points out each plant that doesn't get back what it sends, by enough to show in the tables.
 fn make_up_notes(network: Network, solution: Solution) -> Text {
   var notes = ""
@@ -150,6 +157,7 @@ fn summary(solution: Solution) -> Text {
 pub fn tables(network: Network, solution: Solution) -> Text {
   summary(solution)
     + idle_notes(network, solution)
+    + worst_placed_note(network, solution)
     + make_up_notes(network, solution)
     + plants(network, solution)
     + buildings(network, solution)

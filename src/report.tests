@@ -91,3 +91,11 @@ test "every number of the village's answer is in its own row and column" {
 test "a table with no rows is left out" {
   expect not lines_for("").any(line => line.starts_with("Pipe") or line.starts_with("Building"))
 }
+
+test "the worst placed is named if the file has an optional setting, and a building takes heat" {
+  school = "building school supply=s0 return=r0 return_temperature=40"
+  expect lines_for("{school} heat=400 min_drop=0")[1]
+    == "Building school is worst placed, with 400.00 kPa to spare."
+  expect lines_for("{school} heat=0 min_drop=70")[1] == ""
+  expect lines_for("{school} heat=400")[1] == ""
+}
