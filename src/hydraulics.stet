@@ -36,17 +36,20 @@ const shut_resistance = 1e30
 // Each list is in the network's order. `sent` and `received` are the plants'.
 pub data Flows { pipes: List<F64>, buildings: List<F64>, sent: List<F64>, received: List<F64> }
 
+// The flows of some of the plants, by their positions in the network.
+pub type PlantFlows = Map<Size, F64>
+
 // A junction's pressure is its offset plus its node's potential. Held junctions all belong to the
 // reference node, and the two junctions of a plant that holds a lift share a node.
 pub type Hydraulics {
-  idle: Set<Size>,  // the plants whose check valves are shut
+  fixed: PlantFlows,  // These plants send just this flow, at any pressure. An idle one's is 0.
   nodes: List<Size>,
   offsets: List<F64>,
   plan: Frozen<Plan>,
 }
 
-// The plants that aren't idle have to decide every junction's pressure.
-pub fn Hydraulics.new(network: Network, idle: Set<Size> = Set()) -> Hydraulics {
+// The plants whose flows aren't fixed have to decide every junction's pressure.
+pub fn Hydraulics.new(network: Network, fixed: PlantFlows = Map()) -> Hydraulics {
   count = network.junctions.size
   var offsets = List.filled(count, 0.0), assigned = Map<Size, Size>(), node_count: Size = 1
   for i, plant in network.plants {
@@ -54,12 +57,12 @@ pub fn Hydraulics.new(network: Network, idle: Set<Size> = Set()) -> Hydraulics {
       :held(at_supply, at_return) => {
         offsets[plant.return_junction] = at_return
         assigned[plant.return_junction] = 0
-        if idle.has(i) { continue }
+        if fixed.has(i) { continue }
         offsets[plant.supply_junction] = at_supply
         assigned[plant.supply_junction] = 0
       }
       :lift(lift) => {
-        if idle.has(i) { continue }
+        if fixed.has(i) { continue }
         offsets[plant.supply_junction] = lift
         assigned[plant.supply_junction] = node_count
         assigned[plant.return_junction] = node_count
@@ -75,7 +78,7 @@ pub fn Hydraulics.new(network: Network, idle: Set<Size> = Set()) -> Hydraulics {
   }
 
   links = network.pipes.map(pipe => (nodes[pipe.from], nodes[pipe.to]))
-  Hydraulics { idle, nodes, offsets, plan: Frozen.of(Plan.new(node_count, links)) }
+  Hydraulics { fixed, nodes, offsets, plan: Frozen.of(Plan.new(node_count, links)) }
 }
 
 // Working the pressures out afresh keeps rounding from building up in a plant's lift.
@@ -131,10 +134,21 @@ fn surpluses(network: Network, pipe_flows: [F64], draws: [F64]) -> List<Precise>
   surplus
 }
 
-fn Hydraulics.node_surpluses(self, network: Network, pipe_flows: [F64], draws: [F64]) -> List<F64> {
+fn Hydraulics.node_surpluses(
+  self,
+  network: Network,
+  pipe_flows: [F64],
+  draws: [F64],
+  fixed: PlantFlows,
+) -> List<F64> {
   var totals = List.filled(@plan.node_count(), Precise {})
   for junction, surplus in surpluses(network, pipe_flows, draws) {
     totals[@nodes[junction]].add_precise(surplus)
+  }
+
+  for i, flow in fixed {
+    totals[@nodes[network.plants[i].supply_junction]].add(flow)
+    totals[@nodes[network.plants[i].return_junction]].add(-flow)
   }
 
   totals.map(total => total.rounded)
@@ -147,8 +161,9 @@ fn Hydraulics.balance(
   linearized: Linearized,
   edit flows: [F64],
   draws: [F64],
+  fixed: PlantFlows,
 ) -> List<Precise> {
-  rises = @plan.potentials(linearized.factors, @node_surpluses(network, flows, draws))
+  rises = @plan.potentials(linearized.factors, @node_surpluses(network, flows, draws, fixed))
   for i, pipe in network.pipes {
     flows[i] += linearized.conductances[i] * rises[@nodes[pipe.from]].above(rises[@nodes[pipe.to]])
   }
@@ -157,10 +172,10 @@ fn Hydraulics.balance(
 }
 
 // The plants make up the balance at their own junctions.
-fn Hydraulics.with_plants(self, network: Network, take pipes: List<F64>, draws: [F64]) -> Flows {
+fn with_plants(network: Network, take pipes: List<F64>, draws: [F64], fixed: PlantFlows) -> Flows {
   surplus = surpluses(network, pipes, draws).map(sum => sum.rounded)
   sent = List.filled_by(network.plants.size, i => {
-    if @idle.has(i) { 0.0 } else { -surplus[network.plants[i].supply_junction] }
+    fixed.get(i) else -surplus[network.plants[i].supply_junction]
   })
 
   received = List.filled_by(network.plants.size, i => {
@@ -186,7 +201,7 @@ pub type Settled {
 
 pub fn Settled.pressures(self) -> List<F64> { @precise.map(pressure => pressure.rounded) }
 
-pub fn Settled.idle_plants(self) -> read Set<Size> { @hydraulics.idle }
+pub fn Settled.fixed_flows(self) -> read PlantFlows { @hydraulics.fixed }
 
 // Says whether water is pushed into some plant at its supply junction.
 pub fn Settled.has_backflow(self) -> Bool { @flows.sent.any(flow => flow < 0.0) }
@@ -231,7 +246,7 @@ fn drops_match(network: Network, flows: [F64], pressures: [Precise]) -> Bool {
 
 // Takes Newton steps from a guess. Returns none if they don't converge.
 fn Hydraulics.iterate(
-  self,
+  take self,
   network: Network,
   draws: [F64],
   take guessed_flows: List<F64>,
@@ -243,7 +258,7 @@ fn Hydraulics.iterate(
     if not scale.is_finite() { return none }
     tolerance = flow_tolerance * scale
     linearized = @linearize(network, flows, scale)
-    imbalance = largest(@node_surpluses(network, flows, draws)[1..])
+    imbalance = largest(@node_surpluses(network, flows, draws, @fixed)[1..])
 
     // Match each pipe's flow to its pressure drop, and then move the pressures to restore balance.
     before = copy flows
@@ -253,7 +268,7 @@ fn Hydraulics.iterate(
     }
 
     for _ in 0..balancing_passes {
-      rises = @balance(network, linearized, edit flows, draws)
+      rises = @balance(network, linearized, edit flows, draws, @fixed)
       for node, rise in rises { potentials[node].add_precise(rise) }
     }
 
@@ -261,7 +276,7 @@ fn Hydraulics.iterate(
     change = largest(List.filled_by(flows.size, i => flows[i] - before[i]))
     if change <= tolerance and imbalance <= tolerance and drops_match(network, flows, pressures) {
       drop_stagnant(edit flows, scale)
-      var all = @with_plants(network, flows, draws)
+      var all = with_plants(network, flows, draws, @fixed)
       drop_idle(edit all.sent, scale)
       drop_idle(edit all.received, scale)
       return Settled {
@@ -288,17 +303,34 @@ pub fn Hydraulics.settle(self, network: Network, draws: [F64]) -> Settled? {
   )
 }
 
-// Does the same in fewer steps for similar draws, with the same plants idle.
-pub fn Settled.resettle(self, network: Network, draws: [F64]) -> Settled? {
-  @hydraulics.iterate(network, draws, @flows.pipes, @potentials)
+// Does the same in fewer steps for similar draws. The same plants' flows stay fixed, and `moved`
+// has the new flows of any that change.
+pub fn Settled.resettle(
+  self,
+  network: Network,
+  draws: [F64],
+  moved: PlantFlows = Map(),
+) -> Settled? {
+  var next = copy @hydraulics
+  for plant, flow in moved { next.fixed[plant] = flow }
+  next.iterate(network, draws, @flows.pipes, @potentials)
 }
 
-// Returns how all the flows change, to first order, when the buildings' draws change.
-pub fn Settled.response(self, network: Network, draw_changes: [F64]) -> Flows {
+// Returns how all the flows change, to first order, when the buildings' draws change, and with them
+// any of the plants' fixed flows.
+pub fn Settled.response(
+  self,
+  network: Network,
+  draw_changes: [F64],
+  sent_changes: PlantFlows = Map(),
+) -> Flows {
+  var fixed_changes = PlantFlows()
+  for plant, _ in @hydraulics.fixed { fixed_changes[plant] = sent_changes.get(plant) else 0.0 }
+
   var changes = List.filled(network.pipes.size, 0.0)
   for _ in 0..balancing_passes {
-    _ = @hydraulics.balance(network, @linearized, edit changes, draw_changes)
+    _ = @hydraulics.balance(network, @linearized, edit changes, draw_changes, fixed_changes)
   }
 
-  @hydraulics.with_plants(network, changes, draw_changes)
+  with_plants(network, changes, draw_changes, fixed_changes)
 }

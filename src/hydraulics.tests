@@ -137,3 +137,23 @@ test "flows and pressures don't depend on the draws that were tried before" {
   expect are_near(after.pressures(), direct.pressures(), 1e-6)
   expect are_near(after.flows.pipes, direct.flows.pipes)
 }
+
+test "a plant whose flow is fixed has whatever lift that takes, and keeps any return pressure" {
+  (pressures, received, at_return) =
+    each(("lift=900", 2.0, 196.0), ("supply_pressure=900 return_pressure=199", 1.0, 199.0))
+  network = with_plant("{second_plant} {pressures}")
+  answer = Hydraulics.new(network, Map.of_pairs([(1, 2.0)])).settle(network, [6.0])
+    else panic("it didn't converge")
+  expect are_near(answer.flows.sent, [4.0, 2.0])
+    and answer.flows.received[1].is_near(received, 1e-9)
+  expect are_near(answer.pressures(), [600.0, 200.0, 584.0, 596.0, at_return])
+
+  after =
+    answer.resettle(network, [6.0], Map.of_pairs([(1, 2.001)])) else panic("it didn't converge")
+  response = answer.response(network, [0.0], Map.of_pairs([(1, 0.001)]))
+  expect are_near(response.sent, [-0.001, 0.001])
+  expect are_near(
+    List.filled_by(3, i => after.flows.pipes[i] - answer.flows.pipes[i]),
+    response.pipes,
+  )
+}
