@@ -82,6 +82,32 @@ fn holds_pressures(plant: Plant, junctions: [JunctionState]) -> Bool {
   }
 }
 
+fn is_above_setting(plant: Plant, junctions: [JunctionState]) -> Bool {
+  outlet = junctions[plant.supply_junction]
+  inlet = junctions[plant.return_junction]
+  match plant.pressures {
+    :held(at_supply, _) => outlet.pressure > at_supply
+    :lift(lift) => outlet.pressure - inlet.pressure > lift
+  }
+}
+
+fn makes_its_most(network: Network, plant: Plant, state: PlantState) -> Bool {
+  plant.max_heat is some(most) and is_same_heat(network, state.heat, most, max(state.sent, 1.0))
+}
+
+fn runs_flat_out(
+  network: Network,
+  plant: Plant,
+  state: PlantState,
+  junctions: [JunctionState],
+) -> Bool {
+  claim result == laws.is_flat_out(network, plant, state, junctions)
+
+  holds_pressures(plant, junctions)
+    or is_above_setting(plant, junctions)
+    or makes_its_most(network, plant, state)
+}
+
 fn plant_is_right(
   network: Network,
   plant: Plant,
@@ -90,13 +116,11 @@ fn plant_is_right(
 ) -> Bool {
   claim result == laws.plant_obeys(network, plant, state, junctions)
 
-  outlet = junctions[plant.supply_junction]
-  inlet = junctions[plant.return_junction]
-  is_idle = state.sent == 0.0 and match plant.pressures {
-    :held(at_supply, at_return) => outlet.pressure > at_supply and inlet.pressure == at_return
-    :lift(lift) => outlet.pressure - inlet.pressure > lift
-  }
+  is_overpowered = is_above_setting(plant, junctions) and not holds_pressures(plant, junctions)
+  is_overloaded =
+    plant.max_heat is some(most) and state.heat > most and not makes_its_most(network, plant, state)
 
+  inlet = junctions[plant.return_junction]
   heat_out = network.heat_capacity * state.sent * (plant.temperature - network.ground_temperature)
   heat_in =
     network.heat_capacity * state.received * (inlet.temperature - network.ground_temperature)
@@ -107,12 +131,17 @@ fn plant_is_right(
   }
 
   flow = state.sent + state.received
-  (is_idle or holds_pressures(plant, junctions))
-    and (plant.pressures is :held(_, _) or state.sent == state.received)
+  (state.sent == 0.0 or not is_overpowered)
+    and runs_flat_out(network, plant, state, junctions)
+    and not is_overloaded
     and state.sent >= 0.0
     and state.received >= 0.0
     and is_same_heat(network, state.drained_heat, drained, flow)
     and is_same_heat(network, state.heat, heat_out - heat_in + drained, flow)
+    and match plant.pressures {
+      :held(_, at_return) => inlet.pressure == at_return
+      :lift(_) => state.sent == state.received
+    }
 }
 
 fn building_is_right(
@@ -270,9 +299,11 @@ pub fn first_breach(network: Network, solution: Solution) -> Text? {
   }
 
   if not heat_is_accounted_for(network, solution) { return "the total heat" }
-  if not network.plants.any(plant => holds_pressures(plant, solution.junctions)) {
-    return "the plants' pressures"
+  is_pressurized = any i, plant in network.plants {
+    holds_pressures(plant, solution.junctions) or solution.plants[i].sent > 0.0
   }
+
+  if not is_pressurized { return "the plants' pressures" }
 
   none
 }

@@ -300,3 +300,27 @@ test "a building has to have its min_drop, unless it takes no heat" {
   network.buildings[1].min_drop = 900.0
   expect first_breach(network, village_answer()) == breach_if_over(share, "building school")
 }
+
+test "a plant can't make more than its max_heat" {
+  share = each(-1e6, 0.9, 1.1)
+  var network = village()
+  network.plants[1].max_heat = 240.0 - share * 4.0 * 2.0 * 1e-6
+  expect first_breach(network, village_answer()) == breach_if_over(max(share, 0.0), "plant east")
+}
+
+test "a plant may fall below its setting only if it makes its max_heat" {
+  share = any_share()
+  var network = village()
+  network.plants[0].pressures = :held(700.0, 200.0)
+  network.plants[0].max_heat = 920.0
+  network.plants[1].pressures = :lift(400.0)
+  network.plants[1].max_heat = 240.0 + share * 4.0 * 2.0 * 1e-6
+  expect first_breach(network, village_answer()) == breach_if_over(share, "plant east")
+}
+
+test "a plant at its max_heat can't go above its setting, or let go of its return pressure" {
+  var network = village()
+  network.plants[0].pressures = each(Pressures.held(599.0, 200.0), :held(700.0, 201.0))
+  network.plants[0].max_heat = 920.0
+  expect first_breach(network, village_answer()) == "plant works"
+}

@@ -1,6 +1,7 @@
-// States what a steady state is, for the claims: rules 1 to 4 of NOTES.md, with the tolerances that
-// README.md promises. None of this runs. It deliberately borrows no function or constant from the
-// solver or the audit, so that an edit to either can't change what's claimed of them.
+// States what a steady state is, for the claims: rules 1 to 4 and 8 of NOTES.md, with the
+// tolerances that README.md promises. None of this runs. It deliberately borrows no function or
+// constant from the solver or the audit, so that an edit to either can't change what's claimed of
+// them.
 import math
 import ./network { Building, Network, Pipe, Plant }
 import ./solution { BuildingState, JunctionState, PipeState, PlantState, Solution }
@@ -66,13 +67,40 @@ pub spec fn holds_settings(plant: Plant, junctions: [JunctionState]) -> Bool {
   }
 }
 
-// Pressure has to come from a plant, so they can't all be idle.
-pub spec fn is_pressurized(network: Network, junctions: [JunctionState]) -> Bool {
-  any plant in network.plants { holds_settings(plant, junctions) }
+// The rest of the network keeps more pressure at its outlet than it could give.
+spec fn is_overpowered(plant: Plant, junctions: [JunctionState]) -> Bool {
+  supply = junctions.get(plant.supply_junction) else return false
+  back = junctions.get(plant.return_junction) else return false
+  match plant.pressures {
+    :held(at_supply, _) => supply.pressure > at_supply
+    :lift(lift) => supply.pressure - back.pressure > lift
+  }
 }
 
-// Rule 3, for a plant. Its temperature is held by the stream that it sends to its supply junction.
-// An overpowered plant sends nothing, and any other holds its settings.
+// Pressure has to come from a plant, so they can't all be idle.
+pub spec fn is_pressurized(network: Network, solution: Solution) -> Bool {
+  solution.plants.size == network.plants.size and any i, plant in network.plants {
+    holds_settings(plant, solution.junctions) or solution.plants[i].sent > 0.0
+  }
+}
+
+spec fn is_at_max_heat(network: Network, plant: Plant, state: PlantState) -> Bool {
+  plant.max_heat is some(most) and same_heat(network, state.heat, most, max(state.sent, 1.0))
+}
+
+pub spec fn is_flat_out(
+  network: Network,
+  plant: Plant,
+  state: PlantState,
+  junctions: [JunctionState],
+) -> Bool {
+  holds_settings(plant, junctions)
+    or is_overpowered(plant, junctions)
+    or is_at_max_heat(network, plant, state)
+}
+
+// Rules 3 and 8, for a plant. Its temperature is held by the stream that it sends to its supply
+// junction.
 pub spec fn plant_obeys(
   network: Network,
   plant: Plant,
@@ -83,13 +111,7 @@ pub spec fn plant_obeys(
     return false
   }
 
-  supply = junctions[plant.supply_junction]
   back = junctions[plant.return_junction]
-  is_overpowered = match plant.pressures {
-    :held(at_supply, at_return) => supply.pressure > at_supply and back.pressure == at_return
-    :lift(lift) => supply.pressure - back.pressure > lift
-  }
-
   ground = network.ground_temperature
   heat_sent = network.heat_capacity * state.sent * (plant.temperature - ground)
   heat_received = network.heat_capacity * state.received * (back.temperature - ground)
@@ -100,12 +122,18 @@ pub spec fn plant_obeys(
   }
 
   flow = state.sent + state.received
-  (holds_settings(plant, junctions) or (is_overpowered and state.sent == 0.0))
-    and (plant.pressures is :held(_, _) or state.sent == state.received)
+  (state.sent == 0.0 or holds_settings(plant, junctions) or not is_overpowered(plant, junctions))
+    and is_flat_out(network, plant, state, junctions)
+    and (is_at_max_heat(network, plant, state)
+      or not (plant.max_heat is some(most) and state.heat > most))
     and state.sent >= 0.0
     and state.received >= 0.0
     and same_heat(network, state.drained_heat, drained, flow)
     and same_heat(network, state.heat, heat_sent - heat_received + drained, flow)
+    and match plant.pressures {
+      :held(_, at_return) => back.pressure == at_return
+      :lift(_) => state.sent == state.received
+    }
 }
 
 // Rule 4.
@@ -248,5 +276,5 @@ pub spec fn is_steady_state(network: Network, solution: Solution) -> Bool {
       junction_obeys(network, state, water_at(i, all, all.size), allowed)
     }
     and heat_adds_up(network, solution)
-    and is_pressurized(network, solution.junctions)
+    and is_pressurized(network, solution)
 }

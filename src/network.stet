@@ -28,6 +28,7 @@ pub data Plant {
   return_junction: Junction,
   temperature: Celsius,
   pressures: Pressures,
+  max_heat: Positive? = none,
 }
 
 // A building draws as much water from its supply junction as it takes to get its heat.
@@ -58,6 +59,7 @@ pub data Network {
 // Says whether its file gives any of the optional settings.
 pub fn Network.has_options(self) -> Bool {
   @buildings.any(building => building.min_drop is not none)
+    or @plants.any(plant => plant.max_heat is not none)
 }
 
 // Of the buildings that take heat, returns the one with the least pressure to spare.

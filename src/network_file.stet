@@ -135,7 +135,7 @@ fn Names.pipe(edit self, statement: Statement) -> Pipe {
 
 fn Names.plant(edit self, statement: Statement) -> Plant {
   (name, settings) = @item(statement, [
-    "supply", "return", "temperature", "supply_pressure", "return_pressure", "lift",
+    "supply", "return", "temperature", "supply_pressure", "return_pressure", "lift", "max_heat",
   ])
   (supply_junction, return_junction) = @ends(settings, "supply", "return")
   for junction in [supply_junction, return_junction] {
@@ -150,7 +150,14 @@ fn Names.plant(edit self, statement: Statement) -> Plant {
   }
 
   temperature = settings.celsius("temperature")
-  Plant { name, supply_junction, return_junction, temperature, pressures: settings.pressures() }
+  pressures = settings.pressures()
+  max_heat: Positive? = if settings.values.has("max_heat") {
+    settings.positive("max_heat")
+  } else {
+    none
+  }
+
+  Plant { name, supply_junction, return_junction, temperature, pressures, max_heat }
 }
 
 fn Names.building(edit self, statement: Statement) -> Building {

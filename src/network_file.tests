@@ -122,3 +122,10 @@ test "a building may have a min_drop of 0 or more" {
   expect mistake_in("{building} min_drop=-1") == "min_drop can't be negative"
   expect mistake_in("{building} min_drop=") == `min_drop must be a number, but is ""`
 }
+
+test "a plant may have a max_heat above 0" {
+  plant = "plant x supply=a return=b temperature=90 lift=1"
+  expect parse("{start}{plant} max_heat=1.5e4").plants[0].max_heat == 15000.0
+  expect mistake_in("{plant} max_heat={each(0, -1)}") == "max_heat must be above 0"
+  expect mistake_in("{plant} max_heat=inf") == `max_heat must be a number, but is "inf"`
+}

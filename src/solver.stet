@@ -272,18 +272,30 @@ pub fn solve(network: Network) -> Solution {
     }
   }
 
-  // No plant is said to send water against more pressure than it was given, and none is said to
-  // stand by while the pressure at its outlet falls short.
+  // No plant is said to send water against more pressure than it was given. Unless the file asks
+  // for that, none is said to let the pressure at its outlet fall short.
   claim if succeeds {
     every i, plant in network.plants {
       outlet = result.junctions[plant.supply_junction].pressure
       inlet = result.junctions[plant.return_junction].pressure
       is_sending = result.plants[i].sent > 0.0
+      may_fall = plant.max_heat is not none
       match plant.pressures {
-        :held(at_supply, at_return) =>
-          inlet == at_return and outlet >= at_supply and not (is_sending and outlet > at_supply)
-        :lift(lift) =>
-          (outlet - inlet - lift).abs() <= 1e-6 or (outlet - inlet > lift and not is_sending)
+        :held(at_supply, at_return) => inlet == at_return
+          and (may_fall or outlet >= at_supply)
+          and not (is_sending and outlet > at_supply)
+        :lift(lift) => (outlet - inlet - lift).abs() <= 1e-6
+          or if outlet - inlet > lift { not is_sending } else { may_fall }
+      }
+    }
+  }
+
+  // No plant is said to make more heat than it can, beyond what a millionth of a kelvin is worth.
+  claim if succeeds {
+    every i, plant in network.plants {
+      made = result.plants[i]
+      if plant.max_heat is some(most) and made.heat > most {
+        (made.heat - most).abs() <= network.heat_capacity * max(made.sent, 1.0) * 1e-6
       }
     }
   }
