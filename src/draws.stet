@@ -7,10 +7,13 @@
 // open a valve while its building is cold, by implicit steps in the logarithms of the flows. As the
 // steps prove predictable their damping falls away, and they become Newton's. This is known as
 // pseudo-transient continuation.
+//
+// A plant that's held to its max_heat has its flow found in the same steps.
 import ./check_valves
 import ./draw_limits { Limits }
 import ./gmres
-import ./hydraulics { Hydraulics, Settled }
+import ./heat_caps { Load }
+import ./hydraulics { Hydraulics, PlantFlows, Settled }
 import ./network { Network }
 import ./thermal { Mixed }
 
@@ -37,15 +40,31 @@ pub data Trial {
   settled: Settled,
   mixed: Mixed,
   intakes: List<Intake>,
+  caps: PlantFlows,
+  loads: Map<Size, Load>,  // how each plant with a cap and a max_heat would fare at that cap
   has_met_backflow: Bool,  // whether a plant ran backward here, or in a trial that led here
 }
 
-pub fn Trial.is_settled(self) -> Bool { @intakes.all(intake => intake.is_settled()) }
+// Says whether a plant is below its setting, and sends all that its cap allows.
+pub fn Trial.is_capped(self, plant: Size) -> Bool {
+  @settled.fixed_flows().get(plant) is some(flow) and flow > 0.0
+}
+
+pub fn Trial.is_settled(self) -> Bool {
+  @intakes.all(intake => intake.is_settled())
+    and @loads.all(
+      (plant, load) => not @is_capped(plant) or load.excess.abs() <= temperature_tolerance
+    )
+}
+
+pub fn Trial.overloads(self, network: Network) -> Map<Size, F64> {
+  heat_caps.overloads(network, @settled.flows, @mixed)
+}
 
 type Search { network: read Network, limits: List<Limits>, has_check_valves: Bool }
 
-fn Search.trial(self, take start: Settled, had_backflow: Bool) -> Trial? {
-  settled = if @has_check_valves { try check_valves.adjusted(@network, start) } else { start }
+fn Search.trial(self, take start: Settled, take caps: PlantFlows, had_backflow: Bool) -> Trial? {
+  settled = if @has_check_valves { try check_valves.adjusted(@network, start, caps) } else { start }
   has_met_backflow = had_backflow or settled.has_backflow()
   mixed = try thermal.mix(@network, settled.flows)
   intakes = List.filled_by(@network.buildings.size, i => {
@@ -62,12 +81,41 @@ fn Search.trial(self, take start: Settled, had_backflow: Bool) -> Trial? {
     Intake { cooling, excess, is_starved }
   })
 
-  Trial { settled, mixed, intakes, has_met_backflow }
+  var loads = Map<Size, Load>()
+  for plant, cap in caps {
+    if heat_caps.load(@network, settled.flows, mixed, plant, cap) is some(load) {
+      loads[plant] = load
+    }
+  }
+
+  Trial { settled, mixed, intakes, caps, loads, has_met_backflow }
 }
 
-// A building whose flow a step may change.
+// Caps the flow of each plant that has gone over its max_heat. Returns none if there's no such
+// plant, other than those that are above their caps already, since no other can relieve them.
+fn Search.with_new_caps(self, current: Trial) -> Trial? {
+  var caps = copy current.caps
+  for plant, factor in current.overloads(@network) {
+    sent = current.settled.flows.sent[plant]
+    if not (caps.get(plant) is some(cap) and cap <= sent) { caps[plant] = sent / factor }
+  }
+
+  if caps == current.caps { none } else { @trial(current.settled, caps, current.has_met_backflow) }
+}
+
+type Part = building(Size) | plant(Size)
+
+// It's positive if the part should have less flow.
+fn Trial.excess(self, part: Part) -> F64 {
+  match part {
+    :building(i) => @intakes[i].excess
+    :plant(i) => @loads[i].excess
+  }
+}
+
+// A building or a capped plant, whose flow a step may change.
 type Valve {
-  building: Size,
+  part: Part,
   scale: F64,  // roughly the kelvins of excess that it gains when its flow grows by a factor of e
   drag: F64,   // the same measure of how much the step is held back
 }
@@ -82,7 +130,13 @@ fn Search.valves(self, current: Trial, damping: F64) -> List<Valve> {
 
     // Counting the excess in both keeps a building that's far from its answer from leaping.
     scale = intake.cooling + warming + intake.excess.abs()
-    valves.push(Valve { building: i, scale, drag: damping * scale + intake.excess.abs() })
+    valves.push(Valve { part: :building(i), scale, drag: damping * scale + intake.excess.abs() })
+  }
+
+  for i, load in current.loads {
+    if not current.is_capped(i) { continue }
+    scale = load.allowed + load.excess.abs()
+    valves.push(Valve { part: :plant(i), scale, drag: damping * scale + load.excess.abs() })
   }
 
   valves
@@ -92,33 +146,49 @@ fn Search.valves(self, current: Trial, damping: F64) -> List<Valve> {
 // excess is what the drag holds back.
 fn Search.step(self, current: Trial, valves: [Valve]) -> List<F64> {
   flows = current.settled.flows
-  target = valves.map(valve => -current.intakes[valve.building].excess / valve.scale)
+  target = valves.map(valve => -current.excess(valve.part) / valve.scale)
   gmres.solve(target, linear_tolerance, max_linear_steps, growths => {
-    var draw_changes = List.filled(flows.buildings.size, 0.0)
+    var draw_changes = List.filled(flows.buildings.size, 0.0), sent_changes = PlantFlows()
     for i, valve in valves {
-      draw_changes[valve.building] = growths[i] * flows.buildings[valve.building]
+      match valve.part {
+        :building(at) => draw_changes[at] = growths[i] * flows.buildings[at]
+        :plant(at) => sent_changes[at] = growths[i] * flows.sent[at]
+      }
     }
 
-    changes = current.settled.response(@network, draw_changes)
+    changes = current.settled.response(@network, draw_changes, sent_changes)
     rises = current.mixed.response(@network, flows, changes)
     List.filled_by(valves.size, i => {
       valve = valves[i]
-      own = (current.intakes[valve.building].cooling + valve.drag) * growths[i]
-      (own + rises[@network.buildings[valve.building].supply_junction]) / valve.scale
+      (own, indirect) = match valve.part {
+        :building(at) =>
+          (current.intakes[at].cooling, rises[@network.buildings[at].supply_junction])
+        :plant(at) => (
+          current.loads[at].allowed,
+          heat_caps.extra_warming(@network, flows, current.mixed, at, changes, rises),
+        )
+      }
+
+      ((own + valve.drag) * growths[i] + indirect) / valve.scale
     })
   })
 }
 
 fn Search.after(self, current: Trial, valves: [Valve], growths: [F64]) -> Trial? {
-  var draws = current.settled.flows.buildings
+  var draws = current.settled.flows.buildings, caps = current.caps, moved = PlantFlows()
   for i, valve in valves {
     if growths[i].is_nan() { return none }
-    limits = @limits[valve.building]
-    wanted = draws[valve.building] * growths[i].clamp(-1.0, 1.0).exp()
-    draws[valve.building] = min(max(wanted, limits.least), limits.most)
+    factor = growths[i].clamp(-1.0, 1.0).exp()
+    match valve.part {
+      :building(at) => draws[at] = min(max(draws[at] * factor, @limits[at].least), @limits[at].most)
+      :plant(at) => {
+        caps[at] *= factor
+        moved[at] = caps[at]
+      }
+    }
   }
 
-  @trial(try current.settled.resettle(@network, draws), current.has_met_backflow)
+  @trial(try current.settled.resettle(@network, draws, moved), caps, current.has_met_backflow)
 }
 
 // What a step's outcome does to the damping.
@@ -134,8 +204,8 @@ table Verdict | damping_factor: F64 {
 fn judge(current: Trial, next: Trial, valves: [Valve], growths: [F64]) -> Verdict {
   var before = 0.0, after = 0.0, surprise = 0.0, agreement = 0.0
   for i, valve in valves {
-    old_excess = current.intakes[valve.building].excess / valve.scale
-    new_excess = next.intakes[valve.building].excess / valve.scale
+    old_excess = current.excess(valve.part) / valve.scale
+    new_excess = next.excess(valve.part) / valve.scale
     before += old_excess.powi(2)
     after += new_excess.powi(2)
     surprise += (new_excess + growths[i] * valve.drag / valve.scale).powi(2)
@@ -150,7 +220,8 @@ fn judge(current: Trial, next: Trial, valves: [Valve], growths: [F64]) -> Verdic
 
 // Starts from the least flows, or else with each building's valve opened as in `openings`. Returns
 // the first settled trial, or else the last one that it reached. Returns none if even the first
-// can't be worked out. Without check valves, plants hold their settings even if they run backward.
+// can't be worked out. Without check valves, plants hold their settings even if they run backward
+// or exceed their max_heat.
 pub fn search(
   network: Network,
   max_steps: Size,
@@ -162,8 +233,13 @@ pub fn search(
   for i, opening in openings { first[i] = state.limits[i].between(opening) }
 
   start = try Hydraulics.new(network).settle(network, first)
-  var current = try state.trial(start, had_backflow: false), damping = first_damping
+  var current = try state.trial(start, Map(), had_backflow: false), damping = first_damping
   for _ in 0..max_steps {
+    if has_check_valves and state.with_new_caps(current) is some(capped) {
+      current = capped
+      continue
+    }
+
     if current.is_settled() or damping > hopeless_damping { break }
 
     valves = state.valves(current, damping)

@@ -1,17 +1,21 @@
 // Writes a solution as JSON, with every digit, for other programs to read.
+import format { Flat }
 import json { Json }
 import ./network { Network }
 import ./solution { BuildingState, HeatTotals, JunctionState, PipeState, PlantState, Solution }
-import ./standings { WorstPlaced }
+import ./standings { Standing, WorstPlaced }
 
-// Each part of the network is under its name, in the file's order.
+data PlantEntry { numbers: Flat<PlantState>, state: Standing? }
+
+// Each part of the network is under its name, in the file's order. A file with no optional settings
+// gets neither `worst_placed` nor the plants' `state`.
 data Report is Json {
   heat: HeatTotals,
-  plants: Map<Text, PlantState>,
+  plants: Map<Text, PlantEntry>,
   buildings: Map<Text, BuildingState>,
   pipes: Map<Text, PipeState>,
   junctions: Map<Text, JunctionState>,
-  worst_placed: WorstPlaced??,  // left out for a file with no optional settings
+  worst_placed: WorstPlaced??,
 }
 
 fn by_name<T: Copy + Owned>(names: [Text], states: [T]) -> Map<Text, T> {
@@ -21,17 +25,19 @@ fn by_name<T: Copy + Owned>(names: [Text], states: [T]) -> Map<Text, T> {
 }
 
 pub fn document(network: Network, solution: Solution) -> Text {
+  has_options = network.has_options()
+  plants = List.filled_by(network.plants.size, i => PlantEntry {
+    numbers: Flat(solution.plants[i]),
+    state: if has_options { standings.of_plant(network, solution, i) } else { none },
+  })
+
   report = Report {
     heat: solution.totals(),
-    plants: by_name(network.plants.map(plant => plant.name), solution.plants),
+    plants: by_name(network.plants.map(plant => plant.name), plants),
     buildings: by_name(network.buildings.map(building => building.name), solution.buildings),
     pipes: by_name(network.pipes.map(pipe => pipe.name), solution.pipes),
     junctions: by_name(network.junctions, solution.junctions),
-    worst_placed: if network.has_options() {
-      some(standings.worst_placed(network, solution))
-    } else {
-      none
-    },
+    worst_placed: if has_options { some(standings.worst_placed(network, solution)) } else { none },
   }
 
   json.pretty(json.encode(report)) + "\n"

@@ -12,7 +12,7 @@ test "every number reads back to the last digit, under its own part's name" {
   expect printed.pipes.keys() == network.pipes.map(pipe => pipe.name)
   expect printed.pipes.values() == solution.pipes
   expect printed.plants.keys() == network.plants.map(plant => plant.name)
-  expect printed.plants.values() == solution.plants
+  expect printed.plants.values().map(plant => plant.numbers.value) == solution.plants
   expect printed.buildings.keys() == network.buildings.map(building => building.name)
   expect printed.buildings.values() == solution.buildings
 }
@@ -27,4 +27,10 @@ test "the worst placed is given, or null, only if the file has an optional setti
     .contains(`"worst_placed":{"building":"school","spare":329.5}`)
   expect document_for("heat=0 min_drop=0").contains(`"worst_placed":null`)
   expect not document_for("heat=400").contains("worst_placed")
+}
+
+test "so is each plant's state" {
+  numbers = `"works":{"sent":2,"received":2,"heat":400,"drained_heat":0`
+  expect document_for("heat=400 min_drop=0").contains(numbers + `,"state":"holding"}`)
+  expect document_for("heat=400").contains(numbers + "}")
 }

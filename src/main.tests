@@ -403,3 +403,44 @@ test "a building that takes next to no heat is told to take none" with scenarios
     expect run_command("-", input: input.replace("heat=1e-9", "heat=0")).exit_code == 0
   })
 }
+
+// Adds settings to the line of the plant or building with this name.
+fn with_settings(file: Str, settings: [(Str, Str)]) -> Text {
+  var changed: Text = file
+  for (name, added) in settings { changed = changed.replace(" {name} ", " {name} {added} ") }
+  changed
+}
+
+test "a base plant falls below its setting to keep to its max_heat" with scenarios {
+  input = with_settings(ring(lift: 380, hospital: 1200, school: 300), [("west", "max_heat=900")])
+  expect_report(input, """
+    Solved: 1547.72 kW produced, 1500.00 kW delivered, 47.72 kW lost from pipes.
+    Plant west is at its max_heat.
+    Building hospital is worst placed, with 323.21 kPa to spare.
+
+    Plant  Sent kg/s  Received kg/s  Lift kPa  Supply °C  Return °C  Heat kW
+    west      4.6845         4.6845    387.91      90.00      44.15   900.00
+    east      4.1776         4.1776    380.00      80.00      43.00   647.72
+
+    Building  Flow kg/s  Drop kPa  Supply °C  Return °C  Heat kW
+    hospital     7.0981    323.21      85.35      45.00  1200.00
+    school       1.7640    380.00      80.59      40.00   300.00
+
+    Pipe  From  To  Flow kg/s  Drop kPa  In °C  Out °C  Loss kW
+    s12   s1    s2     4.0217     32.35  90.00   89.42     9.81
+    s23   s2    s3    -3.0764     28.39  80.59   80.03     7.23
+    s31   s3    s1    -0.6628      3.95  90.00   84.30    15.82
+    r12   r1    r2    -4.0217     32.35  45.00   44.74     4.42
+    r23   r2    r3     3.0764     28.39  45.00   44.71     3.69
+    r31   r3    r1     0.6628      3.95  43.00   40.56     6.75
+
+    Junction  Pressure kPa  Temperature °C
+    s1              587.91           90.00
+    s2              555.56           85.35
+    s3              583.95           80.59
+    r1              200.00           44.15
+    r2              232.35           45.00
+    r3              203.95           43.00
+
+    """)
+}

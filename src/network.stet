@@ -56,10 +56,12 @@ pub data Network {
   buildings: List<Building>,
 }
 
+// Says whether any plant may fall below its setting.
+pub fn Network.has_controls(self) -> Bool { @plants.any(plant => plant.max_heat is not none) }
+
 // Says whether its file gives any of the optional settings.
 pub fn Network.has_options(self) -> Bool {
-  @buildings.any(building => building.min_drop is not none)
-    or @plants.any(plant => plant.max_heat is not none)
+  @has_controls() or @buildings.any(building => building.min_drop is not none)
 }
 
 // Of the buildings that take heat, returns the one with the least pressure to spare.

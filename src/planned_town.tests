@@ -236,3 +236,27 @@ pub fn PlannedTown.is_stable(self) -> Bool {
 
   true
 }
+
+pub fn PlannedTown.heat_from(self, plant: Size) -> F64 {
+  reheated = min(@sent[plant], @received[plant])
+  4.0 * (
+    @sent[plant] * (@network.plants[plant].temperature - 10.0)
+      - reheated * (@temperatures[2 * plant + 1] - 10.0)
+  )
+}
+
+pub fn PlannedTown.raise_setting(edit self, index: Size, by: F64) {
+  edit plant = @network.plants[index]
+  plant.pressures = match plant.pressures {
+    :held(at_supply, at_return) => :held(at_supply + by, at_return)
+    :lift(lift) => :lift(lift + by)
+  }
+}
+
+// Gives a plant a higher setting, and a max_heat that holds it to its planned state.
+pub fn PlannedTown.hold_to_plan(edit self, edit rng: Rng, plant: Size) {
+  heat = @heat_from(plant)
+  if heat <= 0.0 { return }
+  @network.plants[plant].max_heat = heat
+  @raise_setting(plant, spread(edit rng, 0.1, 1000.0))
+}

@@ -102,18 +102,18 @@ fn junctions(network: Network, solution: Solution) -> Text {
   section(["Junction", "Pressure kPa", "Temperature °C"], 1, rows)
 }
 
-// Points out each plant that's overpowered, by enough to show in the tables.
-fn idle_notes(network: Network, solution: Solution) -> Text {
+// Points out each plant that doesn't hold its setting.
+fn plant_notes(network: Network, solution: Solution) -> Text {
   var notes = ""
-  for plant in network.plants {
-    supply = solution.junctions[plant.supply_junction].pressure
-    excess = match plant.pressures {
-      :held(at_supply, _) => supply - at_supply
-      :lift(lift) => supply - solution.junctions[plant.return_junction].pressure - lift
+  for i, plant in network.plants {
+    note: Text = match standings.of_plant(network, solution, i) {
+      :holding => continue
+      :overpowered =>
+        "stands idle, overpowered by {amount(standings.overpressure(plant, solution))} kPa"
+      :max_heat => "is at its max_heat"
     }
 
-    if amount(excess) == amount(0.0) { continue }
-    notes.add("Plant {plant.name} stands idle, overpowered by {amount(excess)} kPa.\n")
+    notes.add("Plant {plant.name} {note}.\n")
   }
 
   notes
@@ -156,7 +156,7 @@ fn summary(solution: Solution) -> Text {
 
 pub fn tables(network: Network, solution: Solution) -> Text {
   summary(solution)
-    + idle_notes(network, solution)
+    + plant_notes(network, solution)
     + worst_placed_note(network, solution)
     + make_up_notes(network, solution)
     + plants(network, solution)

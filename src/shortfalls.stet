@@ -122,7 +122,7 @@ pub fn check_outcome(network: Network, trial: Trial) {
   starved = starved_buildings(network, trial)
   if not starved.is_empty() { fail Diagnosis { fault: :unmet_demand, reasons: starved } }
 
-  if not trial.is_settled() {
+  if not trial.intakes.all(intake => intake.is_settled()) {
     tiny = tiny_buildings(network, trial)
     if not tiny.is_empty() { fail Diagnosis { fault: :no_convergence, reasons: tiny } }
     fail Diagnosis { fault: :no_convergence, reasons: [furthest_building(network, trial)] }

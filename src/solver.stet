@@ -107,7 +107,14 @@ fn usable(network: Network, trial: Trial, must_be_stable: Bool) -> Solution? {
   if must_be_stable and not stability.is_stable(network, trial) { none } else { found }
 }
 
-fn has_idle_plant(solution: Solution) -> Bool { solution.plants.any(plant => plant.sent == 0.0) }
+// Says whether a search would go differently with the plants' valves, which also cap their flows.
+fn may_need_valves(network: Network, open: Trial) -> Bool {
+  open.has_met_backflow or network.has_controls()
+}
+
+fn may_use_valves(network: Network, solution: Solution) -> Bool {
+  network.has_controls() or solution.plants.any(plant => plant.sent == 0.0)
+}
 
 // Makes a later search from these openings, first without check valves, as `working_state` does.
 fn state_from(network: Network, openings: [F64], must_be_stable: Bool) -> Solution? {
@@ -115,11 +122,11 @@ fn state_from(network: Network, openings: [F64], must_be_stable: Bool) -> Soluti
 
   open = try draws.search(network, max_later_steps, openings, has_check_valves: false)
   if usable(network, open, must_be_stable) is some(found) { return found }
-  if not open.has_met_backflow { return none }
+  if not may_need_valves(network, open) { return none }
 
   checked = try draws.search(network, max_later_steps, openings, has_check_valves: true)
   found = try usable(network, checked, must_be_stable)
-  if has_idle_plant(found) { found } else { none }
+  if may_use_valves(network, found) { found } else { none }
 }
 
 // Under a light load, one building can end up drawing enough to keep the pipes warm for all, and
@@ -196,13 +203,15 @@ fn working_state(network: Network, open: Trial) -> Solution {
   claim if succeeds { laws.is_steady_state(network, result) }
 
   accepted(network, open) catch open_diagnosis {
-    if not open.has_met_backflow { return later_state(network, open) else fail open_diagnosis }
+    if not may_need_valves(network, open) {
+      return later_state(network, open) else fail open_diagnosis
+    }
 
     found = state_with_check_valves(network) catch diagnosis {
       return later_state(network, open) else fail diagnosis
     }
 
-    if has_idle_plant(found) { found } else { later_state(network, open) else found }
+    if may_use_valves(network, found) { found } else { later_state(network, open) else found }
   }
 }
 

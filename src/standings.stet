@@ -1,6 +1,24 @@
 // Reads from a solution how its plants and buildings stand, for the report and the JSON alike.
-import ./network { Network }
+import ./network { Network, Plant }
 import ./solution { Solution }
+
+pub type Standing = holding | overpowered | max_heat
+
+// Returns how far a plant is above its setting.
+pub fn overpressure(plant: Plant, solution: Solution) -> F64 {
+  supply = solution.junctions[plant.supply_junction].pressure
+  match plant.pressures {
+    :held(at_supply, _) => supply - at_supply
+    :lift(lift) => supply - solution.junctions[plant.return_junction].pressure - lift
+  }
+}
+
+// A plant counts as holding its setting unless it's off by enough to show in the tables.
+pub fn of_plant(network: Network, solution: Solution, index: Size) -> Standing {
+  excess = overpressure(network.plants[index], solution)
+  if excess.abs().to_fixed(2) == "0.00" { return :holding }
+  if excess > 0.0 { :overpowered } else { :max_heat }
+}
 
 // Buildings this close count as tied, so that rounding doesn't choose between them.
 const tie = 0.001  // kPa
