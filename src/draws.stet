@@ -57,6 +57,10 @@ pub fn Trial.is_settled(self) -> Bool {
     )
 }
 
+pub fn Trial.heats_every_building(self) -> Bool {
+  @is_settled() and not @intakes.any(intake => intake.is_starved)
+}
+
 pub fn Trial.overloads(self, network: Network) -> Map<Size, F64> {
   heat_caps.overloads(network, @settled.flows, @mixed)
 }

@@ -1,7 +1,8 @@
 // Turns a plant's max_heat into a cap on its flow. Much as a building does, a capped plant needs
 // the flow that carries just its heat, which depends on how warm its water comes back.
+import math
 import ./hydraulics { Flows }
-import ./network { Network }
+import ./network { Network, Plant }
 import ./thermal { Mixed }
 
 // A plant may warm its water this much too far before it's capped, so that the error in the
@@ -60,4 +61,33 @@ pub fn overloads(network: Network, flows: Flows, mixed: Mixed) -> Map<Size, F64>
   }
 
   found
+}
+
+// Says whether the plants make more heat between them than all their max_heat comes to.
+pub fn exceeds_capacity(network: Network, flows: Flows, mixed: Mixed) -> Bool {
+  var total = 0.0
+  for plant, sent in flows.sent {
+    now = load(network, flows, mixed, plant, sent) else continue
+    total += network.heat_capacity * sent * (now.allowed + now.excess)
+  }
+
+  total > capacity(network.plants)
+}
+
+// This is infinite if any of them has no max_heat.
+pub fn capacity(plants: [Plant]) -> F64 {
+  math.sum(plants.map(plant => if plant.max_heat is some(most) {
+    F64(most)
+  } else {
+    F64.infinity()
+  }))
+}
+
+// Says whether these plants are too small for the buildings, however little the pipes lose.
+pub fn are_too_small(network: Network, plants: [Plant]) -> Bool {
+  ground = network.ground_temperature
+  may_gain_heat = plants.any(plant => plant.temperature < ground)
+    or network.buildings.any(building => building.return_temperature < ground)
+  demand = math.sum(network.buildings.map(building => F64(building.heat)))
+  not may_gain_heat and capacity(plants) < (1.0 - 1e-9) * demand  // The margin is for rounding.
 }

@@ -4,7 +4,8 @@ import ./audit
 import ./diagnosis { Diagnosis }
 import ./draw_limits
 import ./draws { Trial }
-import ./network { Building, Network }
+import ./heat_caps
+import ./network { Building, Network, Plant }
 
 // A flow of this many times the stagnant limit can still be lost, if parallel pipes share it.
 const trickle_factor = 100.0
@@ -25,6 +26,45 @@ pub fn check_temperatures(network: Network) {
     })
 
   if not reasons.is_empty() { fail Diagnosis { fault: :unmet_demand, reasons } }
+}
+
+fn too_little_capacity(network: Network) -> Text {
+  "the plants' max_heat, {number(heat_caps.capacity(network.plants))} kW in all, isn't enough"
+}
+
+// Fails if the buildings alone take more heat than the plants can make.
+pub fn check_capacity(network: Network) {
+  if heat_caps.are_too_small(network, network.plants) {
+    fail Diagnosis { fault: :unmet_demand, reasons: [too_little_capacity(network)] }
+  }
+}
+
+// Names the plants that are over their max_heat, unless the others have too little to spare anyway.
+fn overloaded_plants(network: Network, trial: Trial) -> List<Text> {
+  overloads = trial.overloads(network)
+  if not overloads.is_empty()
+      and heat_caps.exceeds_capacity(network, trial.settled.flows, trial.mixed) {
+    return [too_little_capacity(network)]
+  }
+
+  overloads.map((i, factor) => {
+    plant = network.plants[i]
+    most = plant.max_heat else panic("an overloaded plant has a max_heat")
+    "plant {plant.name} would have to make {number((factor - 1.0) * most)} kW more than its max_heat"
+  })
+}
+
+// Holding a hot plant to its max_heat can leave buildings with cool water, and their flows then say
+// nothing of the heat that's needed. So this asks what the plants would make if they were free to.
+pub fn check_free_output(network: Network, refused: Trial, max_steps: Size) {
+  if refused.heats_every_building() or not heat_caps.capacity(network.plants).is_finite() { return }
+
+  plants = network.plants.map(plant => Plant { ..plant, max_heat: none })
+  free = draws.search(Network { ..network, plants }, max_steps) else return
+  if free.heats_every_building()
+      and heat_caps.exceeds_capacity(network, free.settled.flows, free.mixed) {
+    fail Diagnosis { fault: :unmet_demand, reasons: [too_little_capacity(network)] }
+  }
 }
 
 fn starved_buildings(network: Network, trial: Trial) -> List<Text> {
@@ -117,9 +157,20 @@ fn furthest_building(network: Network, trial: Trial) -> Text {
 
 // Fails unless the search ended in a state that's settled, and that a real network could be in.
 pub fn check_outcome(network: Network, trial: Trial) {
+  starved = starved_buildings(network, trial)
+  short = buildings_short_of_pressure(network, trial)
+
+  // With a bypass, every plant can be at its max_heat at once. If that's too little, the pressure
+  // collapses and the buildings draw return water, so their own troubles aren't the cause.
+  is_all_capped = every i in 0..network.plants.size { trial.is_capped(i) }
+  if is_all_capped and not short.is_empty() {
+    var reasons: List<Text> = [too_little_capacity(network)]
+    if starved.is_empty() and trial.is_settled() { reasons.extend(short) }
+    fail Diagnosis { fault: :unmet_demand, reasons }
+  }
+
   // A starved building draws an impossible flow, so the state of the rest means nothing, and may
   // not even have settled.
-  starved = starved_buildings(network, trial)
   if not starved.is_empty() { fail Diagnosis { fault: :unmet_demand, reasons: starved } }
 
   if not trial.intakes.all(intake => intake.is_settled()) {
@@ -128,7 +179,9 @@ pub fn check_outcome(network: Network, trial: Trial) {
     fail Diagnosis { fault: :no_convergence, reasons: [furthest_building(network, trial)] }
   }
 
-  short = buildings_short_of_pressure(network, trial)
+  overloaded = overloaded_plants(network, trial)
+  if not overloaded.is_empty() { fail Diagnosis { fault: :unmet_demand, reasons: overloaded } }
+
   backward = backward_plants(network, trial)
   if not short.is_empty() {
     fail Diagnosis { fault: :unmet_demand, reasons: short + backward }

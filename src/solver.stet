@@ -190,7 +190,11 @@ fn state_with_check_valves(network: Network) -> Solution {
   claim if succeeds { laws.is_steady_state(network, result) }
 
   trial = first_trial(network, has_check_valves: true)
-  accepted(network, trial) catch diagnosis { rival_state(network, trial) else fail diagnosis }
+  accepted(network, trial) catch diagnosis {
+    if rival_state(network, trial) is some(rival) { return rival }
+    shortfalls.check_free_output(network, trial, max_steps)
+    fail diagnosis
+  }
 }
 
 // Returns the first search's state if it works, or else a later one's.
@@ -237,6 +241,7 @@ fn steady_state(network: Network) -> Solution {
 
   connectivity.check(network)
   shortfalls.check_temperatures(network)
+  shortfalls.check_capacity(network)
   open = first_trial(network, has_check_valves: false)
   working_state(network, open) catch diagnosis {
     state_without_dead_ends(network, open) else fail diagnosis

@@ -804,3 +804,57 @@ test "a plant by itself keeps to its max_heat by sending less through a bypass" 
   network.plants[0].max_heat = 160.0
   expect solve(network).junctions[0].pressure.is_near(225.0, 1e-6)
 }
+
+// The school and its main take 480 kW.
+fn lossy_street(max_heat: F64, lines: Str = "") -> Network {
+  var network = with_plant("""
+    junctions s1
+    pipe main from=s0 to=s1 resistance=10 heat_loss={-8.0 * 0.875.ln()}
+    building school supply=s1 return=r0 heat=400 return_temperature=30
+    {lines}
+    """)
+  network.plants[0].max_heat = max_heat
+  network
+}
+
+test "the plants' max_heat has to cover the pipes' losses too, with any bypass or closed valve" {
+  expect solve(lossy_street(480.0)) succeeds
+
+  max_heat = each(1.0, 399.0, 401.0, 470.0, 479.0)
+  bypass = "pipe bypass from=s1 to=r0 resistance={each(1e2, 1e6, 1e12, 1e20, 1e30)} heat_loss=0"
+  diagnosis = diagnosis_of(lossy_street(max_heat, each("", bypass))) else panic("it was solved")
+  expect diagnosis.fault == :unmet_demand
+  expect diagnosis.reasons[0] == "the plants' max_heat, {max_heat} kW in all, isn't enough"
+}
+
+test "a plant that no other can relieve is named" {
+  network = lossy_street(450.0, """
+    junctions s2 r2
+    plant east supply=s2 return=r2 temperature=90 lift=400 {each("", "max_heat=900")}
+    pipe back from=r0 to=r2 resistance=1 heat_loss=0
+    """)
+  expect diagnosis_of(network) == Diagnosis {
+    fault: :unmet_demand,
+    reasons: ["plant works would have to make 30 kW more than its max_heat"],
+  }
+}
+
+test "heat that cold water gains from the ground counts toward the demand" {
+  var network = with_plant("""
+    junctions r1
+    pipe back from=r1 to=r0 resistance=1 heat_loss=100
+    building rink supply=s0 return=r1 heat=360 return_temperature=0
+    """)
+  network.plants[0].max_heat = 330.0
+  expect solve(network).plants[0].heat.is_near(320.0, 1e-6)
+}
+
+test "too little max_heat is the reason even if it leaves a building with a cool plant's water" {
+  network = lossy_street(300.0, """
+    junctions s2 r2
+    plant cool supply=s2 return=r2 temperature=25 lift=100 max_heat=150
+    pipe out from=s2 to=s0 resistance=1 heat_loss=0
+    pipe back from=r0 to=r2 resistance=1 heat_loss=0
+    """)
+  expect diagnosis_of(network)?.reasons == ["the plants' max_heat, 450 kW in all, isn't enough"]
+}
