@@ -132,7 +132,6 @@ fn plant_is_right(
 
   flow = state.sent + state.received
   (state.sent == 0.0 or not is_overpowered)
-    and runs_flat_out(network, plant, state, junctions)
     and not is_overloaded
     and state.sent >= 0.0
     and state.received >= 0.0
@@ -162,6 +161,38 @@ fn building_is_right(
     and inlet.pressure - outlet.pressure >= (building.min_drop else 0.0) - pressure_tolerance
     and is_same_heat(network, taken, building.heat, state.flow)
     and is_same_heat(network, state.heat, taken, state.flow)
+}
+
+fn is_at_min_drop(building: Building, junctions: [JunctionState]) -> Bool {
+  claim result == laws.has_nothing_to_spare(building, junctions)
+
+  drop = junctions[building.supply_junction].pressure - junctions[building.return_junction].pressure
+  building.heat > 0.0 and drop <= (building.min_drop else 0.0) + pressure_tolerance
+}
+
+fn has_turn_come(network: Network, solution: Solution, priority: Int) -> Bool {
+  proved require laws.fits(network, solution)
+
+  claim result == laws.are_flat_out_before(network, solution, priority)
+
+  every i, plant in network.plants {
+    (plant.priority else priority) >= priority
+      or runs_flat_out(network, plant, solution.plants[i], solution.junctions)
+  }
+}
+
+fn is_in_turn(network: Network, plant: Plant, state: PlantState, solution: Solution) -> Bool {
+  proved require laws.fits(network, solution)
+
+  claim result == laws.takes_its_turn(network, plant, state, solution)
+
+  if plant.priority is some(priority) and network.buildings.any(building => building.heat > 0.0) {
+    if state.sent == 0.0 { return true }
+    return has_turn_come(network, solution, priority)
+      and network.buildings.any(building => is_at_min_drop(building, solution.junctions))
+  }
+
+  runs_flat_out(network, plant, state, solution.junctions)
 }
 
 // The water that passes through one junction. `carried` adds up each arrival's flow times its
@@ -275,6 +306,14 @@ pub fn first_breach(network: Network, solution: Solution) -> Text? {
     if not plant_is_right(network, plant, solution.plants[i], solution.junctions) {
       return "plant {plant.name}"
     }
+  }
+
+  for i, plant in network.plants {
+    invariant every k in 0..i {
+      laws.takes_its_turn(network, network.plants[k], solution.plants[k], solution)
+    }
+
+    if not is_in_turn(network, plant, solution.plants[i], solution) { return "plant {plant.name}" }
   }
 
   for i, building in network.buildings {

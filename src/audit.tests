@@ -324,3 +324,46 @@ test "a plant at its max_heat can't go above its setting, or let go of its retur
   network.plants[0].max_heat = 920.0
   expect first_breach(network, village_answer()) == "plant works"
 }
+
+// The east plant is called on last, and follows demand at 336 kPa.
+fn village_on_demand() -> Network {
+  var network = village()
+  network.buildings[0].min_drop = 328.0
+  network.buildings[1].min_drop = 328.0
+  network.plants[2].priority = 3
+  network.plants[1].priority = 10
+  network.plants[1].pressures = :lift(400.0)
+  network
+}
+
+test "a plant with a priority sends water only if a building that takes heat has nothing to spare" {
+  share = each(0.0, 0.9, 1.1)
+  var network = village_on_demand()
+  network.buildings[0].min_drop = 328.0 - share * 1e-6
+  expect first_breach(network, village_answer()) == breach_if_over(share, "plant east")
+}
+
+test "and only once those before it are flat out" {
+  var network = village_on_demand()
+  network.plants[2].priority = 11
+  expect first_breach(network, village_answer()) == "plant north"
+
+  network.plants[1].max_heat = 240.0
+  expect first_breach(network, village_answer()) is none
+}
+
+test "an overpowered plant is flat out, and one that isn't needed isn't" {
+  (lift, priority, is_right) = each((300.0, 1, true), (380.0, 1, false), (380.0, 3, true))
+  (plain, answer) = street_with_standby(:lift(lift))
+  var network = plain
+  network.buildings[0].min_drop = 360.0
+  network.plants[0].priority = 2
+  network.plants[1].priority = priority
+  expect (first_breach(network, answer) is none) == is_right
+}
+
+test "priorities count for nothing if no building takes heat" {
+  var network = village_on_demand()
+  network.buildings[0].heat = 0.0
+  expect first_breach(network, village_answer()) == "plant east"
+}

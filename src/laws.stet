@@ -1,4 +1,4 @@
-// States what a steady state is, for the claims: rules 1 to 4 and 8 of NOTES.md, with the
+// States what a steady state is, for the claims: rules 1 to 4, 8 and 9 of NOTES.md, with the
 // tolerances that README.md promises. None of this runs. It deliberately borrows no function or
 // constant from the solver or the audit, so that an edit to either can't change what's claimed of
 // them.
@@ -123,7 +123,6 @@ pub spec fn plant_obeys(
 
   flow = state.sent + state.received
   (state.sent == 0.0 or holds_settings(plant, junctions) or not is_overpowered(plant, junctions))
-    and is_flat_out(network, plant, state, junctions)
     and (is_at_max_heat(network, plant, state)
       or not (plant.max_heat is some(most) and state.heat > most))
     and state.sent >= 0.0
@@ -156,6 +155,36 @@ pub spec fn building_obeys(
     and drop >= (building.min_drop else 0.0) - 1e-6
     and same_heat(network, taken, building.heat, state.flow)
     and same_heat(network, state.heat, taken, state.flow)
+}
+
+pub spec fn has_nothing_to_spare(building: Building, junctions: [JunctionState]) -> Bool {
+  supply = junctions.get(building.supply_junction) else return false
+  back = junctions.get(building.return_junction) else return false
+  building.heat > 0.0 and supply.pressure - back.pressure <= (building.min_drop else 0.0) + 1e-6
+}
+
+pub spec fn are_flat_out_before(network: Network, solution: Solution, priority: Int) -> Bool {
+  solution.plants.size == network.plants.size and every i, plant in network.plants {
+    if plant.priority is some(earlier) and earlier < priority {
+      is_flat_out(network, plant, solution.plants[i], solution.junctions)
+    }
+  }
+}
+
+// Rule 9, and the end of rule 3.
+pub spec fn takes_its_turn(
+  network: Network,
+  plant: Plant,
+  state: PlantState,
+  solution: Solution,
+) -> Bool {
+  if plant.priority is some(priority) and network.buildings.any(building => building.heat > 0.0) {
+    state.sent == 0.0
+      or (are_flat_out_before(network, solution, priority)
+        and network.buildings.any(building => has_nothing_to_spare(building, solution.junctions)))
+  } else {
+    is_flat_out(network, plant, state, solution.junctions)
+  }
 }
 
 // The second half of rule 2.
@@ -268,6 +297,9 @@ pub spec fn is_steady_state(network: Network, solution: Solution) -> Bool {
     }
     and every i, plant in network.plants {
       plant_obeys(network, plant, solution.plants[i], solution.junctions)
+    }
+    and every i, plant in network.plants {
+      takes_its_turn(network, plant, solution.plants[i], solution)
     }
     and every i, building in network.buildings {
       building_obeys(network, building, solution.buildings[i], solution.junctions)

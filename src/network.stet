@@ -5,6 +5,7 @@ pub type Finite = F64 where it.is_finite()
 pub type Positive = F64 where it.is_finite() and it > 0.0
 pub type NonNegative = F64 where it.is_finite() and it >= 0.0
 pub type Celsius = F64 where it.is_finite() and it >= -273.15
+pub type Priority = Int where it >= 1
 
 // A position in a network's list of junctions.
 pub type Junction = Size
@@ -29,6 +30,7 @@ pub data Plant {
   temperature: Celsius,
   pressures: Pressures,
   max_heat: Positive? = none,
+  priority: Priority? = none,  // With one, its setting is only its ceiling.
 }
 
 // A building draws as much water from its supply junction as it takes to get its heat.
@@ -46,7 +48,7 @@ pub fn Building.spare(self, pressures: [F64]) -> F64 {
   pressures[@supply_junction] - pressures[@return_junction] - (@min_drop else 0.0)
 }
 
-// No junction belongs to two plants, and nothing has both ends at one junction.
+// No junction or priority belongs to two plants, and nothing has both ends at one junction.
 pub data Network {
   heat_capacity: Positive,  // kJ/(kg·K)
   ground_temperature: Celsius,
@@ -57,7 +59,9 @@ pub data Network {
 }
 
 // Says whether any plant may fall below its setting.
-pub fn Network.has_controls(self) -> Bool { @plants.any(plant => plant.max_heat is not none) }
+pub fn Network.has_controls(self) -> Bool {
+  @plants.any(plant => plant.max_heat is not none or plant.priority is not none)
+}
 
 // Says whether its file gives any of the optional settings.
 pub fn Network.has_options(self) -> Bool {

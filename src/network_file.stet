@@ -1,6 +1,7 @@
 // Reads a network's file. README.md describes the format.
 import ./network {
   Building, Celsius, Finite, Junction, Network, NonNegative, Pipe, Plant, Positive, Pressures,
+  Priority,
 }
 
 // `line` is none if the mistake is something that the whole file lacks.
@@ -88,6 +89,7 @@ type Names {
   junctions: Map<Text, Junction> = Map(),
   lines: Map<Text, Int> = Map(),  // The keys look like "pipe main", so each kind has its own names.
   plant_at: Map<Junction, Text> = Map(),
+  plant_with: Map<Priority, Text> = Map(),
 }
 
 fn Names.declare(edit self, statement: Statement, kind: Str, name: Str) {
@@ -133,9 +135,22 @@ fn Names.pipe(edit self, statement: Statement) -> Pipe {
   Pipe { name, from, to, resistance, heat_loss: settings.non_negative("heat_loss") }
 }
 
+fn Names.priority(edit self, settings: Settings, plant: Str) -> Priority? {
+  text = try settings.values.get("priority")
+  bad_value = settings.mistake("priority must be a whole number from 1, but is \"{text}\"")
+  priority = Priority.of(text.to_int() else fail bad_value) else fail bad_value
+  if @plant_with.get(priority) is some(other) {
+    fail settings.mistake("plant {plant} shares priority {priority} with plant {other}")
+  }
+
+  @plant_with[priority] = plant
+  priority
+}
+
 fn Names.plant(edit self, statement: Statement) -> Plant {
   (name, settings) = @item(statement, [
     "supply", "return", "temperature", "supply_pressure", "return_pressure", "lift", "max_heat",
+    "priority",
   ])
   (supply_junction, return_junction) = @ends(settings, "supply", "return")
   for junction in [supply_junction, return_junction] {
@@ -157,7 +172,8 @@ fn Names.plant(edit self, statement: Statement) -> Plant {
     none
   }
 
-  Plant { name, supply_junction, return_junction, temperature, pressures, max_heat }
+  priority = @priority(settings, name)
+  Plant { name, supply_junction, return_junction, temperature, pressures, max_heat, priority }
 }
 
 fn Names.building(edit self, statement: Statement) -> Building {

@@ -129,3 +129,16 @@ test "a plant may have a max_heat above 0" {
   expect mistake_in("{plant} max_heat={each(0, -1)}") == "max_heat must be above 0"
   expect mistake_in("{plant} max_heat=inf") == `max_heat must be a number, but is "inf"`
 }
+
+test "a plant may have a priority, which is a whole number from 1 that no other has" {
+  plant = "plant x supply=a return=b temperature=90 lift=1"
+  expect parse("{start}{plant} priority=10").plants[0].priority == 10
+
+  word = each("0", "-1", "1.5", "first", "", "99999999999999999999")
+  expect mistake_in("{plant} priority={word}")
+    == "priority must be a whole number from 1, but is \"{word}\""
+
+  second = "junctions d\nplant y supply=c return=d temperature=90 lift=1"
+  expect mistake_in("{plant} priority=2\n{second} priority=02")
+    == "plant y shares priority 2 with plant x"
+}

@@ -293,7 +293,7 @@ pub fn solve(network: Network) -> Solution {
       outlet = result.junctions[plant.supply_junction].pressure
       inlet = result.junctions[plant.return_junction].pressure
       is_sending = result.plants[i].sent > 0.0
-      may_fall = plant.max_heat is not none
+      may_fall = plant.max_heat is not none or plant.priority is not none
       match plant.pressures {
         :held(at_supply, at_return) => inlet == at_return
           and (may_fall or outlet >= at_supply)
@@ -310,6 +310,21 @@ pub fn solve(network: Network) -> Solution {
       made = result.plants[i]
       if plant.max_heat is some(most) and made.heat > most {
         (made.heat - most).abs() <= network.heat_capacity * max(made.sent, 1.0) * 1e-6
+      }
+    }
+  }
+
+  // No plant with a priority is said to run for a town in which every building that takes heat has
+  // more pressure than it needs.
+  claim if succeeds and network.buildings.any(building => building.heat > 0.0) {
+    every i, plant in network.plants {
+      if plant.priority is not none and result.plants[i].sent > 0.0 {
+        any building in network.buildings {
+          building.heat > 0.0
+            and result.junctions[building.supply_junction].pressure
+                - result.junctions[building.return_junction].pressure
+              <= (building.min_drop else 0.0) + 1e-6
+        }
       }
     }
   }
