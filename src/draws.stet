@@ -14,7 +14,7 @@ import ./draw_limits { Limits }
 import ./gmres
 import ./heat_caps { Load }
 import ./hydraulics { Hydraulics, PlantFlows, Settled }
-import ./network { Network }
+import ./network { Finite, Network }
 import ./thermal { Mixed }
 
 const temperature_tolerance = 1e-9  // K
@@ -59,6 +59,12 @@ pub fn Trial.is_settled(self) -> Bool {
 
 pub fn Trial.heats_every_building(self) -> Bool {
   @is_settled() and not @intakes.any(intake => intake.is_starved)
+}
+
+// This is infinite if no building takes heat.
+pub fn Trial.least_spare(self, network: Network) -> F64 {
+  pressures = @settled.pressures()
+  network.least_supplied(pressures)?.spare(pressures) else F64.infinity()
 }
 
 pub fn Trial.overloads(self, network: Network) -> Map<Size, F64> {
@@ -222,34 +228,20 @@ fn judge(current: Trial, next: Trial, valves: [Valve], growths: [F64]) -> Verdic
   :missed
 }
 
-// Starts from the least flows, or else with each building's valve opened as in `openings`. Returns
-// the first settled trial, or else the last one that it reached. Returns none if even the first
-// can't be worked out. Without check valves, plants hold their settings even if they run backward
-// or exceed their max_heat.
-pub fn search(
-  network: Network,
-  max_steps: Size,
-  openings: [F64] = [],
-  has_check_valves: Bool = true,
-) -> Trial? {
-  state = Search { network, limits: draw_limits.limits(network), has_check_valves }
-  var first = state.limits.map(limits => limits.least)
-  for i, opening in openings { first[i] = state.limits[i].between(opening) }
-
-  start = try Hydraulics.new(network).settle(network, first)
-  var current = try state.trial(start, Map(), had_backflow: false), damping = first_damping
+fn Search.run(self, take start: Trial, max_steps: Size) -> Trial {
+  var current = start, damping = first_damping
   for _ in 0..max_steps {
-    if has_check_valves and state.with_new_caps(current) is some(capped) {
+    if @has_check_valves and @with_new_caps(current) is some(capped) {
       current = capped
       continue
     }
 
     if current.is_settled() or damping > hopeless_damping { break }
 
-    valves = state.valves(current, damping)
-    growths = state.step(current, valves)
+    valves = @valves(current, damping)
+    growths = @step(current, valves)
     var verdict = Verdict.missed
-    if state.after(current, valves, growths) is some(next) {
+    if @after(current, valves, growths) is some(next) {
       verdict = judge(current, next, valves, growths)
       if verdict != :missed { current = next }
     }
@@ -259,6 +251,53 @@ pub fn search(
   }
 
   current
+}
+
+// Starts from the least flows, or else with each building's valve opened as in `openings`. Returns
+// the first settled trial, or else the last one that it reached. Returns none if even the first
+// can't be worked out. Without check valves, plants hold their settings even if they run backward
+// or exceed their max_heat.
+pub fn search(
+  network: Network,
+  max_steps: Size,
+  openings: [F64] = [],
+  has_check_valves: Bool = true,
+  shut: [Size] = [],  // the plants that are to send nothing
+) -> Trial? {
+  state = Search { network, limits: draw_limits.limits(network), has_check_valves }
+  var first = state.limits.map(limits => limits.least)
+  for i, opening in openings { first[i] = state.limits[i].between(opening) }
+
+  start = try Hydraulics.new(network).settle(network, first)
+  state.run(
+    try state.trial(start, Map.of(shut, plant => (plant, 0.0)), had_backflow: false),
+    max_steps,
+  )
+}
+
+// Carries on from a trial, with one plant's setting turned down to give this lift, and the plants
+// after it shut off.
+pub fn search_at_lift(
+  network: Network,
+  max_steps: Size,
+  from: Trial,
+  plant: Size,
+  lift: F64,
+) -> Trial? {
+  var lowered = copy network
+  lowered.plants[plant].pressures = match network.plants[plant].pressures {
+    :held(_, at_return) => :held(try Finite.of(at_return + lift), at_return)
+    :lift(_) => :lift(try Finite.of(lift))
+  }
+
+  var fixed = copy from.settled.fixed_flows(), caps = copy from.caps
+  _ = fixed.swap_remove(plant)
+  caps.retain((other, _) => (fixed.get(other) else 0.0) > 0.0)
+  for later in network.called_after(plant) { caps[later] = 0.0 }
+
+  state = Search { network: lowered, limits: draw_limits.limits(network), has_check_valves: true }
+  start = try Hydraulics.new(lowered, fixed).settle(lowered, from.settled.flows.buildings)
+  state.run(try state.trial(start, caps, had_backflow: false), max_steps)
 }
 
 // Says whether some building draws over twice the flow that the hottest water would take. Its water

@@ -19,8 +19,9 @@ pub data Pipe {
   heat_loss: NonNegative,  // kW for each kelvin that the water is above the ground's temperature
 }
 
-// A plant either holds both of its pressures, or only the difference between them.
-pub type Pressures = held(at_supply: Finite, at_return: Finite) | lift(Positive)
+// A plant either holds both of its pressures, or only the difference between them. A file's
+// differences are above 0, but a search may turn a plant down further.
+pub type Pressures = held(at_supply: Finite, at_return: Finite) | lift(Finite)
 
 // A plant takes water from its return junction, heats it and sends it to its supply junction.
 pub data Plant {
@@ -61,6 +62,25 @@ pub data Network {
 // Says whether any plant may fall below its setting.
 pub fn Network.has_controls(self) -> Bool {
   @plants.any(plant => plant.max_heat is not none or plant.priority is not none)
+}
+
+// Returns the plants that have a priority, lowest number first. It's empty if no building takes
+// heat, since priorities are then ignored.
+pub fn Network.calling_order(self) -> List<Size> {
+  if @buildings.all(building => building.heat == 0.0) { return [] }
+
+  var ranked = List<(Priority, Size)>()
+  for i, plant in @plants {
+    if plant.priority is some(priority) { ranked.push((priority, i)) }
+  }
+
+  ranked.sorted().map(((_, i)) => i)
+}
+
+pub fn Network.called_after(self, plant: Size) -> List<Size> {
+  order = @calling_order()
+  turn = order.find(plant) else panic("the plant has a turn")
+  copy order[turn + 1..]
 }
 
 // Says whether its file gives any of the optional settings.

@@ -1,6 +1,6 @@
 // Lays out a solution as tables, for a person to read.
 import unicode { Align }
-import ./network { Network }
+import ./network { Network, Plant }
 import ./solution { Solution }
 import ./standings
 
@@ -25,17 +25,21 @@ fn section(headings: [Text], name_columns: Size, rows: [List<Text>]) -> Text {
   "\n" + unicode.format_table(lines, alignments)
 }
 
+fn real_lift(plant: Plant, solution: Solution) -> F64 {
+  solution.junctions[plant.supply_junction].pressure
+    - solution.junctions[plant.return_junction].pressure
+}
+
 fn plants(network: Network, solution: Solution) -> Text {
   rows: List<List<Text>> = List.filled_by(network.plants.size, i => {
     plant = network.plants[i]
     state = solution.plants[i]
     inlet = solution.junctions[plant.return_junction]
-    lift = solution.junctions[plant.supply_junction].pressure - inlet.pressure
     [
       plant.name,
       flow(state.sent),
       flow(state.received),
-      amount(lift),
+      amount(real_lift(plant, solution)),
       amount(plant.temperature),
       amount(inlet.temperature),
       amount(state.heat),
@@ -111,6 +115,8 @@ fn plant_notes(network: Network, solution: Solution) -> Text {
       :overpowered =>
         "stands idle, overpowered by {amount(standings.overpressure(plant, solution))} kPa"
       :max_heat => "is at its max_heat"
+      :following => "follows demand, at a lift of {amount(real_lift(plant, solution))} kPa"
+      :not_needed => "isn't needed"
     }
 
     notes.add("Plant {plant.name} {note}.\n")

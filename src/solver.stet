@@ -4,6 +4,7 @@ import ./audit
 import ./connectivity
 import ./dead_ends
 import ./diagnosis { Diagnosis }
+import ./dispatch
 import ./draw_limits
 import ./draws { Trial }
 import ./laws
@@ -124,7 +125,7 @@ fn state_from(network: Network, openings: [F64], must_be_stable: Bool) -> Soluti
   if usable(network, open, must_be_stable) is some(found) { return found }
   if not may_need_valves(network, open) { return none }
 
-  checked = try draws.search(network, max_later_steps, openings, has_check_valves: true)
+  checked = try dispatch.search(network, max_later_steps, openings)
   found = try usable(network, checked, must_be_stable)
   if may_use_valves(network, found) { found } else { none }
 }
@@ -178,7 +179,13 @@ fn later_state(network: Network, refused: Trial) -> Solution? {
 }
 
 fn first_trial(network: Network, has_check_valves: Bool) -> Trial {
-  draws.search(network, max_steps, [], has_check_valves) else fail Diagnosis {
+  found = if has_check_valves {
+    dispatch.search(network, max_steps)
+  } else {
+    draws.search(network, max_steps, has_check_valves: false)
+  }
+
+  found else fail Diagnosis {
     fault: :no_convergence,
     reasons: [
       "the pipes' flows didn't settle. Look for a resistance, heat or pressure that's far too large or small",

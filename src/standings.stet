@@ -2,7 +2,7 @@
 import ./network { Network, Plant }
 import ./solution { Solution }
 
-pub type Standing = holding | overpowered | max_heat
+pub type Standing = holding | overpowered | max_heat | following | not_needed
 
 // Returns how far a plant is above its setting.
 pub fn overpressure(plant: Plant, solution: Solution) -> F64 {
@@ -17,7 +17,15 @@ pub fn overpressure(plant: Plant, solution: Solution) -> F64 {
 pub fn of_plant(network: Network, solution: Solution, index: Size) -> Standing {
   excess = overpressure(network.plants[index], solution)
   if excess.abs().to_fixed(2) == "0.00" { return :holding }
-  if excess > 0.0 { :overpowered } else { :max_heat }
+  if excess > 0.0 { return :overpowered }
+
+  // It's flat out if it has no turn to wait for, or a later plant was called on.
+  if not network.calling_order().has(index) { return :max_heat }
+  if network.called_after(index).any(later => solution.plants[later].sent > 0.0) {
+    return :max_heat
+  }
+
+  if solution.plants[index].sent > 0.0 { :following } else { :not_needed }
 }
 
 // Buildings this close count as tied, so that rounding doesn't choose between them.

@@ -1,0 +1,129 @@
+// Calls on the plants that have a priority, until the buildings are served.
+//
+// Each in turn is run flat out, with the later ones shut off. The first that leaves pressure to
+// spare is then turned down until there's none.
+import ./draws { Trial }
+import ./heat_caps
+import ./network { Network }
+
+const spare_tolerance = 1e-7  // kPa, which is a tenth of what the audit allows
+
+const max_rounds = 40
+
+// A search whose state won't be diagnosed gets no more steps than this.
+const max_passing_steps = 100
+
+// A steady state that a real network could be in, if its buildings could do without pressure.
+type Probe { trial: Trial, spare: F64 }
+
+fn Probe.serves(self) -> Bool { @spare >= -spare_tolerance }
+
+type Dispatch { network: read Network, order: List<Size> }
+
+fn Dispatch.probe(self, found: Trial?) -> Probe? {
+  trial = try found
+  is_sound = trial.heats_every_building()
+    and trial.overloads(@network).is_empty()
+    and not trial.settled.has_backflow()
+    and trial.caps.all((plant, cap) => cap > 0.0 or trial.settled.flows.sent[plant] == 0.0)
+  if is_sound { Probe { trial, spare: trial.least_spare(@network) } } else { none }
+}
+
+fn Dispatch.lift(self, probe: Probe, index: Size) -> F64 {
+  pressures = probe.trial.settled.pressures()
+  plant = @network.plants[index]
+  pressures[plant.supply_junction] - pressures[plant.return_junction]
+}
+
+// Returns the last of the plants with a priority that sends water.
+fn Dispatch.last_called(self, probe: Probe) -> Size? {
+  @order.last_where(plant => probe.trial.settled.flows.sent[plant] > 0.0)
+}
+
+fn Dispatch.is_balanced(self, probe: Probe) -> Bool {
+  probe.serves() and (probe.spare <= spare_tolerance or @last_called(probe) is none)
+}
+
+// Runs this many of the plants with a priority flat out, and shuts off the rest.
+fn Dispatch.flat_out(self, called: Size, max_steps: Size, openings: [F64]) -> Trial? {
+  shut = @order[called..]
+  if shut.is_empty() { return draws.search(@network, max_steps, openings) }
+
+  running = List.filled_by(@network.plants.size, i => Size(i)).filter(i => not shut.has(i))
+  if heat_caps.are_too_small(@network, running.map(i => @network.plants[i])) { return none }
+  draws.search(@network, min(max_steps, max_passing_steps), openings, shut: shut)
+}
+
+// Lowers a plant's lift from a state that serves the buildings, toward `too_low`, which doesn't.
+// Returns the lowest state that it finds to serve them.
+//
+// This is the secant method, with bisection where that strays or stalls.
+fn Dispatch.turned_down(self, plant: Size, take start: Probe, too_low: F64) -> Probe {
+  var served = start, latest = copy served
+  var low = too_low, high = @lift(served, plant)
+  var fall = served.spare  // For a plant that runs by itself, this is just right.
+  for round in 0..max_rounds {
+    if @is_balanced(served) or @last_called(served) != plant { break }
+
+    var lift = @lift(latest, plant) - fall
+    if not low.is_finite() {
+      furthest = high - served.spare * 2.0.powi(round)
+      if not (furthest <= lift < high) { lift = furthest }
+    } else if not (low < lift < high) {
+      lift = (low + high) / 2.0
+    }
+
+    next = @probe(
+      draws.search_at_lift(@network, max_passing_steps, latest.trial, plant, lift)
+    ) else {
+      low = lift
+      continue
+    }
+
+    reached = @lift(next, plant)
+    fall = next.spare * (reached - @lift(latest, plant)) / (next.spare - latest.spare)
+    if next.spare.abs() > 0.75 * latest.spare.abs() { fall = F64.infinity() }
+    if next.serves() {
+      high = min(lift, reached)
+      served = next
+    } else {
+      low = max(lift, reached)
+    }
+
+    latest = next
+  }
+
+  served
+}
+
+// Turns down the last plant that was called on. `before` is the state without it, if there is one.
+fn Dispatch.following(self, take start: Probe, before: Probe?) -> Probe {
+  plant = @last_called(start) else return start
+  too_low = if before is some(short) and not short.serves() {
+    @lift(short, plant)
+  } else {
+    -F64.infinity()
+  }
+
+  found = @turned_down(plant, start, too_low)
+
+  // On the way down, the buildings may reach another steady state, in which it isn't needed.
+  if @last_called(found) == plant { found } else { @following(found, none) }
+}
+
+// Returns a state that keeps to the priorities, or else the one to diagnose. That's the nearest
+// that serves the buildings, or if there's none, the one with every plant flat out.
+pub fn search(network: Network, max_steps: Size, openings: [F64] = []) -> Trial? {
+  dispatch = Dispatch { network, order: network.calling_order() }
+  if dispatch.order.is_empty() { return draws.search(network, max_steps, openings) }
+
+  var last: Trial? = none, before: Probe? = none
+  for called in 0..=dispatch.order.size {
+    last = dispatch.flat_out(called, max_steps, openings)
+    top = dispatch.probe(last)
+    if top is some(probe) and probe.serves() { return dispatch.following(probe, before).trial }
+    before = top
+  }
+
+  last
+}
