@@ -2,6 +2,7 @@
 //
 // Each in turn is run flat out, with the later ones shut off. The first that leaves pressure to
 // spare is then turned down until there's none.
+import math
 import ./draws { Trial }
 import ./heat_caps
 import ./network { Network }
@@ -9,6 +10,10 @@ import ./network { Network }
 const spare_tolerance = 1e-7  // kPa, which is a tenth of what the audit allows
 
 const max_rounds = 40
+
+// A scan first halves every gap between the lifts that it has tried, and then only some.
+const even_halvings = 3
+const max_halvings = 14
 
 // A search whose state won't be diagnosed gets no more steps than this.
 const max_passing_steps = 100
@@ -126,4 +131,87 @@ pub fn search(network: Network, max_steps: Size, openings: [F64] = []) -> Trial?
   }
 
   last
+}
+
+// The state at one of the lifts that a scan tries, unless it's unsound.
+type Sample { lift: F64, probe: Probe? }
+
+fn Sample.spare(self) -> F64 { @probe?.spare else -F64.infinity() }
+
+// Says whether a sample is a peak, and a steep enough one that the buildings may be served nearby.
+fn is_high_peak(samples: [Sample], at: Size) -> Bool {
+  spare = samples[at].spare()
+  around = samples[max(at - 1, 0)..min(at + 2, samples.size)].map(sample => sample.spare())
+  spare.is_finite()
+    and around.all(other => other <= spare)
+    and around.any(other => spare + 2.0 * (spare - other) >= 0.0)
+}
+
+// Says whether the gap after a sample is next to a peak, or would serve the buildings if the trend
+// before it went on.
+fn is_promising(samples: [Sample], at: Size) -> Bool {
+  if is_high_peak(samples, at) or is_high_peak(samples, at + 1) { return true }
+  if at == 0 or samples[at - 1].probe is none { return false }
+
+  slope =
+    (samples[at].spare() - samples[at - 1].spare()) / (samples[at].lift - samples[at - 1].lift)
+  samples[at].spare() + slope * (samples[at + 1].lift - samples[at].lift) >= 0.0
+}
+
+// Tries evenly spaced lifts between the two ends, and then closes in on the promising ones, until
+// some lift serves the buildings.
+fn Dispatch.scan(self, plant: Size, take ends: List<Sample>, fresh: Trial) -> List<Sample> {
+  var samples = ends
+  for round in 0..max_halvings {
+    if round >= even_halvings and samples.any(sample => sample.spare() >= 0.0) { break }
+
+    gaps = List
+      .filled_by(samples.size - 1, i => Size(i))
+      .filter(i => round < even_halvings or is_promising(samples, i))
+    for i in reverse gaps {
+      lift = (samples[i].lift + samples[i + 1].lift) / 2.0
+      from = samples[i].probe?.trial else samples[i + 1].probe?.trial else fresh
+      probe = @probe(draws.search_at_lift(@network, max_passing_steps, from, plant, lift))
+      samples.insert(i + 1, Sample { lift, probe })
+    }
+  }
+
+  samples
+}
+
+// A plant can do harm by running flat out, as a cool one does if it drives back a hot one's water.
+// So this looks below each plant's setting for a state that `search` passed over.
+pub fn search_below_settings(network: Network) -> Trial? {
+  dispatch = Dispatch { network, order: network.calling_order() }
+  if dispatch.order.is_empty() { return none }
+
+  all_lifts = math.sum(network.plants.map(plant => plant.full_lift()))
+  var before = dispatch.probe(dispatch.flat_out(0, max_passing_steps, []))
+  for turn, plant in dispatch.order {
+    fresh = dispatch.flat_out(turn + 1, 0, []) else continue
+    top = dispatch.probe(dispatch.flat_out(turn + 1, max_passing_steps, []))
+    full = network.plants[plant].full_lift()
+    ends: List<Sample> = [
+      Sample {
+        lift: before.map(probe => dispatch.lift(probe, plant)) else (full - all_lifts),
+        probe: before,
+      },
+      Sample { lift: top.map(probe => dispatch.lift(probe, plant)) else full, probe: top },
+    ]
+
+    samples = dispatch.scan(plant, ends, fresh)
+    for i in 1..samples.size {
+      probe = samples[i].probe else continue
+      if not probe.serves() or samples[i - 1].spare() >= 0.0 { continue }
+      found = dispatch.following(probe, samples[i - 1].probe)
+      if dispatch.is_balanced(found)
+          and found.trial.settled.flows.received.all(flow => flow >= 0.0) {
+        return found.trial
+      }
+    }
+
+    before = top
+  }
+
+  none
 }

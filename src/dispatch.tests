@@ -1,6 +1,56 @@
-import ./helpers { with_plant }
+import random
+import ./helpers { are_near, spread, with_plant }
+import ./planned_town { PlannedTown, Style, planned_town }
 import ./solver
 import ./standings { Standing }
+
+// Gives a planned town the settings that fit its planned state. Its plants come in a random
+// order, of which the first few have no priority, and the last has to follow demand.
+fn town_on_demand(seed: Int, most_decay: F64, style: Style = :hot) -> PlannedTown {
+  var town = planned_town(seed, most_decay, seed % 3 == 0, style), rng = random.new(seed + 1)
+  var order = List.filled_by(town.sent.size, i => Size(i))
+  rng.shuffle(edit order)
+  unranked = rng.below(order.size)
+  for turn, plant in order {
+    if turn >= unranked { town.network.plants[plant].priority = turn + 1 }
+    if turn == order.size - 1 {
+      town.raise_setting(plant, spread(edit rng, 1.0, 1000.0))
+    } else if rng.chance(0.5) {
+      town.hold_to_plan(edit rng, plant)
+    }
+  }
+
+  worst = rng.below(town.draws.size)
+  town.network.buildings[worst].min_drop = town.network.buildings[worst].spare(town.pressures)
+  town
+}
+
+// Where several plants hold their return pressures, the first plants may serve the buildings only
+// by drawing water out of another's return. The rules call for that state, and not the planned one.
+fn is_served_backward(network: Network) -> Bool {
+  trial = search(network, 2000) else return false
+  spare = trial.least_spare(network)
+  none_is_called = network.calling_order().all(plant => trial.settled.flows.sent[plant] == 0.0)
+  trial.settled.flows.received.any(flow => flow < 0.0)
+    and (spare.abs() <= 1e-6 or (spare > 0.0 and none_is_called))
+}
+
+test "a town that was planned on demand is solved, even if it fails with every plant flat out" {
+  set_time_limit(120s)
+  var as_planned = 0
+  for seed in 0..300 {
+    town = town_on_demand(seed, 0.02)
+    answer = solver.solve(town.network) catch diagnosis {
+      expect (seed, diagnosis.fault, is_served_backward(town.network))
+        == (seed, :backward_plant, true)
+      continue
+    }
+
+    if are_near(answer.plants.map(plant => plant.sent), town.sent, 1e-4) { as_planned += 1 }
+  }
+
+  expect as_planned >= 260
+}
 
 // Returns how each plant stands, and its real lift to two places.
 fn outcome(network: Network) -> List<(Standing, F64)> {
@@ -63,4 +113,17 @@ test "a plant that isn't needed holds its setting if nothing else gives a juncti
     building school supply=a return=r0 heat=400 return_temperature=40
     """)
   expect outcome(network) == [(:holding, 400.0), (:holding, 100.0)]
+}
+
+// Flat out, the cool plant would overpower the works, and leave the laundry with water at 50 °C.
+test "a cool plant may serve the buildings only while it runs gently" {
+  network = with_plant("""
+    junctions s1 r1
+    plant cool supply=s1 return=r1 temperature=50 lift={each(500, 5000)} priority=1
+    pipe out from=s0 to=s1 resistance=10 heat_loss=0
+    pipe back from=r1 to=r0 resistance=10 heat_loss=0
+    building school supply=s1 return=r1 heat=400 return_temperature=40 min_drop=330
+    building laundry supply=s0 return=r0 heat=100 return_temperature=60
+    """)
+  expect outcome(network) == [(:holding, 400.0), (:following, 330.0)]
 }

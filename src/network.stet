@@ -34,6 +34,14 @@ pub data Plant {
   priority: Priority? = none,  // With one, its setting is only its ceiling.
 }
 
+// Returns the difference across it while it holds its settings.
+pub fn Plant.full_lift(self) -> F64 {
+  match @pressures {
+    :held(at_supply, at_return) => at_supply - at_return
+    :lift(lift) => lift
+  }
+}
+
 // A building draws as much water from its supply junction as it takes to get its heat.
 pub data Building {
   name: Text,

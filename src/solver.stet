@@ -193,12 +193,18 @@ fn first_trial(network: Network, has_check_valves: Bool) -> Trial {
   }
 }
 
+fn gentler_state(network: Network) -> Solution? {
+  claim if result is some(found) { laws.is_steady_state(network, found) }
+
+  usable(network, try dispatch.search_below_settings(network), must_be_stable: false)
+}
+
 fn state_with_check_valves(network: Network) -> Solution {
   claim if succeeds { laws.is_steady_state(network, result) }
 
   trial = first_trial(network, has_check_valves: true)
   accepted(network, trial) catch diagnosis {
-    if rival_state(network, trial) is some(rival) { return rival }
+    if (gentler_state(network) else rival_state(network, trial)) is some(found) { return found }
     shortfalls.check_free_output(network, trial, max_steps)
     fail diagnosis
   }
