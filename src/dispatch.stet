@@ -3,11 +3,9 @@
 // Each in turn is run flat out, with the later ones shut off. The first that leaves pressure to
 // spare is then turned down until there's none.
 import math
-import ./draws { Trial }
+import ./draws { Trial, spare_tolerance }
 import ./heat_caps
 import ./network { Network }
-
-const spare_tolerance = 1e-7  // kPa, which is a tenth of what the audit allows
 
 const max_rounds = 40
 
@@ -113,7 +111,13 @@ fn Dispatch.following(self, take start: Probe, before: Probe?) -> Probe {
   found = @turned_down(plant, start, too_low)
 
   // On the way down, the buildings may reach another steady state, in which it isn't needed.
-  if @last_called(found) == plant { found } else { @following(found, none) }
+  if @last_called(found) != plant { return @following(found, none) }
+  if @is_balanced(found) { return found }
+
+  // No steady lift may give the state that's sought. Thermostats might leave it unless the plant
+  // answered them, or a wide pipe to another plant might make the last digit of a lift too coarse.
+  joint = @probe(draws.search_following(@network, max_passing_steps, found.trial, plant))
+  if joint is some(probe) and @is_balanced(probe) { probe } else { found }
 }
 
 // Returns a state that keeps to the priorities, or else the one to diagnose. That's the nearest

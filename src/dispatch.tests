@@ -127,3 +127,24 @@ test "a cool plant may serve the buildings only while it runs gently" {
     """)
   expect outcome(network) == [(:holding, 400.0), (:following, 330.0)]
 }
+
+// The estate has nothing to spare at 5 kg/s, and so needs its water at 85 °C.
+fn boiler_behind(first_temperature: Int, resistance: F64) -> Network {
+  var network = with_plant("""
+    junctions s1 r1 s2
+    plant boiler supply=s1 return=r1 temperature=100 lift=500 priority=1
+    pipe out from=s1 to=s0 resistance={resistance} heat_loss=0
+    pipe back from=r0 to=r1 resistance={resistance} heat_loss=0
+    pipe main from=s0 to=s2 resistance=12 heat_loss=0
+    building estate supply=s2 return=r0 heat=800 return_temperature=45 min_drop=100
+    """)
+  network.plants[0].temperature = F64(first_temperature)
+  network
+}
+
+test "a boiler tops up a cool plant's water, however cool that is and however wide their link" {
+  cool = each(30, 40, 45, 50, 70, 84)
+  answer = solver.solve(boiler_behind(cool, each(1.0, 1e-3, 1e-6, 1e-9, 1e-12)))
+  boiled = 5.0 * F64(85 - cool) / F64(100 - cool)
+  expect are_near(answer.plants.map(plant => plant.sent), [5.0 - boiled, boiled], 1e-6)
+}

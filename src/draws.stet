@@ -8,7 +8,8 @@
 // steps prove predictable their damping falls away, and they become Newton's. This is known as
 // pseudo-transient continuation.
 //
-// A plant that's held to its max_heat has its flow found in the same steps.
+// A plant that's held to its max_heat has its flow found in the same steps, and so may one that
+// follows demand.
 import ./check_valves
 import ./draw_limits { Limits }
 import ./gmres
@@ -18,10 +19,14 @@ import ./network { Finite, Network }
 import ./thermal { Mixed }
 
 const temperature_tolerance = 1e-9  // K
+pub const spare_tolerance = 1e-7    // kPa, which is a tenth of what the audit allows
 
 const first_damping = 0.1
 const least_damping_after_miss = 0.01
 const hopeless_damping = 1e12
+
+// This weighs a follower's error against the others', and doesn't affect the state that's sought.
+const typical_loss = 100.0  // kPa
 
 const linear_tolerance = 1e-3
 const max_linear_steps = 100
@@ -71,7 +76,12 @@ pub fn Trial.overloads(self, network: Network) -> Map<Size, F64> {
   heat_caps.overloads(network, @settled.flows, @mixed)
 }
 
-type Search { network: read Network, limits: List<Limits>, has_check_valves: Bool }
+type Search {
+  network: read Network,
+  limits: List<Limits>,
+  has_check_valves: Bool = true,
+  follower: Size? = none,  // a plant whose cap is to leave the buildings nothing to spare
+}
 
 fn Search.trial(self, take start: Settled, take caps: PlantFlows, had_backflow: Bool) -> Trial? {
   settled = if @has_check_valves { try check_valves.adjusted(@network, start, caps) } else { start }
@@ -93,6 +103,7 @@ fn Search.trial(self, take start: Settled, take caps: PlantFlows, had_backflow: 
 
   var loads = Map<Size, Load>()
   for plant, cap in caps {
+    if @follower == plant { continue }
     if heat_caps.load(@network, settled.flows, mixed, plant, cap) is some(load) {
       loads[plant] = load
     }
@@ -113,14 +124,23 @@ fn Search.with_new_caps(self, current: Trial) -> Trial? {
   if caps == current.caps { none } else { @trial(current.settled, caps, current.has_met_backflow) }
 }
 
-type Part = building(Size) | plant(Size)
+// A building's flow has to give its heat, a plant's its max_heat, and a follower's no pressure to
+// spare.
+type Part = building(Size) | plant(Size) | follower(Size)
 
 // It's positive if the part should have less flow.
-fn Trial.excess(self, part: Part) -> F64 {
+fn Search.excess(self, trial: Trial, part: Part) -> F64 {
   match part {
-    :building(i) => @intakes[i].excess
-    :plant(i) => @loads[i].excess
+    :building(i) => trial.intakes[i].excess
+    :plant(i) => trial.loads[i].excess
+    :follower(_) => trial.least_spare(@network)
   }
+}
+
+// A follower that has reached its setting can do no more.
+fn Search.is_done(self, trial: Trial) -> Bool {
+  is_following = @follower is some(plant) and trial.is_capped(plant)
+  trial.is_settled() and not (is_following and trial.least_spare(@network).abs() > spare_tolerance)
 }
 
 // A building or a capped plant, whose flow a step may change.
@@ -149,20 +169,35 @@ fn Search.valves(self, current: Trial, damping: F64) -> List<Valve> {
     valves.push(Valve { part: :plant(i), scale, drag: damping * scale + load.excess.abs() })
   }
 
+  if @follower is some(plant) and current.is_capped(plant) {
+    spare = current.least_spare(@network).abs()
+    valves.push(Valve {
+      part: :follower(plant),
+      scale: spare + typical_loss,
+      drag: (1.0 + damping) * spare,
+    })
+  }
+
   valves
+}
+
+fn Search.extra_spare(self, current: Trial, draw_changes: [F64], sent_changes: PlantFlows) -> F64 {
+  worst =
+    @network.least_supplied(current.settled.pressures()) else panic("there's demand to follow")
+  current.settled.drop_response(@network, draw_changes, sent_changes, worst)
 }
 
 // Returns the growth in the logarithm of each valve's flow, after which the linearized network's
 // excess is what the drag holds back.
 fn Search.step(self, current: Trial, valves: [Valve]) -> List<F64> {
   flows = current.settled.flows
-  target = valves.map(valve => -current.excess(valve.part) / valve.scale)
+  target = valves.map(valve => -@excess(current, valve.part) / valve.scale)
   gmres.solve(target, linear_tolerance, max_linear_steps, growths => {
     var draw_changes = List.filled(flows.buildings.size, 0.0), sent_changes = PlantFlows()
     for i, valve in valves {
       match valve.part {
         :building(at) => draw_changes[at] = growths[i] * flows.buildings[at]
-        :plant(at) => sent_changes[at] = growths[i] * flows.sent[at]
+        :plant(at) | :follower(at) => sent_changes[at] = growths[i] * flows.sent[at]
       }
     }
 
@@ -177,6 +212,7 @@ fn Search.step(self, current: Trial, valves: [Valve]) -> List<F64> {
           current.loads[at].allowed,
           heat_caps.extra_warming(@network, flows, current.mixed, at, changes, rises),
         )
+        :follower(_) => (0.0, @extra_spare(current, draw_changes, sent_changes))
       }
 
       ((own + valve.drag) * growths[i] + indirect) / valve.scale
@@ -191,7 +227,7 @@ fn Search.after(self, current: Trial, valves: [Valve], growths: [F64]) -> Trial?
     factor = growths[i].clamp(-1.0, 1.0).exp()
     match valve.part {
       :building(at) => draws[at] = min(max(draws[at] * factor, @limits[at].least), @limits[at].most)
-      :plant(at) => {
+      :plant(at) | :follower(at) => {
         caps[at] *= factor
         moved[at] = caps[at]
       }
@@ -211,11 +247,11 @@ table Verdict | damping_factor: F64 {
 
 // A step may make the excesses worse, as thermostats do while they get past a cold pipe, provided
 // that it moves the valves their way and the linearized network foresaw the outcome.
-fn judge(current: Trial, next: Trial, valves: [Valve], growths: [F64]) -> Verdict {
+fn Search.judge(self, current: Trial, next: Trial, valves: [Valve], growths: [F64]) -> Verdict {
   var before = 0.0, after = 0.0, surprise = 0.0, agreement = 0.0
   for i, valve in valves {
-    old_excess = current.excess(valve.part) / valve.scale
-    new_excess = next.excess(valve.part) / valve.scale
+    old_excess = @excess(current, valve.part) / valve.scale
+    new_excess = @excess(next, valve.part) / valve.scale
     before += old_excess.powi(2)
     after += new_excess.powi(2)
     surprise += (new_excess + growths[i] * valve.drag / valve.scale).powi(2)
@@ -236,13 +272,13 @@ fn Search.run(self, take start: Trial, max_steps: Size) -> Trial {
       continue
     }
 
-    if current.is_settled() or damping > hopeless_damping { break }
+    if @is_done(current) or damping > hopeless_damping { break }
 
     valves = @valves(current, damping)
     growths = @step(current, valves)
     var verdict = Verdict.missed
     if @after(current, valves, growths) is some(next) {
-      verdict = judge(current, next, valves, growths)
+      verdict = @judge(current, next, valves, growths)
       if verdict != :missed { current = next }
     }
 
@@ -275,8 +311,15 @@ pub fn search(
   )
 }
 
-// Carries on from a trial, with one plant's setting turned down to give this lift, and the plants
-// after it shut off.
+// Keeps the caps that other plants are at, and shuts off those that are called on after this one.
+fn caps_around(network: Network, from: Trial, plant: Size) -> PlantFlows {
+  var caps = copy from.caps
+  caps.retain((other, _) => other != plant and from.is_capped(other))
+  for later in network.called_after(plant) { caps[later] = 0.0 }
+  caps
+}
+
+// Carries on from a trial, with one plant's setting turned down to give this lift.
 pub fn search_at_lift(
   network: Network,
   max_steps: Size,
@@ -290,13 +333,24 @@ pub fn search_at_lift(
     :lift(_) => :lift(try Finite.of(lift))
   }
 
-  var fixed = copy from.settled.fixed_flows(), caps = copy from.caps
+  var fixed = copy from.settled.fixed_flows()
   _ = fixed.swap_remove(plant)
-  caps.retain((other, _) => (fixed.get(other) else 0.0) > 0.0)
-  for later in network.called_after(plant) { caps[later] = 0.0 }
 
-  state = Search { network: lowered, limits: draw_limits.limits(network), has_check_valves: true }
+  state = Search { network: lowered, limits: draw_limits.limits(network) }
+  caps = caps_around(network, from, plant)
   start = try Hydraulics.new(lowered, fixed).settle(lowered, from.settled.flows.buildings)
+  state.run(try state.trial(start, caps, had_backflow: false), max_steps)
+}
+
+// Carries on from a trial in which this plant sends water, and moves its flow together with the
+// buildings' until there's no pressure to spare. Some other plant has to be able to relieve it.
+pub fn search_following(network: Network, max_steps: Size, from: Trial, plant: Size) -> Trial? {
+  var caps = caps_around(network, from, plant)
+  caps[plant] = from.settled.flows.sent[plant] * if from.is_capped(plant) { 1.0 } else { 0.999 }
+
+  state = Search { network, limits: draw_limits.limits(network), follower: plant }
+  start = try Hydraulics.new(network, from.settled.fixed_flows())
+    .settle(network, from.settled.flows.buildings)
   state.run(try state.trial(start, caps, had_backflow: false), max_steps)
 }
 

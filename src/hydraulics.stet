@@ -5,7 +5,7 @@
 // corrections, so a flow stays accurate even if its pressure drop is lost in a pressure's rounding.
 import math
 import ./linear_network { Factors, Plan }
-import ./network { Network, Pipe, Plant }
+import ./network { Building, Network, Pipe, Plant }
 import ./precise { Precise }
 
 const max_steps = 200
@@ -333,4 +333,18 @@ pub fn Settled.response(
   }
 
   with_plants(network, changes, draw_changes, fixed_changes)
+}
+
+// Returns how a building's pressure drop changes, in the same way.
+pub fn Settled.drop_response(
+  self,
+  network: Network,
+  draw_changes: [F64],
+  sent_changes: PlantFlows,
+  building: Building,
+) -> F64 {
+  var changes = List.filled(network.pipes.size, 0.0)
+  rises = @hydraulics.balance(network, @linearized, edit changes, draw_changes, sent_changes)
+  nodes = @hydraulics.nodes
+  rises[nodes[building.supply_junction]].above(rises[nodes[building.return_junction]])
 }
