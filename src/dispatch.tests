@@ -1,4 +1,5 @@
 import random
+import ./diagnosis { Diagnosis }
 import ./helpers { are_near, spread, with_plant }
 import ./planned_town { PlannedTown, Style, planned_town }
 import ./solver
@@ -147,4 +148,24 @@ test "a boiler tops up a cool plant's water, however cool that is and however wi
   answer = solver.solve(boiler_behind(cool, each(1.0, 1e-3, 1e-6, 1e-9, 1e-12)))
   boiled = 5.0 * F64(85 - cool) / F64(100 - cool)
   expect are_near(answer.plants.map(plant => plant.sent), [5.0 - boiled, boiled], 1e-6)
+}
+
+// The works keeps 400 kPa across the laundry, but only the boiler's water is warm enough for it.
+test "a plant that's needed only for its warmth can't follow demand, and is named" {
+  var network = with_plant("""
+    junctions s1 r1
+    plant boiler supply=s1 return=r1 temperature=120 lift=500 priority=1
+    pipe out from=s1 to=s0 resistance=1 heat_loss=0
+    pipe back from=r0 to=r1 resistance=1 heat_loss=0
+    building laundry supply=s0 return=r0 heat=100 return_temperature=95 min_drop=70
+    """)
+  expect solver.solve(network) fails Diagnosis {
+    fault: :no_convergence,
+    reasons: [
+      "plant boiler can't follow demand: it leaves 330 kPa to spare, and no lower lift was found to work",
+    ],
+  }
+
+  network.plants[1].priority = none
+  expect solver.solve(network) succeeds
 }

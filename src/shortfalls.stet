@@ -155,6 +155,15 @@ fn furthest_building(network: Network, trial: Trial) -> Text {
   "when the search stopped, building {building.name} drew {flow} kg/s at {arriving} °C, but that flow gives its heat at {needed} °C"
 }
 
+// Names the plant that should be following demand, if it leaves every building pressure to spare.
+fn eager_plant(network: Network, trial: Trial) -> Text? {
+  order = network.calling_order()
+  last = try order.last_where(plant => trial.settled.flows.sent[plant] > 0.0)
+  spare = trial.least_spare(network)
+  if spare <= audit.pressure_tolerance { return none }
+  "plant {network.plants[last].name} can't follow demand: it leaves {number(spare)} kPa to spare, and no lower lift was found to work"
+}
+
 // Fails unless the search ended in a state that's settled, and that a real network could be in.
 pub fn check_outcome(network: Network, trial: Trial) {
   starved = starved_buildings(network, trial)
@@ -188,4 +197,7 @@ pub fn check_outcome(network: Network, trial: Trial) {
   }
 
   if not backward.is_empty() { fail Diagnosis { fault: :backward_plant, reasons: backward } }
+  if eager_plant(network, trial) is some(reason) {
+    fail Diagnosis { fault: :no_convergence, reasons: [reason] }
+  }
 }
