@@ -25,6 +25,10 @@ const first_damping = 0.1
 const least_damping_after_miss = 0.01
 const hopeless_damping = 1e12
 
+// A search that hasn't recovered from a collapse in this many steps would only spend the rest on
+// ever larger flows of return water.
+const max_collapsed_steps = 10
+
 // This weighs a follower's error against the others', and doesn't affect the state that's sought.
 const typical_loss = 100.0  // kPa
 
@@ -70,6 +74,17 @@ pub fn Trial.heats_every_building(self) -> Bool {
 pub fn Trial.least_spare(self, network: Network) -> F64 {
   pressures = @settled.pressures()
   network.least_supplied(pressures)?.spare(pressures) else F64.infinity()
+}
+
+// Says whether every plant is at its cap, and a building is left with no pressure at all.
+fn Trial.has_collapsed(self, network: Network) -> Bool {
+  if @caps.size < network.plants.size or @settled.fixed_flows() != @caps { return false }
+
+  pressures = @settled.pressures()
+  network.buildings.any(building => {
+    building.heat > 0.0
+      and pressures[building.supply_junction] < pressures[building.return_junction]
+  })
 }
 
 pub fn Trial.overloads(self, network: Network) -> Map<Size, F64> {
@@ -265,7 +280,7 @@ fn Search.judge(self, current: Trial, next: Trial, valves: [Valve], growths: [F6
 }
 
 fn Search.run(self, take start: Trial, max_steps: Size) -> Trial {
-  var current = start, damping = first_damping
+  var current = start, damping = first_damping, collapsed_steps = 0
   for _ in 0..max_steps {
     if @has_check_valves and @with_new_caps(current) is some(capped) {
       current = capped
@@ -273,6 +288,9 @@ fn Search.run(self, take start: Trial, max_steps: Size) -> Trial {
     }
 
     if @is_done(current) or damping > hopeless_damping { break }
+
+    collapsed_steps = if current.has_collapsed(@network) { collapsed_steps + 1 } else { 0 }
+    if collapsed_steps > max_collapsed_steps { break }
 
     valves = @valves(current, damping)
     growths = @step(current, valves)

@@ -163,8 +163,10 @@ fn scattered_state(network: Network) -> Solution? {
 
   if not is_small(network) { return none }
 
+  // Each priority adds a search to every start.
+  starts = scattered_starts.ceil_div(1 + network.calling_order().size)
   var rng = random.new(0)
-  for _ in 0..scattered_starts {
+  for _ in 0..starts {
     openings = List.filled_by(network.buildings.size, _ => rng.float())
     if state_from(network, openings, must_be_stable: true) is some(found) { return found }
   }
