@@ -1,7 +1,9 @@
 import random
 import ./diagnosis { Diagnosis }
 import ./helpers { are_near, spread, with_plant }
+import ./network { Pipe, Plant, Pressures }
 import ./planned_town { PlannedTown, Style, planned_town }
+import ./small_networks { small_network }
 import ./solver
 import ./standings { Standing }
 
@@ -168,4 +170,78 @@ test "a plant that's needed only for its warmth can't follow demand, and is name
 
   network.plants[1].priority = none
   expect solver.solve(network) succeeds
+}
+
+test "a town that works is left as it is by plants with a priority, however strong" {
+  seed = each(0..100)
+  town = planned_town(seed, 0.1, has_bypass: seed % 2 == 0)
+  var network = copy town.network, rng = random.new(seed)
+  for priority in 1..=1 + rng.below(3) {
+    beside = copy network.buildings[rng.below(town.draws.size)]
+    first = network.junctions.size
+    for from in [beside.supply_junction, beside.return_junction] {
+      to = network.junctions.size
+      network.junctions.push("end{to}")
+      network.pipes.push(Pipe { name: "{to}", from, to, resistance: 1.0, heat_loss: 0.1 })
+    }
+
+    network.plants.push(Plant {
+      name: "spare",
+      supply_junction: first,
+      return_junction: first + 1,
+      temperature: 90.0,
+      pressures: :lift(spread(edit rng, 10.0, 2000.0)),
+      priority,
+    })
+  }
+
+  sent = solver.solve(network).plants.map(plant => plant.sent)
+  expect are_near(sent[..town.sent.size], town.sent, 1e-7)
+  expect sent[town.sent.size..].all(flow => flow == 0.0)
+}
+
+test "a small network of any shape and settings is solved or diagnosed, and fails no audit" {
+  set_time_limit(120s)
+  var solved = 0, unexplained = List<(Int, Text)>()
+  for seed in 0..3000 {
+    var network = small_network(seed), rng = random.new(seed + 1)
+    for i in 0..network.plants.size {
+      if rng.chance(0.5) { network.plants[i].max_heat = 200.0 * F64(1 + rng.below(4)) }
+      if rng.chance(0.5) { network.plants[i].priority = 1 + i + 10 * rng.below(3) }
+    }
+
+    for edit building in network.buildings { building.min_drop = 100.0 * F64(rng.below(5)) }
+
+    _ = solver.solve(network) catch diagnosis {
+      if diagnosis.fault == :no_convergence and not diagnosis.reasons[0].contains("can't follow") {
+        unexplained.push((seed, diagnosis.reasons[0]))
+      }
+
+      continue
+    }
+
+    solved += 1
+  }
+
+  expect unexplained == []
+  expect solved >= 800
+}
+
+test "settings of any size get a solution or a diagnosis" {
+  extreme = each(5e-324, 1e-300, 1e-30, 1e-9, 1e30, 1e300, F64.max_value())
+  var network = street(400, 330)
+  match each(0..5) {
+    0 => network.plants[0].max_heat = extreme
+    1 => network.plants[1].max_heat = extreme
+    2 => network.plants[1].pressures = each(Pressures.held(extreme, -extreme), :lift(extreme))
+    3 => network.buildings[0].heat = extreme
+    else => network.buildings[0].min_drop = extreme
+  }
+
+  answer = solver.solve(network) catch diagnosis {
+    expect not diagnosis.reasons.is_empty()
+    return
+  }
+
+  expect standings.worst_placed(network, answer) is not none
 }

@@ -32,6 +32,9 @@ const max_collapsed_steps = 10
 // This weighs a follower's error against the others', and doesn't affect the state that's sought.
 const typical_loss = 100.0  // kPa
 
+// A cap at this share of a plant's flow takes it off its setting, so that the steps can move it.
+const slight_cut = 0.999
+
 const linear_tolerance = 1e-3
 const max_linear_steps = 100
 
@@ -133,7 +136,13 @@ fn Search.with_new_caps(self, current: Trial) -> Trial? {
   var caps = copy current.caps
   for plant, factor in current.overloads(@network) {
     sent = current.settled.flows.sent[plant]
-    if not (caps.get(plant) is some(cap) and cap <= sent) { caps[plant] = sent / factor }
+    cap = current.caps.get(plant) else {
+      caps[plant] = sent / factor
+      continue
+    }
+
+    // A step has raised its cap too far. The same deep cut could lead to the same step, forever.
+    if cap > sent { caps[plant] = sent * max(1.0 / factor, slight_cut) }
   }
 
   if caps == current.caps { none } else { @trial(current.settled, caps, current.has_met_backflow) }
@@ -364,7 +373,8 @@ pub fn search_at_lift(
 // buildings' until there's no pressure to spare. Some other plant has to be able to relieve it.
 pub fn search_following(network: Network, max_steps: Size, from: Trial, plant: Size) -> Trial? {
   var caps = caps_around(network, from, plant)
-  caps[plant] = from.settled.flows.sent[plant] * if from.is_capped(plant) { 1.0 } else { 0.999 }
+  caps[plant] = from.settled.flows.sent[plant]
+    * if from.is_capped(plant) { 1.0 } else { slight_cut }
 
   state = Search { network, limits: draw_limits.limits(network), follower: plant }
   start = try Hydraulics.new(network, from.settled.fixed_flows())
