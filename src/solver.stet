@@ -8,7 +8,7 @@ import ./dispatch
 import ./draw_limits
 import ./draws { Trial }
 import ./laws
-import ./network { Network, Pipe }
+import ./network { Building, Network, Pipe }
 import ./orientation
 import ./shortfalls
 import ./solution { BuildingState, JunctionState, PipeState, PlantState, Solution }
@@ -263,6 +263,11 @@ fn steady_state(network: Network) -> Solution {
   }
 }
 
+// This holds in spite of rounding.
+proof fn min_drop_only_asks_more(building: Building) {
+  claim (building.min_drop else 0.0) - 1e-6 >= -1e-6
+}
+
 pub fn solve(network: Network) -> Solution {
   // Only an answer that has passed the audit is a solution.
   claim if succeeds { audit.first_breach(network, result) is none }
@@ -346,6 +351,10 @@ pub fn solve(network: Network) -> Solution {
 
   forward = steady_state(orientation.drawn_forward(network))
   proof orientation.laws_hold_as_drawn(network, forward)
+  prove every building in network.buildings { (building.min_drop else 0.0) - 1e-6 >= -1e-6 } by {
+    min_drop_only_asks_more(building)
+  }
+
   orientation.as_drawn(network, forward)
 }
 
