@@ -37,6 +37,9 @@ junction has to be on a `junctions` line, so that a misspelling can't silently b
 | `heat_loss` | kW/K | What the whole pipe loses for each kelvin above the ground. Water keeps exp(−`heat_loss` / (c × m)) of its warmth |
 | `heat` | kW | What a building takes. It draws whatever flow gives it that |
 | `return_temperature` | °C | The temperature of the water that a building gives back |
+| `min_drop` | kPa | Optional, and 0 by default. How far a building that takes heat needs its supply above its return |
+| `max_heat` | kW | Optional, and above 0. The most heat that a plant may make |
+| `priority` | | Optional. A plant's turn to be called on, a whole number from 1 that no other plant has |
 
 At least one plant has to hold both pressures. Give the others a `lift` to keep the network closed.
 If several hold both, one may send more water than it gets back, and the report says how much.
@@ -49,8 +52,9 @@ A pipe's flow, in kg/s, is positive from `from` to `to`. Its pressure drop, and 
 temperatures, go the way that the water does. A stagnant pipe has no flow and loses no heat, and its
 water is at the ground's temperature. So is a junction's, if nothing arrives there.
 
-Every plant has a check valve at its outlet, so it either holds its settings or stands idle. An idle
-plant sends no water and makes no heat, though pipes and buildings still use its junctions.
+Every plant has a check valve at its outlet, so one with no `max_heat` or `priority` either holds its
+settings or stands idle. An idle plant sends no water and makes no heat, though pipes and buildings
+still use its junctions.
 - A plant with a `lift` is idle when the rest of the network keeps more than that across its junctions.
   It receives no water either.
 - A plant that holds both pressures is idle when the rest keeps its supply junction above its
@@ -64,12 +68,40 @@ The report gives each idle plant's excess over its setting, unless that would sh
 In its row, "Lift kPa" is the real difference across its junctions, and "Supply °C" is still its
 setting. In the JSON, its `sent` is 0.
 
+### Plants on demand
+
+A building's pressure to spare is what it has beyond its `min_drop`. Of those that take heat, the
+*worst placed* is the first in the file that's within 0.001 kPa of having the least.
+
+A plant that would exceed its `max_heat` falls below its setting, which is its `lift` or
+`supply_pressure`, until it makes just that much. A plant is *flat out* if it holds its setting, is
+overpowered or is at its `max_heat`, and one with no priority always is. With a priority, its setting
+is only its ceiling:
+- If the other plants serve every building, plants with a priority send nothing.
+- Otherwise they're called on, lowest number first, each once those before it are flat out. The last
+  one called *follows demand*, and leaves the worst-placed building nothing to spare.
+- If no building takes heat, priorities are ignored.
+
+Below its setting, a plant keeps its temperature, its check valve and any `return_pressure`, and its
+real lift may be negative. The report names each such plant, unless the difference would show as 0.00:
+
+    Plant west follows demand, at a lift of 150.27 kPa.
+    Plant east is at its max_heat.
+    Plant spare isn't needed.
+    Building hospital is worst placed, with 0.00 kPa to spare.
+
+In the JSON, each plant's `state` is `following`, `max_heat`, `not_needed`, `overpowered` or `holding`,
+and `worst_placed` has `building` and `spare`, or is null if no building takes heat. A file with none
+of the three optional settings gets neither, and no line on the worst placed.
+
+### Diagnoses
+
 | Diagnosis | When |
 |-|-|
 | The network is disconnected | It's in separate pieces, or no pipes join a junction to a plant that holds its pressures |
-| The network can't meet demand | A building's water would be too cool, or its supply pressure would be below its return's, with the idle plants shut |
+| The network can't meet demand | With every plant flat out, a building's water would be too cool, or it would lack its `min_drop`. Or the plants' `max_heat` isn't enough, in all or at a plant that no other can relieve |
 | A plant would run backward | Water would be drawn out of it at its return junction, or has nowhere to go but backward through it |
-| The calculation didn't converge | The search didn't settle, or its answer failed the final check |
+| The calculation didn't converge | The search didn't settle, its answer failed the final check, or a plant that's needed couldn't be turned down far enough to follow demand |
 
 A building that takes next to nothing, such as 1e-9 kW, can get "didn't converge", because its flow
 counts as stagnant. The diagnosis then says to give it `heat=0`.
@@ -83,6 +115,14 @@ counts as stagnant. The diagnosis then says to give it `heat=0`.
   if thermostats could hold the state that they reach. Dead ends don't count toward the 1,000, and
   where they moved those starts, it also tries the network without them. If all fail, it diagnoses
   the first.
+- **With `max_heat` or `priority`, that happens more often:** to about 4 in 1,000 small towns whose
+  settings were fitted tightly to a known state, many with cool plants. The 64 starts are divided by one
+  more than the number of priorities.
+- **Plants are called on until one serves the buildings flat out.** Only if that gives no solution
+  does the program look for a plant that serves them at some lower lift, as a cool one may.
+- **A plant with a priority runs only while a building has nothing to spare.** If it's needed for its
+  warmth, and leaves pressure to spare at any lift that works, the diagnosis says that it "can't follow
+  demand". Take its priority away.
 - **It doesn't look for a second steady state.** A network can have several, mostly under a light load
   or where hot and cool plants' water meets, and a plant may be idle in only some of them. The program
   reports the first that it finds to work.
@@ -98,22 +138,29 @@ double that. So can an idle plant, since each search is first made without check
 (src/check_valves.stet), and that grid then needs 700 MB. Many idle plants take longer still. The
 scattered starts can hold up a diagnosis by several seconds.
 
+Plants on demand take a search for each priority, and a few more to turn the last one down
+(src/dispatch.stet). With five such plants, a town of 2,000 pipes is solved in under a second, and
+refused in 2 to 7. One of 25,000 pipes took 9 seconds to solve and 90 to refuse, and one of 100,000
+took 80 to solve.
+
 ## How sure it is
 
 src/laws.stet states these laws, sharing no code with the solver or with the audit that checks them:
 - Mass balances at every junction, and water leaves at the flow-weighted temperature of what arrives.
 - Every pipe's pressure drop and heat loss follow the formulas above, and the heat that's produced is
   all accounted for.
-- No plant runs backward. Each holds its settings, or else is overpowered and sends no water, and at
-  least one holds them.
-- Every building gets its heat, from water that's warmer than it returns, with enough pressure. One
+- No plant runs backward, sends water above its setting, lets go of its `return_pressure` or makes
+  more than its `max_heat`. At least one holds its settings or sends water.
+- While any building takes heat, a plant with a priority sends water only if those before it are flat
+  out, and some such building has nothing to spare. Every other plant is flat out.
+- Every building gets its heat, from water that's warmer than it returns, with its `min_drop`. One
   that takes no heat draws no water.
 
 The tolerances are 10⁻⁶ kPa, 10⁻⁶ K, and for heat, what 10⁻⁶ K makes of the flow that carries it, or
-for the total, of 1 kg/s at least. For mass it's 10⁻⁹ of the buildings' total flow, the largest pipe's
-or 1 kg/s, whichever is most. A stagnant pipe may also have the pressure drop that such a flow would
-give it. Each comparison has its own tolerance, so a pipe's printed drop or a building's printed heat
-may be twice that from its formula.
+for the total and a `max_heat`, of 1 kg/s at least. For mass it's 10⁻⁹ of the buildings' total flow,
+the largest pipe's or 1 kg/s, whichever is most. A stagnant pipe may also have the pressure drop that
+such a flow would give it. Each comparison has its own tolerance, so a pipe's printed drop or a
+building's printed heat may be twice that from its formula.
 
 **Checked on every run:** those laws, by src/audit.stet. Nothing is proved about how the search finds
 an answer. If none passes the audit, the network gets a diagnosis.
@@ -140,8 +187,11 @@ valves, whose leaks are under the mass tolerance.
 - That a solution is found when there is one. The tests use random looped networks, a grid of 14,000
   pipes, and towns planned backward from their answers, with lifts, make-up water, bypasses, standby
   plants and dead ends. As "Limits" says, this isn't always so.
-- That every junction's pressure comes from a plant that holds its settings. The laws only ask that
-  some plant does.
+- That every junction's pressure comes from a plant, which is tried only on files with no optional
+  settings. The laws only ask that some plant holds its settings or sends water.
+- That plants with a priority send nothing if the others could serve every building. The laws judge
+  one state, and can't see what another would have been.
+- Which building is named as the worst placed, and which line and `state` each plant gets.
 - The two things that the tolerances leave open, against answers that are known beforehand.
 - That diagnoses are true. "Disconnected" is compared with a plain model on 3,000 small networks, and
   planned towns are tried with just enough pressure and just too little. Whether water has nowhere to go
