@@ -39,9 +39,11 @@
   the whole excess.
 - A plant that isn't needed holds its setting, with no flow, if nothing else gives some junction a
   pressure.
-- The last plant that's called on is said to follow demand even if that takes just its `max_heat`.
 - With a bypass, every plant can be at its `max_heat` while buildings lack pressure. The diagnosis
   then says first that the `max_heat` isn't enough, and lists the buildings only if their flows settle.
+- The last plant that's called on is said to follow demand even if that takes just its `max_heat`.
+- If a building has nothing to spare over a whole range of that plant's lifts, as one whose `min_drop`
+  is the lift of a plant beside it does, any of those lifts may be reported.
 - A priority is written in digits, so `2.0` is a mistake.
 - A plant that gets back hotter water than it sends is shown with negative heat.
 - Make-up water comes in at the ground's temperature, and drained water's heat is counted above it.

@@ -245,3 +245,13 @@ test "settings of any size get a solution or a diagnosis" {
 
   expect standings.worst_placed(network, answer) is not none
 }
+
+test "a building that has nothing to spare whatever runs doesn't get a plant called on" {
+  var network = street(400, 70, peak_lift: 390.0)
+  network.buildings.extend(
+    with_plant(
+      "building hall supply=s0 return=r0 heat=200 return_temperature=40 min_drop=400"
+    ).buildings
+  )
+  expect outcome(network) == [(:holding, 400.0), (:not_needed, 320.0)]
+}

@@ -121,11 +121,15 @@ fn may_use_valves(network: Network, solution: Solution) -> Bool {
 fn state_from(network: Network, openings: [F64], must_be_stable: Bool) -> Solution? {
   claim if result is some(found) { laws.is_steady_state(network, found) }
 
+  if not network.calling_order().is_empty() {
+    return usable(network, try dispatch.search(network, max_later_steps, openings), must_be_stable)
+  }
+
   open = try draws.search(network, max_later_steps, openings, has_check_valves: false)
   if usable(network, open, must_be_stable) is some(found) { return found }
   if not may_need_valves(network, open) { return none }
 
-  checked = try dispatch.search(network, max_later_steps, openings)
+  checked = try draws.search(network, max_later_steps, openings, has_check_valves: true)
   found = try usable(network, checked, must_be_stable)
   if may_use_valves(network, found) { found } else { none }
 }
@@ -217,9 +221,16 @@ fn state_with_check_valves(network: Network) -> Solution {
 // That search, `open`, ignores the check valves. One that shuts for a few steps can steer a search
 // to another steady state, and a valve that ends up open mustn't change a network's answer. So they
 // come in only if the search fails after meeting backflow, and a state in which they all end up
-// open is the last resort.
+// open is the last resort. With a max_heat, they come in after any failure.
 fn working_state(network: Network, open: Trial) -> Solution {
   claim if succeeds { laws.is_steady_state(network, result) }
+
+  // `open` runs every plant, and the audit can't tell whether fewer would have done.
+  if not network.calling_order().is_empty() {
+    return state_with_check_valves(network) catch diagnosis {
+      later_state(network, open) else fail diagnosis
+    }
+  }
 
   accepted(network, open) catch open_diagnosis {
     if not may_need_valves(network, open) {
