@@ -1,12 +1,9 @@
 # Notes
 
 ## Open questions about the spec
-- **Does a file with no `min_drop`, `max_heat` or `priority` get the JSON's `state` and
-  `worst_placed`?** No, since it keeps its output. Any one of them brings both, even `min_drop=0`.
-- **What if a plant with a priority is needed for its warmth, and leaves pressure to spare however
-  gently it runs?** Rule 9 allows no such state, so the network gets "didn't converge", which names it.
-- **What if a `max_heat` is too low, and other plants have heat to spare but no way to bring it?**
-  That's "can't meet demand" too, and the reason says what the plant would have to make.
+- **What if `--close` cuts off a building that takes heat?** The ticket says to leave out whatever is
+  attached to a cut-off junction, but rules 4 and 6 allow no "Solved" for a town that leaves a building
+  cold. So it gets "disconnected", which names the building. To leave one out, give it `heat=0`.
 
 ## Rules that must always hold
 1. At every junction, as much water leaves as arrives.
@@ -27,8 +24,16 @@
 8. No plant makes more than its `max_heat`.
 9. While any building takes heat, a plant with a priority sends water only if those before it are flat
    out and the worst-placed building has nothing to spare.
+10. No water passes through a pipe that `--close` names, and it loses no heat.
+11. Without `--close`, nothing is closed or left out, and the answer mentions neither.
 
 ## Other rules
+- Any `min_drop`, `max_heat` or `priority` brings the JSON's `state` and `worst_placed`, even
+  `min_drop=0`. One on a building that `--close` leaves out doesn't count.
+- If a `max_heat` is too low, and no other plant can relieve it, the reason says how much more that
+  plant would have to make.
+- A closed pipe's line is still read, so a mistake in it is still a mistake.
+- If `--close` is given several names that aren't pipes', the message gives the first.
 - A building with `heat=0` draws nothing, and needs neither pressure nor warm water.
 - A building may be fed from the return side, and a pipe may join the two sides, as a bypass.
 - Two plants can't share a junction, and nothing can have both ends at one junction.
