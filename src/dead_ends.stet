@@ -3,7 +3,7 @@
 // A dead end is a part of any shape that hangs from one junction, and has no plant and no building
 // that takes heat. No water can flow there, so all of it has that junction's pressure.
 import graph { Graph }
-import ./network { Building, Junction, Network, Pipe, Plant }
+import ./network { Junction, Network, places_among }
 import ./solution { BuildingState, JunctionState, PipeState, Solution }
 
 // For each junction, returns the one that its dead end hangs from, or itself if it's in none.
@@ -49,31 +49,9 @@ pub type Trimmed {
 pub fn trim(whole: Network) -> Trimmed {
   hung_from = anchors(whole)
   is_kept = List.filled_by(hung_from.size, junction => hung_from[junction] == junction)
-  var junctions = List<Text>(), kept_before = List<Junction>()
-  for junction, name in whole.junctions {
-    kept_before.push(junctions.size)
-    if is_kept[junction] { junctions.push(name) }
-  }
-
+  kept_before = places_among(is_kept)
   places = hung_from.map(anchor => kept_before[anchor])
-  pipes = whole.pipes
-    .filter(pipe => is_kept[pipe.from] and is_kept[pipe.to])
-    .map(pipe => Pipe { ..pipe, from: places[pipe.from], to: places[pipe.to] })
-  plants = whole.plants.map(plant => Plant {
-    ..plant,
-    supply_junction: places[plant.supply_junction],
-    return_junction: places[plant.return_junction],
-  })
-
-  buildings = whole.buildings
-    .filter(building => is_kept[building.supply_junction] and is_kept[building.return_junction])
-    .map(building => Building {
-      ..building,
-      supply_junction: places[building.supply_junction],
-      return_junction: places[building.return_junction],
-    })
-
-  Trimmed { network: Network { ..whole, junctions, pipes, plants, buildings }, is_kept, places }
+  Trimmed { network: whole.keeping(is_kept), is_kept, places }
 }
 
 // Turns a solution for the trimmed network into one for the whole.

@@ -101,3 +101,46 @@ pub fn Network.least_supplied(self, pressures: [F64]) -> read Building? {
   found = try @buildings.min_by(building => (building.heat == 0.0, building.spare(pressures)))
   if found.heat > 0.0 { found } else { none }
 }
+
+// For each junction, returns how many before it are kept. For one that's kept, that's its new
+// place.
+pub fn places_among(is_kept: [Bool]) -> List<Junction> {
+  var places = List<Junction>(), kept = 0
+  for keeps in is_kept {
+    places.push(kept)
+    if keeps { kept += 1 }
+  }
+
+  places
+}
+
+// Returns the network with only these junctions, and without whatever is attached to the others.
+// What's left is in the same order.
+pub fn Network.keeping(self, is_kept: [Bool]) -> Network {
+  require @plants.all(plant => is_kept[plant.supply_junction] and is_kept[plant.return_junction])
+
+  var junctions = List<Text>()
+  for junction, name in @junctions {
+    if is_kept[junction] { junctions.push(name) }
+  }
+
+  places = places_among(is_kept)
+  pipes = @pipes
+    .filter(pipe => is_kept[pipe.from] and is_kept[pipe.to])
+    .map(pipe => Pipe { ..pipe, from: places[pipe.from], to: places[pipe.to] })
+  plants = @plants.map(plant => Plant {
+    ..plant,
+    supply_junction: places[plant.supply_junction],
+    return_junction: places[plant.return_junction],
+  })
+
+  buildings = @buildings
+    .filter(building => is_kept[building.supply_junction] and is_kept[building.return_junction])
+    .map(building => Building {
+      ..building,
+      supply_junction: places[building.supply_junction],
+      return_junction: places[building.return_junction],
+    })
+
+  Network { ..self, junctions, pipes, plants, buildings }
+}
