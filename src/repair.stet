@@ -1,0 +1,66 @@
+// Closes pipes for a repair, and leaves out the stretches that this cuts off.
+import graph { UnionFind }
+import ./diagnosis { Diagnosis }
+import ./network { Network }
+
+// Both lists are in the file's order, and both are empty if no pipe was closed.
+pub data Closure {
+  closed: List<Text> = [],   // pipes
+  cut_off: List<Text> = [],  // junctions
+}
+
+// The network that's still in service, and what was closed to leave it.
+pub data Repair { network: Network, closure: Closure }
+
+// Returns the first of these names that isn't a pipe's.
+pub fn unknown_pipe(network: Network, names: [Text]) -> Text? {
+  var unknown = Set.of(names)
+  for pipe in network.pipes { _ = unknown.swap_remove(pipe.name) }
+  try names.first_where(name => unknown.has(name))
+}
+
+// For each junction, says whether pipes alone join it to one of the plants' junctions.
+fn joined_to_plants(network: Network) -> List<Bool> {
+  var pieces = UnionFind.new(), with_plants = Set<Size>()
+  for pipe in network.pipes { _ = pieces.union(pipe.from, pipe.to) }
+  for plant in network.plants {
+    with_plants.extend([pieces.find(plant.supply_junction), pieces.find(plant.return_junction)])
+  }
+
+  List.filled_by(network.junctions.size, junction => with_plants.has(pieces.find(junction)))
+}
+
+// A town that leaves a building cold mustn't look solved, so one that takes heat can't be left out.
+fn check_buildings(network: Network, is_kept: [Bool]) {
+  cold = network.buildings.filter(building => {
+    building.heat > 0.0
+      and not (is_kept[building.supply_junction] and is_kept[building.return_junction])
+  })
+
+  if cold.is_empty() { return }
+  fail Diagnosis {
+    fault: :disconnected,
+    reasons: cold.map(building => "the repair cuts off building {building.name}, which takes heat"),
+  }
+}
+
+// Takes out the pipes with these names, the junctions that they cut off, and whatever is attached
+// to those. A junction that no pipes ever joined to a plant stays, for the solver to complain of.
+pub fn close(take whole: Network, names: [Text]) -> Repair {
+  if names.is_empty() { return Repair { network: whole, closure: Closure {} } }
+
+  named = Set.of(names)
+  open = Network { ..whole, pipes: whole.pipes.filter(pipe => not named.has(pipe.name)) }
+  was_joined = joined_to_plants(whole)
+  is_joined = joined_to_plants(open)
+  is_kept = List.filled_by(is_joined.size, i => is_joined[i] or not was_joined[i])
+  check_buildings(open, is_kept)
+
+  closed = whole.pipes.filter(pipe => named.has(pipe.name)).map(pipe => pipe.name)
+  var cut_off = List<Text>()
+  for junction, name in whole.junctions {
+    if not is_kept[junction] { cut_off.push(name) }
+  }
+
+  Repair { network: open.keeping(is_kept), closure: Closure { closed, cut_off } }
+}
