@@ -1,13 +1,14 @@
-// heatnet [--json] FILE
+// heatnet [--json] [--close PIPE]... FILE
 //
 // Solves the district heating network that the file describes.
 import cli
 import io
 import system
+import ./diagnosis { Diagnosis }
 import ./json_report
 import ./laws
-import ./network { Network }
 import ./network_file
+import ./repair { Repair }
 import ./report
 import ./solution { Solution }
 import ./solver
@@ -22,9 +23,10 @@ claim never uses Console except [io.with_stdout, cli.read, cli.report]
 data Options {
   file: cli.FileOrDash,  // the network's file, or - for standard input
   json: Bool,            // print JSON with every digit, in place of tables
+  close: List<Text>,     // solve without this pipe, and whatever that cuts off
 }
 
-Options is cli.Cli { file as "FILE" }
+Options is cli.Cli { file as "FILE", close as "--close PIPE" }
 
 const exit_no_solution: u8 = 1
 const exit_bad_input: u8 = 2
@@ -35,28 +37,41 @@ fn report_error(exit_code: u8, message: Str) -> u8 {
   io.report(exit_code, "heatnet: {system.unquoted_line(message)}")
 }
 
+fn report_diagnosis(diagnosis: Diagnosis) -> u8 {
+  io.print_error("heatnet: {diagnosis.message()}")
+  exit_no_solution
+}
+
 // Only a steady state of this very network can be printed as its solution.
-fn print_solution(network: Network, solution: Solution, as_json: Bool) {
-  proved require laws.is_steady_state(network, solution)
+fn print_solution(rest: Repair, solution: Solution, as_json: Bool) {
+  proved require laws.is_steady_state(rest.network, solution)
 
   output = if as_json {
-    json_report.document(network, solution)
+    json_report.document(rest.network, solution)
   } else {
-    report.tables(network, solution)
+    report.tables(rest.network, solution, rest.closure)
   }
 
   io.with_stdout(add => add(output))
 }
 
 fn main() -> u8 {
-  // What's printed is the solution of the network that was read.
+  // What's printed is the solution of the network that was read, less what the command line closes.
+  claim before repair.close(whole, names) {
+    last network_file.parse(_) returned parsed
+      and identical(whole, parsed)
+      and last cli.read<Options> returned given
+      and names == given.close
+  }
+
   claim before print_solution(printed, _, _) {
-    last network_file.parse(_) returned parsed and identical(printed, parsed)
+    last repair.close(_, _) returned left and identical(printed, left)
   }
 
   // A script can tell from the exit code whether it has a whole solution.
   claim if network_file.parse failed _ { result == 2 }
-  claim if solver.solve failed _ { result == 1 }
+  claim if repair.unknown_pipe returned some(_) { result == 2 }
+  claim if repair.close failed _ or solver.solve failed _ { result == 1 }
   claim if solver.solve returned _ {
     result == if io.with_stdout returned _ { 0 } else { 3 }
   }
@@ -75,12 +90,13 @@ fn main() -> u8 {
     return report_error(exit_bad_input, "{place}{mistake.message}")
   }
 
-  solution = solver.solve(network) catch diagnosis {
-    io.print_error("heatnet: {diagnosis.message()}")
-    return exit_no_solution
+  if repair.unknown_pipe(network, options.close) is some(name) {
+    return report_error(exit_bad_input, "--close: no pipe is named \"{name}\"")
   }
 
-  print_solution(network, solution, options.json) catch e {
+  rest = repair.close(network, options.close) catch e { return report_diagnosis(e) }
+  solution = solver.solve(rest.network) catch e { return report_diagnosis(e) }
+  print_solution(rest, solution, options.json) catch e {
     return report_error(exit_output_lost, "the output is incomplete: {e}")
   }
 

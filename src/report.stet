@@ -1,6 +1,7 @@
 // Lays out a solution as tables, for a person to read.
 import unicode { Align }
 import ./network { Network, Plant }
+import ./repair { Closure }
 import ./solution { Solution }
 import ./standings
 
@@ -160,8 +161,14 @@ fn summary(solution: Solution) -> Text {
   "Solved: {amount(totals.produced)} kW produced, {amount(totals.delivered)} kW delivered, {amount(totals.lost)} kW lost from pipes{drained}.\n"
 }
 
-pub fn tables(network: Network, solution: Solution) -> Text {
+fn name_list(label: Str, names: [Text]) -> Text {
+  if names.is_empty() { "" } else { "{label}: {names.join(", ")}.\n" }
+}
+
+pub fn tables(network: Network, solution: Solution, closure: Closure = Closure {}) -> Text {
   summary(solution)
+    + name_list("Closed", closure.closed)
+    + name_list("Cut off", closure.cut_off)
     + plant_notes(network, solution)
     + worst_placed_note(network, solution)
     + make_up_notes(network, solution)
