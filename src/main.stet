@@ -47,7 +47,7 @@ fn print_solution(rest: Repair, solution: Solution, as_json: Bool) {
   proved require laws.is_steady_state(rest.network, solution)
 
   output = if as_json {
-    json_report.document(rest.network, solution)
+    json_report.document(rest.network, solution, rest.closure)
   } else {
     report.tables(rest.network, solution, rest.closure)
   }

@@ -909,3 +909,40 @@ test "a name that isn't a pipe's exits with 2, whatever the others would cut off
     expect run_command("street --close").exit_code == 2
   })
 }
+
+// Returns the JSON without its spaces and line breaks.
+fn json_for(options: Str, input: Str) -> Text {
+  result = run_command("--json {options}", input: input)
+  expect result.exit_code == 0
+  result.stdout.words().list().join("")
+}
+
+test "the JSON is that of the file without those parts, with their names added" with scenarios {
+  with_tool(() => {
+    plain = json_for("-", winter_ring())
+    expect not plain.contains("closed") and not plain.contains("cut_off")
+    expect json_for("--close r24 --close s24 --close r24 -", ring_with_branch())
+      == plain.trim_suffix("}") + `,"closed":["s24","r24"],"cut_off":["s4","s5","r4","r5"]}`
+
+    deleted = json_for("-", winter_ring().replace("pipe s12", "#"))
+    expect json_for("--close s12 -", winter_ring())
+      == deleted.trim_suffix("}") + `,"closed":["s12"],"cut_off":[]}`
+  })
+}
+
+test "a min_drop on a building that's left out doesn't bring the worst placed" with scenarios {
+  with_tool(() => {
+    input = with_settings(ring_with_branch(), [("plot", "min_drop=70")])
+    expect json_for("--close s12 -", input).contains("worst_placed")
+    expect not json_for("--close s45 -", input).contains("worst_placed")
+  })
+}
+
+test "redrawing a closed pipe, or one that's cut off, changes nothing" with scenarios {
+  with_tool(() => {
+    redrawn = ring_with_branch()
+      .replace("from=s2 to=s4", "from=s4 to=s2")
+      .replace("from=s5 to=s4", "from=s4 to=s5")
+    expect json_for("--close s24 -", redrawn) == json_for("--close s24 -", ring_with_branch())
+  })
+}
