@@ -68,6 +68,9 @@ fn main() -> u8 {
     last repair.close(_, _) returned left and identical(printed, left)
   }
 
+  // A misspelled name can't be passed over, leaving its pipe open.
+  claim before repair.close(whole, names) { last repair.unknown_pipe(whole, names) returned none }
+
   // A script can tell from the exit code whether it has a whole solution.
   claim if network_file.parse failed _ { result == 2 }
   claim if repair.unknown_pipe returned some(_) { result == 2 }

@@ -1,7 +1,7 @@
 // Closes pipes for a repair, and leaves out the stretches that this cuts off.
 import graph { UnionFind }
 import ./diagnosis { Diagnosis }
-import ./network { Network }
+import ./network { Building, Network }
 
 // Both lists are in the file's order, and both are empty if no pipe was closed.
 pub data Closure {
@@ -14,9 +14,17 @@ pub data Repair { network: Network, closure: Closure }
 
 // Returns the first of these names that isn't a pipe's.
 pub fn unknown_pipe(network: Network, names: [Text]) -> Text? {
-  var unknown = Set.of(names)
-  for pipe in network.pipes { _ = unknown.swap_remove(pipe.name) }
-  try names.first_where(name => unknown.has(name))
+  claim (result is none) == every name in names {
+    any pipe in network.pipes { pipe.name == name }
+  }
+
+  claim if result is some(name) {
+    names.has(name) and every pipe in network.pipes { pipe.name != name }
+  }
+
+  if names.is_empty() { return none }
+  known = Set.of(network.pipes.map(pipe => pipe.name))
+  try names.first_where(name => not known.has(name))
 }
 
 // For each junction, says whether pipes alone join it to one of the plants' junctions.
@@ -44,9 +52,36 @@ fn check_buildings(network: Network, is_kept: [Bool]) {
   }
 }
 
+// Says that two buildings differ at most in their junctions' numbers.
+spec fn is_same_demand(a: Building, b: Building) -> Bool {
+  a.name == b.name
+    and identical(a.heat, b.heat)
+    and identical(a.return_temperature, b.return_temperature)
+    and identical(a.min_drop, b.min_drop)
+}
+
 // Takes out the pipes with these names, the junctions that they cut off, and whatever is attached
 // to those. A junction that no pipes ever joined to a plant stays, for the solver to complain of.
 pub fn close(take whole: Network, names: [Text]) -> Repair {
+  // With nothing to close, the network is left just as it was.
+  claim if names.is_empty() {
+    succeeds and identical(result, Repair { network: whole, closure: Closure {} })
+  }
+
+  // No closed pipe is left to carry water or lose heat.
+  claim if succeeds {
+    every pipe in result.network.pipes { not names.has(pipe.name) }
+  }
+
+  // No building that takes heat is dropped from the town, or asks any less of it.
+  claim if succeeds {
+    every building in whole.buildings {
+      if building.heat > 0.0 {
+        any kept in result.network.buildings { is_same_demand(kept, building) }
+      }
+    }
+  }
+
   if names.is_empty() { return Repair { network: whole, closure: Closure {} } }
 
   named = Set.of(names)
