@@ -27,7 +27,7 @@ def city(load):
     return pipes, buildings
 
 
-def solve(pipes, buildings, standby=()):
+def solve(pipes, buildings, standby=(), closed=()):
     lines = [f"water heat_capacity={HEAT_CAPACITY}", f"ground temperature={GROUND}"]
     lines += [f"junctions s{i} r{i}" for i in range(WIDTH * WIDTH)]
     for at, temperature in PLANTS.items():
@@ -42,12 +42,13 @@ def solve(pipes, buildings, standby=()):
             f"building {at} supply=s{at} return=r{at} heat={heat} return_temperature={back}"
         )
     command = [os.environ["PROGRAM"], "--json", "-"]
+    command += [word for i in closed for word in ("--close", str(i))]
     run = subprocess.run(command, input="\n".join(lines), text=True, capture_output=True)
     assert run.returncode == 0, run.stderr
     return json.loads(run.stdout)
 
 
-def check(pipes, buildings, answer):
+def check(pipes, buildings, answer, left_out=()):
     pressure = {name: state["pressure"] for name, state in answer["junctions"].items()}
     temperature = {name: state["temperature"] for name, state in answer["junctions"].items()}
     mass, energy = defaultdict(float), defaultdict(float)
@@ -59,6 +60,9 @@ def check(pipes, buildings, answer):
         energy[target] += flow * arriving
 
     for i, (start, end, resistance, loss) in enumerate(pipes):
+        if i in left_out:
+            assert str(i) not in answer["pipes"], i
+            continue
         flow = answer["pipes"][str(i)]["flow"]
         assert abs(pressure[start] - pressure[end] - resistance * flow * abs(flow)) < 1e-6, i
         if flow != 0:
@@ -88,3 +92,15 @@ redrawn = solve([(end, start, *rest) for start, end, *rest in pipes], buildings)
 for state in redrawn["pipes"].values():
     state["flow"] = -state["flow"]
 assert redrawn == answer
+
+# Closing every pipe into an empty district cuts it off, and the rest balances without those pipes.
+district = {row * WIDTH + column for row in range(20, 40) for column in range(20, 40)}
+ends_inside = [(int(a[1:]) in district) + (int(b[1:]) in district) for a, b, *_ in pipes]
+closed = [i for i, count in enumerate(ends_inside) if count == 1]
+emptied = [(at, 0 if at in district else heat, back) for at, heat, back in buildings]
+repaired = solve(pipes, emptied, closed=reversed(closed))
+assert repaired["closed"] == [str(i) for i in closed]
+assert repaired["cut_off"] == [f"{side}{at}" for at in sorted(district) for side in "sr"]
+served = [building for building in buildings if building[0] not in district]
+assert len(repaired["buildings"]) == len(served)
+check(pipes, served, repaired, left_out={i for i, count in enumerate(ends_inside) if count})
