@@ -7,6 +7,7 @@ diagnosis of why there's none.
     stet build -o tmp/heatnet
     tmp/heatnet examples/ring.net           # tables
     tmp/heatnet --json examples/ring.net    # JSON, with every digit
+    tmp/heatnet --close s12 examples/ring.net    # without that pipe
     sed 's/heat=1200/heat=6000/' examples/ring.net | tmp/heatnet -    # a diagnosis
 
 It exits with 0 for a solution, 1 for a diagnosis, 2 for a mistake in the file or the command line,
@@ -44,7 +45,30 @@ junction has to be on a `junctions` line, so that a misspelling can't silently b
 At least one plant has to hold both pressures. Give the others a `lift` to keep the network closed.
 If several hold both, one may send more water than it gets back, and the report says how much.
 
-To close a valve, give its pipe a huge resistance, such as 1e30.
+To close a valve, give its pipe a huge resistance, such as 1e30. To take a pipe out for one run, use
+`--close`.
+
+## Closing pipes for a repair
+
+`--close PIPE` solves the network as though that pipe's line weren't in the file. It may be given
+several times, and a pipe that's named twice counts once. Closing a supply pipe doesn't close its
+return pipe. A name that isn't a pipe's exits with 2.
+
+A junction is *cut off* if pipes joined it to one of the plants' junctions, and the open ones no longer
+do. It's left out too, with the pipes and buildings that are attached to it. Straight after the "Solved"
+line come the closed pipes and any cut-off junctions, in the file's order:
+
+    Closed: s24, r24.
+    Cut off: s4, s5, r4, r5.
+
+The JSON has the same lists as `closed` and `cut_off`, and the second may be empty. Without `--close`
+it has neither.
+
+- **A building that takes heat is never left out.** If either of its junctions is cut off, the town
+  can't do without those pipes, and gets "disconnected", with the building's name. If it's meant to go
+  without, give it `heat=0`.
+- A plant's own junctions are never cut off, so closing every pipe to a plant doesn't take it out.
+  If that leaves it apart from the rest, the network is disconnected.
 
 ## The answer
 
@@ -98,7 +122,7 @@ of the three optional settings gets neither, and no line on the worst placed.
 
 | Diagnosis | When |
 |-|-|
-| The network is disconnected | It's in separate pieces, or no pipes join a junction to a plant that holds its pressures |
+| The network is disconnected | It's in separate pieces, no pipes join a junction to a plant that holds its pressures, or `--close` cuts off a building that takes heat |
 | The network can't meet demand | With every plant flat out, a building's water would be too cool, or it would lack its `min_drop`. Or the plants' `max_heat` isn't enough, in all or at a plant that no other can relieve |
 | A plant would run backward | Water would be drawn out of it at its return junction, or has nowhere to go but backward through it |
 | The calculation didn't converge | The search didn't settle, its answer failed the final check, or a plant that's needed couldn't be turned down far enough to follow demand |
@@ -171,10 +195,15 @@ an answer. If none passes the audit, the network gets a diagnosis.
 - Redrawing pipes changes the signs of their flows, and not a bit of anything else in the solver's
   answer. A network that's refused gets the same diagnosis however it's drawn.
 - Nothing but `--help` is written to standard output unless the solver returned a solution, and the
-  one that's handed over for printing obeys the laws for the network that was read.
-- A mistake that's found in the file's lines exits with 2, and a diagnosis with 1. A solution exits
-  with 0 if it was written, and 3 if that failed. Once the command line is accepted, nothing else
-  exits with 0.
+  one that's handed over for printing obeys the laws for the network that was read, or with `--close`,
+  for what's left of it.
+- No closed pipe is in what's left, so none carries water or loses heat. Every building that takes heat
+  is still there, with its heat, `return_temperature` and `min_drop`. Without `--close`, the network
+  goes to the solver unchanged.
+- Nothing is solved unless every name that `--close` gives is a pipe's.
+- A mistake that's found in the file's lines, or in those names, exits with 2, and a diagnosis with 1.
+  A solution exits with 0 if it was written, and 3 if that failed. Once the command line is accepted,
+  nothing else exits with 0.
 
 The proofs begin once the file has been read, and stop where numbers are turned into text. A solver
 that refused every network would satisfy them. The tolerances also leave two things open: how flow is
@@ -191,6 +220,9 @@ valves, whose leaks are under the mass tolerance.
   settings. The laws only ask that some plant holds its settings or sends water.
 - That plants with a priority send nothing if the others could serve every building. The laws judge
   one state, and can't see what another would have been.
+- Which junctions `--close` cuts off, the two lists of names, and that everything else is still there
+  and joined as it was, however the pipes were drawn. On 4,000 small networks, that's compared with
+  deleting lines from the file.
 - Which building is named as the worst placed, and which line and `state` each plant gets.
 - The two things that the tolerances leave open, against answers that are known beforehand.
 - That diagnoses are true. "Disconnected" is compared with a plain model on 3,000 small networks, and
