@@ -173,10 +173,11 @@ src/laws.stet states these laws, sharing no code with the solver or with the aud
 - Mass balances at every junction, and water leaves at the flow-weighted temperature of what arrives.
 - Every pipe's pressure drop and heat loss follow the formulas above, and the heat that's produced is
   all accounted for.
-- No plant runs backward, sends water above its setting, lets go of its `return_pressure` or makes
-  more than its `max_heat`. At least one holds its settings or sends water.
+- No plant runs backward, sends water at more than its `lift` or `supply_pressure`, lets go of its
+  `return_pressure` or makes more than its `max_heat`. At least one holds its settings or sends water.
 - While any building takes heat, a plant with a priority sends water only if those before it are flat
-  out, and some such building has nothing to spare. Every other plant is flat out.
+  out, and some such building has nothing to spare. A plant with no priority is always flat out. If no
+  building takes heat, they all are.
 - Every building gets its heat, from water that's warmer than it returns, with its `min_drop`. One
   that takes no heat draws no water.
 
@@ -193,22 +194,22 @@ an answer. If none passes the audit, the network gets a diagnosis.
 - The audit passes an answer if it obeys those laws, and only then.
 - Every solution that the solver returns obeys them, with the pipes drawn as they were in the file.
 - Redrawing pipes changes the signs of their flows, and not a bit of anything else in the solver's
-  answer. A network that's refused gets the same diagnosis however it's drawn.
-- Nothing but `--help` is written to standard output unless the solver returned a solution, and the
-  one that's handed over for printing obeys the laws for the network that was read, or with `--close`,
-  for what's left of it.
+  answer. If the solver refuses a network, it gives the same diagnosis however that's drawn.
+- Apart from `--help`, nothing is written to standard output unless the solver returned a solution.
+- The solution that's handed over for printing obeys the laws for the network that was read, unchanged.
+  With `--close`, it obeys them for what's left of that network.
 - No closed pipe is in what's left, so none carries water or loses heat. Every building that takes heat
-  is still there, with its heat, `return_temperature` and `min_drop`. Without `--close`, the network
-  goes to the solver unchanged.
+  is still there, with its heat, `return_temperature` and `min_drop`. That the rest is as the file has
+  it, such as the plants' settings or where a building is attached, isn't proved.
 - Nothing is solved unless every name that `--close` gives is a pipe's.
 - A mistake that's found in the file's lines, or in those names, exits with 2, and a diagnosis with 1.
   A solution exits with 0 if it was written, and 3 if that failed. Once the command line is accepted,
   nothing else exits with 0.
 
-The proofs begin once the file has been read, and stop where numbers are turned into text. A solver
-that refused every network would satisfy them. The tolerances also leave two things open: how flow is
-shared around a loop whose pressure drops are all under 10⁻⁶ kPa, and the pressure behind closed
-valves, whose leaks are under the mass tolerance.
+The proofs begin once the command line and the file have been read, and stop where numbers are turned
+into text. A solver that refused every network would satisfy them. The tolerances also leave two
+things open: how flow is shared around a loop whose pressure drops are all under 10⁻⁶ kPa, and the
+pressure behind closed valves, whose leaks are under the mass tolerance.
 
 **Only tested:**
 - That src/laws.stet has the physics right. The audit is tried on two answers that were worked out by
@@ -220,9 +221,9 @@ valves, whose leaks are under the mass tolerance.
   settings. The laws only ask that some plant holds its settings or sends water.
 - That plants with a priority send nothing if the others could serve every building. The laws judge
   one state, and can't see what another would have been.
-- Which junctions `--close` cuts off, the two lists of names, and that everything else is still there
-  and joined as it was, however the pipes were drawn. On 4,000 small networks, that's compared with
-  deleting lines from the file.
+- Which junctions `--close` cuts off, however the pipes were drawn, the two lists of names, and that
+  everything else keeps its settings and is joined as it was. On 4,000 small networks, that's compared
+  with deleting lines from the file.
 - Which building is named as the worst placed, and which line and `state` each plant gets.
 - The two things that the tolerances leave open, against answers that are known beforehand.
 - That diagnoses are true. "Disconnected" is compared with a plain model on 3,000 small networks, and
@@ -231,4 +232,5 @@ valves, whose leaks are under the mass tolerance.
   their towns are solved. The rest have examples.
 - Which flows are rounded to none: those under a hundredth of the mass tolerance, and a plant's
   backward flow of under half of it.
-- Reading the file, printing the report and the JSON, and that no input crashes the program.
+- Reading the command line and the file, printing the report and the JSON, and that no input crashes
+  the program.
