@@ -946,3 +946,22 @@ test "redrawing a closed pipe, or one that's cut off, changes nothing" with scen
     expect json_for("--close s24 -", redrawn) == json_for("--close s24 -", ring_with_branch())
   })
 }
+
+test "a lone carriage return ends a comment" with scenarios {
+  with_tool(() => {
+    input = winter_ring().replace("building school", "# the school\rbuilding school") + "\n"
+    result = run_command("-", input: input)
+    expect result.stdout.starts_with("Solved: 1548.09 kW produced, 1500.00 kW delivered,")
+    expect result == run_command("-", input: winter_ring())
+  })
+}
+
+test "every kind of line end counts once in a line's number" with scenarios {
+  input = "water heat_capacity=4.19\r\nground temperature=8\r# junctions\rjunctions s0 r0\n"
+    + "plant works supply=s0 return=r0 temperature=90 supply_pressure=600 return_pressure=200\r\n"
+    + "building school supply=s0 return=r9 heat=500 return_temperature=45\r"
+  with_tool(() => {
+    expect run_command("-", input: input)
+      == CommandResult { exit_code: 2, stderr: "heatnet: line 6: no junctions line lists \"r9\"\n" }
+  })
+}
