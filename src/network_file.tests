@@ -1,3 +1,4 @@
+import random
 import ./helpers { file_for }
 import ./planned_town { planned_town }
 
@@ -141,4 +142,33 @@ test "a plant may have a priority, which is a whole number from 1 that no other 
   second = "junctions d\nplant y supply=c return=d temperature=90 lift=1"
   expect mistake_in("{plant} priority=2\n{second} priority=02")
     == "plant y shares priority 2 with plant x"
+}
+
+type Reading = network(Network) | mistake(Mistake)
+
+fn reading_of(text: Str) -> Reading {
+  :network(parse(text) catch mistake { return :mistake(mistake) })
+}
+
+test "a file reads the same whichever line ends it has, down to a mistake's line" {
+  var mistakes = 0
+  for seed in 0..200 {
+    var rng = random.new(seed), plain = "", mixed = ""
+    for statement in file_for(planned_town(seed, 0.1).network).lines() {
+      var lines: List<Text> = [if rng.chance(0.3) { "{statement} # a note" } else { statement }]
+      while rng.chance(0.3) { lines.push(["", " ", "#", "# pipe"][rng.below(4)]) }
+      if rng.chance(0.02) { lines.push("valve v") }
+      for line in lines {
+        // An LF straight after a CR would be part of the same line end.
+        is_after_cr = line == "" and mixed.ends_with("\r")
+        plain.add("{line}\n")
+        mixed.add(line + ["\r", "\r\n", "\n"][rng.below(if is_after_cr { 2 } else { 3 })])
+      }
+    }
+
+    expect (seed, reading_of(mixed) == reading_of(plain)) == (seed, true)
+    if reading_of(plain) is :mistake(_) { mistakes += 1 }
+  }
+
+  expect 50 <= mistakes <= 150
 }
