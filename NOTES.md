@@ -26,6 +26,7 @@
    out and the worst-placed building has nothing to spare.
 10. No water passes through a pipe that `--close` names, and it loses no heat.
 11. Without `--close`, nothing is closed or left out, and the answer mentions neither.
+12. A file gets the same answer whichever line ends it has.
 
 ## Other rules
 - Any `min_drop`, `max_heat` or `priority` brings the JSON's `state` and `worst_placed`, even

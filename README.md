@@ -26,7 +26,8 @@ Describe both the supply side and the return side. This is a whole network:
     building school supply=s1 return=r1 heat=500 return_temperature=45
 
 Lines and settings may come in any order, and `#` begins a comment. A name is one word. Every
-junction has to be on a `junctions` line, so that a misspelling can't silently break a loop.
+junction has to be on a `junctions` line, so that a misspelling can't silently break a loop. A line
+ends with a line feed, a carriage return or the two together, and a file may mix them.
 
 | Setting | Unit | Meaning |
 |-|-|-|

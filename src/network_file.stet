@@ -12,9 +12,12 @@ type Statement { line: Int, keyword: Str, words: List<Str> }
 
 fn Statement.mistake(self, take message: Text) -> Mistake { Mistake { line: @line, message } }
 
+// A line ends with LF, CR LF or a lone CR.
+fn lines(text: Str) -> List<Str> { text.lines().flat_map(line => line.split('\r').list()) }
+
 fn statements(text: Str) -> List<Statement> {
   var found = List<Statement>()
-  for index, line in text.trim_prefix("\u{feff}").lines() {
+  for index, line in lines(text.trim_prefix("\u{feff}")) {
     (code, _) = line.cut('#')
     var words = code.words().list()
     if words.is_empty() { continue }
