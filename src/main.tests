@@ -930,11 +930,11 @@ test "the JSON is that of the file without those parts, with their names added" 
   })
 }
 
-test "a min_drop on a building that's left out doesn't bring the worst placed" with scenarios {
+test "a min_drop on a building that's left out still brings the worst placed" with scenarios {
   with_tool(() => {
     input = with_settings(ring_with_branch(), [("plot", "min_drop=70")])
     expect json_for("--close s12 -", input).contains("worst_placed")
-    expect not json_for("--close s45 -", input).contains("worst_placed")
+    expect json_for("--close s45 -", input).contains("worst_placed")
   })
 }
 
@@ -963,5 +963,97 @@ test "every kind of line end counts once in a line's number" with scenarios {
   with_tool(() => {
     expect run_command("-", input: input)
       == CommandResult { exit_code: 2, stderr: "heatnet: line 6: no junctions line lists \"r9\"\n" }
+  })
+}
+
+test "a repair that closes off a spare plant is solved without it" with scenarios {
+  input = winter_ring().replace("building school", "#")
+  expect_closed("--close s23 --close s31 --close r23 --close r31", input, """
+    Solved: 1214.25 kW produced, 1200.00 kW delivered, 14.25 kW lost from pipes.
+    Closed: s23, s31, r23, r31.
+    Cut off: s3, r3.
+
+    Plant  Sent kg/s  Received kg/s  Lift kPa  Supply °C  Return °C  Heat kW
+    west      6.4164         6.4164    400.00      90.00      44.84  1214.25
+
+    Building  Flow kg/s  Drop kPa  Supply °C  Return °C  Heat kW
+    hospital     6.4164    235.32      89.63      45.00  1200.00
+
+    Pipe  From  To  Flow kg/s  Drop kPa  In °C  Out °C  Loss kW
+    s12   s1    s2     6.4164     82.34  90.00   89.63     9.82
+    r12   r1    r2    -6.4164     82.34  45.00   44.84     4.43
+
+    Junction  Pressure kPa  Temperature °C
+    s1              600.00           90.00
+    s2              517.66           89.63
+    r1              200.00           44.84
+    r2              282.34           45.00
+
+    """)
+}
+
+// The peak plant has the file's only optional setting.
+const spur = """
+  water heat_capacity=4.19
+  ground temperature=8
+  junctions s0 s1 s2 s3 r0 r1 r2 r3
+  plant works supply=s0 return=r0 temperature=90 supply_pressure=600 return_pressure=200
+  plant peak supply=s3 return=r3 temperature=95 supply_pressure=620 return_pressure=200 priority=1
+  pipe s01 from=s0 to=s1 resistance=2 heat_loss=0.12
+  pipe r01 from=r1 to=r0 resistance=2 heat_loss=0.12
+  pipe s12 from=s1 to=s2 resistance=3 heat_loss=0.1
+  pipe r12 from=r2 to=r1 resistance=3 heat_loss=0.1
+  pipe s23 from=s2 to=s3 resistance=1 heat_loss=0.05
+  pipe r23 from=r3 to=r2 resistance=1 heat_loss=0.05
+  building school supply=s1 return=r1 heat=500 return_temperature=45
+  building depot supply=s2 return=r2 heat=0 return_temperature=40
+  """
+
+test "a plant that's closed off takes its stretch along, and its priority still counts"
+    with scenarios {
+  expect_closed("--close s12 --close r12", spur, """
+    Solved: 514.20 kW produced, 500.00 kW delivered, 14.20 kW lost from pipes.
+    Closed: s12, r12.
+    Cut off: s2, s3, r2, r3.
+    Building school is worst placed, with 370.76 kPa to spare.
+
+    Plant  Sent kg/s  Received kg/s  Lift kPa  Supply °C  Return °C  Heat kW
+    works     2.7037         2.7037    400.00      90.00      44.61   514.20
+
+    Building  Flow kg/s  Drop kPa  Supply °C  Return °C  Heat kW
+    school       2.7037    370.76      89.14      45.00   500.00
+
+    Pipe  From  To  Flow kg/s  Drop kPa  In °C  Out °C  Loss kW
+    s01   s0    s1     2.7037     14.62  90.00   89.14     9.79
+    r01   r1    r0     2.7037     14.62  45.00   44.61     4.42
+
+    Junction  Pressure kPa  Temperature °C
+    s0              600.00           90.00
+    s1              585.38           89.14
+    r0              200.00           44.61
+    r1              214.62           45.00
+
+    """)
+}
+
+test "nor has it an entry in the JSON" with scenarios {
+  with_tool(() => {
+    document = json_for("--close s12 --close r12 -", spur)
+    expect not document.contains("peak")
+    expect document.contains(`"state":"holding"`) and document.contains("worst_placed")
+  })
+}
+
+test "closing off the only plant that holds its pressures disconnects the town" with scenarios {
+  with_tool(() => {
+    result = run_command("--close s12 --close s31 --close r12 --close r31 -", input: winter_ring())
+    expect result == CommandResult {
+      exit_code: 1,
+      stderr: """
+        heatnet: no solution: the network is disconnected
+          no pipes join junctions s2, s3, r2, r3 to a plant that holds its pressures, which cuts off buildings hospital, school
+
+        """,
+    }
   })
 }
