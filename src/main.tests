@@ -1057,3 +1057,25 @@ test "closing off the only plant that holds its pressures disconnects the town" 
     }
   })
 }
+
+test "any optional setting brings the worst placed and the states, whatever a repair leaves out"
+    with scenarios {
+  plain = spur.replace(" priority=1", "")
+  setting = each(
+    ("works", "max_heat=900"),
+    ("works", "priority=1"),
+    ("peak", "max_heat=900"),
+    ("peak", "priority=1"),
+    ("school", "min_drop=0"),
+    ("depot", "min_drop=0"),
+  )
+  options =
+    each("--close s12 --close r12 -", "--close s23 --close r23 -", "--close s12 --close s23 -")
+  with_tool(() => {
+    for (input, has_setting) in [(with_settings(plain, [setting]), true), (plain, false)] {
+      expect run_command(options, input: input).stdout.contains("worst placed") == has_setting
+      expect json_for(options, input).contains("worst_placed") == has_setting
+      expect json_for(options, input).contains("state") == has_setting
+    }
+  })
+}

@@ -1,5 +1,6 @@
 import random
 import ./helpers { are_near, file_for, random_town, with_plant }
+import ./network { Plant }
 import ./network_file
 import ./small_networks { small_network }
 import ./solver
@@ -54,23 +55,45 @@ test "nor is one that's still joined to any plant, on either of its sides" {
     == Repair { network: with_plant(east), closure: Closure { closed: ["link"] } }
 }
 
-// A slow, plain model: spreads from the plants' junctions along the pipes that aren't closed.
-fn reached(network: Network, closed: [Text]) -> Set<Size> {
-  var found = Set<Size>()
-  for plant in network.plants { found.extend([plant.supply_junction, plant.return_junction]) }
-  for _ in network.junctions {
-    for pipe in network.pipes {
-      if closed.has(pipe.name) { continue }
-      if found.has(pipe.from) or found.has(pipe.to) { found.extend([pipe.from, pipe.to]) }
+// A slow, plain model: spreads from some junctions along these links, either way.
+fn reached(starts: [Size], links: [(Size, Size)]) -> Set<Size> {
+  var found = Set.of(starts)
+  for _ in links {
+    for (a, b) in links {
+      if found.has(a) or found.has(b) { found.extend([a, b]) }
     }
   }
 
   found
 }
 
+fn open_pipes(network: Network, closed: [Text]) -> List<(Size, Size)> {
+  network.pipes.filter(pipe => not closed.has(pipe.name)).map(pipe => (pipe.from, pipe.to))
+}
+
+// Says whether open pipes and plants join this plant to a building that takes heat.
+fn is_joined_to_demand(network: Network, closed: [Text], plant: Plant) -> Bool {
+  plants = network.plants.map(other => (other.supply_junction, other.return_junction))
+  found = reached([plant.supply_junction], open_pipes(network, closed) + plants)
+  network.buildings.any(building => {
+    building.heat > 0.0
+      and (found.has(building.supply_junction) or found.has(building.return_junction))
+  })
+}
+
 fn plain_cut_off(network: Network, closed: [Text]) -> List<Text> {
-  lost = reached(network, []).difference(reached(network, closed))
-  lost.keys().sorted().map(junction => network.junctions[junction])
+  var all = List<Size>(), closed_off = List<Size>()
+  for plant in network.plants {
+    ends = [plant.supply_junction, plant.return_junction]
+    all.extend(ends)
+    if is_joined_to_demand(network, [], plant) and not is_joined_to_demand(network, closed, plant) {
+      closed_off.extend(ends)
+    }
+  }
+
+  open = open_pipes(network, closed)
+  lost = reached(all, open_pipes(network, [])).difference(reached(all, open))
+  lost.union(reached(closed_off, open)).keys().sorted().map(junction => network.junctions[junction])
 }
 
 // Deletes from the network's file, as one would by hand, whatever is closed or cut off.
@@ -87,7 +110,7 @@ fn edited_by_hand(network: Network, closed: [Text], cut_off: [Text]) -> Network 
 }
 
 test "closing pipes in a network of any shape is like editing its file by hand" {
-  var whole_count = 0, cut_count = 0, refused_count = 0
+  var whole_count = 0, cut_count = 0, refused_count = 0, closed_off_count = 0
   for seed in 0..4000 {
     whole = small_network(seed)
     var rng = random.new(seed + 4000)
@@ -112,9 +135,24 @@ test "closing pipes in a network of any shape is like editing its file by hand" 
     expect (seed, repair)
       == (seed, Repair { network: edited, closure: Closure { closed, cut_off } })
     if cut_off.is_empty() { whole_count += 1 } else { cut_count += 1 }
+    if edited.plants.size < whole.plants.size { closed_off_count += 1 }
   }
 
   expect whole_count >= 200 and cut_count >= 200 and refused_count >= 200
+  expect closed_off_count >= 50
+}
+
+test "a repair keeps every plant that's still joined to a building that takes heat" {
+  for seed in 0..4000 {
+    whole = small_network(seed)
+    var rng = random.new(seed + 8000)
+    closed = whole.pipes.map(pipe => pipe.name).filter(_ => rng.chance(0.5))
+    rest = (close(whole, closed) catch _ { continue }).network
+    for plant in whole.plants {
+      if not is_joined_to_demand(whole, closed, plant) { continue }
+      expect (seed, rest.plants.any(kept => kept.name == plant.name)) == (seed, true)
+    }
+  }
 }
 
 test "the rest of a town does as it would with a resistance of 1e30 in the closed pipe" {
