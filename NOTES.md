@@ -1,9 +1,7 @@
 # Notes
 
 ## Open questions about the spec
-- **What if `--close` cuts off a building that takes heat?** The ticket says to leave out whatever is
-  attached to a cut-off junction, but rules 4 and 6 allow no "Solved" for a town that leaves a building
-  cold. So it gets "disconnected", which names the building. To leave one out, give it `heat=0`.
+None.
 
 ## Rules that must always hold
 1. At every junction, as much water leaves as arrives.
@@ -27,12 +25,16 @@
 10. No water passes through a pipe that `--close` names, and it loses no heat.
 11. Without `--close`, nothing is closed or left out, and the answer mentions neither.
 12. A file gets the same answer whichever line ends it has.
+13. A repair that's "Solved" leaves out no building that takes heat, and no plant that's still joined
+    to one.
 
 ## Other rules
 - Any `min_drop`, `max_heat` or `priority` brings the JSON's `state` and `worst_placed`, even
-  `min_drop=0`. One on a building that `--close` leaves out doesn't count.
+  `min_drop=0`.
 - If a `max_heat` is too low, and no other plant can relieve it, the reason says how much more that
   plant would have to make.
+- A plant that nothing joined to a building that takes heat isn't closed off, so it stays. In a town
+  where no building takes heat, closing every pipe to one of two plants is "disconnected".
 - A closed pipe's line is still read, so a mistake in it is still a mistake.
 - If `--close` is given several names that aren't pipes', the message gives the first.
 - A building with `heat=0` draws nothing, and needs neither pressure nor warm water.

@@ -68,8 +68,10 @@ it has neither.
 - **A building that takes heat is never left out.** If either of its junctions is cut off, the town
   can't do without those pipes, and gets "disconnected", with the building's name. If it's meant to go
   without, give it `heat=0`.
-- A plant's own junctions are never cut off, so closing every pipe to a plant doesn't take it out.
-  If that leaves it apart from the rest, the network is disconnected.
+- A plant is *closed off* if pipes and plants joined it to a building that takes heat, and with those
+  pipes closed they join it to none. It's left out, and has no row, line or JSON entry. Its junctions
+  are cut off, as are those that open pipes join to them. The rest is still "disconnected" if no plant
+  that's left holds both pressures.
 
 ## The answer
 
@@ -117,7 +119,8 @@ real lift may be negative. The report names each such plant, unless the differen
 
 In the JSON, each plant's `state` is `following`, `max_heat`, `not_needed`, `overpowered` or `holding`,
 and `worst_placed` has `building` and `spare`, or is null if no building takes heat. A file with none
-of the three optional settings gets neither, and no line on the worst placed.
+of the three optional settings gets neither, and no line on the worst placed. A setting counts even if
+it's on something that `--close` leaves out.
 
 ### Diagnoses
 

@@ -1,8 +1,7 @@
 // Writes a solution as JSON, with every digit, for other programs to read.
 import format { Flat }
 import json { Json }
-import ./network { Network }
-import ./repair { Closure }
+import ./repair { Repair }
 import ./solution { BuildingState, HeatTotals, JunctionState, PipeState, PlantState, Solution }
 import ./standings { Standing, WorstPlaced }
 
@@ -28,8 +27,8 @@ fn by_name<T: Copy + Owned>(names: [Text], states: [T]) -> Map<Text, T> {
   named
 }
 
-pub fn document(network: Network, solution: Solution, closure: Closure = Closure {}) -> Text {
-  has_options = network.has_options()
+pub fn document(rest: Repair, solution: Solution) -> Text {
+  Repair { network, closure, has_options } = rest
   has_closed = not closure.closed.is_empty()
   plants = List.filled_by(network.plants.size, i => PlantEntry {
     numbers: Flat(solution.plants[i]),

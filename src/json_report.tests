@@ -5,7 +5,7 @@ import ./solver
 test "every number reads back to the last digit, under its own part's name" {
   network = planned_town(each(0..20), 0.1).network
   solution = solver.solve(network)
-  printed = json.decode<Report>(document(network, solution))
+  printed = json.decode<Report>(document(repair.close(network, []), solution))
   expect printed.heat == solution.totals()
   expect printed.junctions.keys() == network.junctions
   expect printed.junctions.values() == solution.junctions
@@ -19,7 +19,7 @@ test "every number reads back to the last digit, under its own part's name" {
 
 fn document_for(school: Str) -> Text {
   network = with_plant("building school supply=s0 return=r0 return_temperature=40 {school}")
-  document(network, solver.solve(network)).words().list().join("")
+  document(repair.close(network, []), solver.solve(network)).words().list().join("")
 }
 
 test "the worst placed is given, or null, only if the file has an optional setting" {

@@ -47,9 +47,9 @@ fn print_solution(rest: Repair, solution: Solution, as_json: Bool) {
   proved require laws.is_steady_state(rest.network, solution)
 
   output = if as_json {
-    json_report.document(rest.network, solution, rest.closure)
+    json_report.document(rest, solution)
   } else {
-    report.tables(rest.network, solution, rest.closure)
+    report.tables(rest, solution)
   }
 
   io.with_stdout(add => add(output))

@@ -1,7 +1,7 @@
 // Lays out a solution as tables, for a person to read.
 import unicode { Align }
 import ./network { Network, Plant }
-import ./repair { Closure }
+import ./repair { Repair }
 import ./solution { Solution }
 import ./standings
 
@@ -127,7 +127,6 @@ fn plant_notes(network: Network, solution: Solution) -> Text {
 }
 
 fn worst_placed_note(network: Network, solution: Solution) -> Text {
-  if not network.has_options() { return "" }
   worst = standings.worst_placed(network, solution) else return ""
   "Building {worst.building} is worst placed, with {amount(worst.spare)} kPa to spare.\n"
 }
@@ -165,12 +164,13 @@ fn name_list(label: Str, names: [Text]) -> Text {
   if names.is_empty() { "" } else { "{label}: {names.join(", ")}.\n" }
 }
 
-pub fn tables(network: Network, solution: Solution, closure: Closure = Closure {}) -> Text {
+pub fn tables(rest: Repair, solution: Solution) -> Text {
+  Repair { network, closure, has_options } = rest
   summary(solution)
     + name_list("Closed", closure.closed)
     + name_list("Cut off", closure.cut_off)
     + plant_notes(network, solution)
-    + worst_placed_note(network, solution)
+    + (if has_options { worst_placed_note(network, solution) } else { "" })
     + make_up_notes(network, solution)
     + plants(network, solution)
     + buildings(network, solution)

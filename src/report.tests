@@ -4,7 +4,9 @@ import ./worked_example { village, village_answer }
 
 fn lines_for(text: Str) -> List<Text> {
   network = with_plant(text)
-  tables(network, solver.solve(network)).lines().map(line => line.words().list().join(" "))
+  tables(repair.close(network, []), solver.solve(network))
+    .lines()
+    .map(line => line.words().list().join(" "))
 }
 
 expect fixed(-0.001, 2) == "0.00" and fixed(-0.01, 2) == "-0.01"
@@ -50,7 +52,9 @@ test "an idle plant is pointed out only if its excess would show" {
 }
 
 test "every number of the village's answer is in its own row and column" {
-  lines = tables(village(), village_answer()).lines().map(line => line.words().list().join(" "))
+  lines = tables(repair.close(village(), []), village_answer())
+    .lines()
+    .map(line => line.words().list().join(" "))
   expect lines.join("\n") == """
     Solved: 1240.00 kW produced, 960.00 kW delivered, 160.00 kW lost from pipes, 120.00 kW drained.
     To hold its pressures, plant works has to add 1.0000 kg/s of make-up water.
