@@ -43,32 +43,98 @@ fn joined_to_plants(network: Network) -> List<Bool> {
   List.filled_by(network.junctions.size, junction => with_plants.has(pieces.find(junction)))
 }
 
-// For each junction, says whether pipes and plants join it to a building that takes heat.
-fn joined_to_demand(network: Network) -> List<Bool> {
-  var pieces = UnionFind.new(), with_demand = Set<Size>()
-  for pipe in network.pipes { _ = pieces.union(pipe.from, pipe.to) }
-  for plant in network.plants {
+// Says that a route goes from junction to junction by these pipes and the network's plants, either
+// way, and ends at a building that takes heat.
+spec fn leads_to_demand(network: Network, pipes: [Pipe], route: [Size]) -> Bool {
+  decreases route.size
+
+  at = route.first() else return false
+  next = route.get(1) else return network.buildings.any(building => {
+    building.heat > 0.0 and (building.supply_junction == at or building.return_junction == at)
+  })
+
+  is_linked = pipes.any(
+    pipe => (pipe.from, pipe.to) == (at, next) or (pipe.from, pipe.to) == (next, at)
+  )
+    or network.plants.any(plant => {
+      (plant.supply_junction, plant.return_junction) == (at, next)
+        or (plant.supply_junction, plant.return_junction) == (next, at)
+    })
+
+  is_linked and leads_to_demand(network, pipes, route[1..])
+}
+
+spec fn shares_pieces(network: Network, pipes: [Pipe], pieces: UnionFind) -> Bool {
+  every pipe in pipes {
+    pieces.smallest_in_set(pipe.from) == pieces.smallest_in_set(pipe.to)
+  }
+    and every plant in network.plants {
+      pieces.smallest_in_set(plant.supply_junction) == pieces.smallest_in_set(plant.return_junction)
+    }
+}
+
+proof fn routes_stay_in_a_piece(network: Network, pipes: [Pipe], pieces: UnionFind, route: [Size]) {
+  require shares_pieces(network, pipes, pieces), leads_to_demand(network, pipes, route)
+  decreases route.size
+
+  claim any building in network.buildings {
+    building.heat > 0.0
+      and (pieces.smallest_in_set(building.supply_junction) == pieces.smallest_in_set(route[0])
+        or pieces.smallest_in_set(building.return_junction) == pieces.smallest_in_set(route[0]))
+  }
+
+  if route.size > 1 { routes_stay_in_a_piece(network, pipes, pieces, route[1..]) }
+}
+
+// For each junction, says whether these pipes and the plants join it to a building that takes heat.
+fn joined_to_demand(network: Network, pipes: [Pipe]) -> List<Bool> {
+  claim result.size == network.junctions.size
+  claim every route: List<Size> {
+    if leads_to_demand(network, pipes, route) and route[0] < result.size { result[route[0]] }
+  }
+
+  var pieces = UnionFind.new()
+  for i, pipe in pipes {
+    invariant every done in pipes[..i] {
+      pieces.smallest_in_set(done.from) == pieces.smallest_in_set(done.to)
+    }
+
+    _ = pieces.union(pipe.from, pipe.to)
+  }
+
+  for i, plant in network.plants {
+    invariant every done in pipes {
+      pieces.smallest_in_set(done.from) == pieces.smallest_in_set(done.to)
+    }
+
+    invariant every done in network.plants[..i] {
+      pieces.smallest_in_set(done.supply_junction) == pieces.smallest_in_set(done.return_junction)
+    }
+
     _ = pieces.union(plant.supply_junction, plant.return_junction)
   }
 
-  for building in network.buildings {
-    if building.heat == 0.0 { continue }
-    with_demand.extend([
-      pieces.find(building.supply_junction),
-      pieces.find(building.return_junction),
-    ])
+  labels = pieces.labels(network.junctions.size)
+  heated = network.buildings.filter(building => building.heat > 0.0)
+  supplied = Set.of(heated.map(building => labels[building.supply_junction]))
+  returned = Set.of(heated.map(building => labels[building.return_junction]))
+  joined = labels.map(label => supplied.has(label) or returned.has(label))
+  prove every route: List<Size> {
+    if leads_to_demand(network, pipes, route) and route[0] < joined.size { joined[route[0]] }
+  } by {
+    routes_stay_in_a_piece(network, pipes, pieces, route)
   }
 
-  List.filled_by(network.junctions.size, junction => with_demand.has(pieces.find(junction)))
+  joined
 }
 
 // Returns the plants that aren't closed off. One that never had a building to serve stays.
 fn plants_in_service(whole: Network, open_pipes: [Pipe]) -> List<Plant> {
-  had_demand = joined_to_demand(whole)
-  has_demand = joined_to_demand(Network { ..whole, pipes: copy open_pipes })
-  whole.plants.filter(
-    plant => has_demand[plant.supply_junction] or not had_demand[plant.supply_junction]
-  )
+  had_demand = joined_to_demand(whole, whole.pipes)
+  has_demand = joined_to_demand(whole, open_pipes)
+  whole.plants.filter(plant => {
+    has_demand[plant.supply_junction] or not had_demand[plant.supply_junction]
+  })
 }
 
 // A town that leaves a building cold mustn't look solved, so one that takes heat can't be left out.
@@ -115,6 +181,18 @@ pub fn close(take whole: Network, names: [Text]) -> Repair {
     every building in whole.buildings {
       if building.heat > 0.0 {
         any kept in result.network.buildings { is_same_demand(kept, building) }
+      }
+    }
+  }
+
+  // Nor is any plant from which open pipes and plants still lead to such a building.
+  claim if succeeds {
+    every plant in whole.plants {
+      every route: List<Size> {
+        if leads_to_demand(whole, whole.pipes.filter(pipe => not names.has(pipe.name)), route)
+            and route[0] == plant.supply_junction {
+          any kept in result.network.plants { kept.name == plant.name }
+        }
       }
     }
   }
