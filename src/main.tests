@@ -1079,3 +1079,28 @@ test "any optional setting brings the worst placed and the states, whatever a re
     }
   })
 }
+
+test "a max_heat that's too low is named in the same way with or without a bypass" with scenarios {
+  input = """
+    water heat_capacity=4.19
+    ground temperature=8
+    junctions s0 s1 r0 r1
+    plant main supply=s0 return=r0 temperature=90 supply_pressure=600 return_pressure=200 max_heat=2000
+    plant local supply=s1 return=r1 temperature=80 lift=380 max_heat=200
+    pipe out from=s0 to=s1 resistance=2 heat_loss=0.12
+    pipe back from=r1 to=r0 resistance=2 heat_loss=0.12
+    pipe bypass from=s1 to=r1 resistance=1e5 heat_loss=0
+    building school supply=s1 return=r1 heat=300 return_temperature=40
+    """
+  options = "--close {each("back", "out")} {each("-", "--close bypass -")}"
+  with_tool(() => {
+    expect run_command(options, input: input) == CommandResult {
+      exit_code: 1,
+      stderr: """
+        heatnet: no solution: the network can't meet demand
+          plant local would have to make 100 kW more than its max_heat
+
+        """,
+    }
+  })
+}
