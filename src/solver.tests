@@ -858,3 +858,51 @@ test "too little max_heat is the reason even if it leaves a building with a cool
     """)
   expect diagnosis_of(network)?.reasons == ["the plants' max_heat, 450 kW in all, isn't enough"]
 }
+
+// Returns a town that only its local plant can serve, since no pipe on one side reaches the works.
+// The local plant's max_heat is too low.
+fn town_with_small_plant(edit rng: random.Rng) -> Network {
+  var town = random_town(rng.below(1_000_000), 1, most_resistance: 0.1)
+  works = copy town.plants[0]
+  town.plants[0] = Plant { ..works, name: "local", pressures: :lift(1000.0) }
+
+  far = town.junctions.size
+  town.junctions.extend(["far_supply", "far_return"])
+  town.plants.push(Plant {
+    ..works,
+    supply_junction: far,
+    return_junction: far + 1,
+    pressures: :held(600.0, 200.0),
+  })
+
+  side = rng.below(2)
+  to = 2 * rng.below(far / 2) + side
+  town.pipes.push(Pipe { name: "link", from: far + side, to, resistance: 1.0, heat_loss: 0.1 })
+
+  needed = solve(town).plants[0].heat
+  town.plants[0].max_heat = needed * (0.2 + 0.79 * rng.float())
+  if rng.chance(0.5) { town.plants[1].max_heat = 2.0 * needed }
+  town
+}
+
+test "bypasses, wherever they are, don't hide a plant that no other can relieve" {
+  seed = each(0..40)
+  var rng = random.new(seed), town = town_with_small_plant(edit rng)
+  expected = diagnosis_of(town) else panic("it was solved")
+  expect expected.reasons[0].starts_with("plant local would have to make")
+
+  corners = town.junctions.size / 2 - 1
+  for i in 0..1 + rng.below(3) {
+    at = rng.below(corners)
+    across = if rng.chance(0.7) { at } else { rng.below(corners) }
+    town.pipes.push(Pipe {
+      name: "bypass{i}",
+      from: 2 * at,
+      to: 2 * across + 1,
+      resistance: spread(edit rng, 10.0, 1e9),
+      heat_loss: if rng.chance(0.5) { 0.0 } else { 0.01 },
+    })
+  }
+
+  expect diagnosis_of(town) == expected
+}
