@@ -32,7 +32,10 @@ None.
 - Any `min_drop`, `max_heat` or `priority` brings the JSON's `state` and `worst_placed`, even
   `min_drop=0`.
 - If a `max_heat` is too low, and no other plant can relieve it, the reason says how much more that
-  plant would have to make.
+  plant would have to make. A bypass is no relief. If one lets the plant keep to its `max_heat` while
+  buildings go short, the amount is worked out with the bypasses shut, so it leaves out what they lose.
+- A bypass is the narrowest pipe on a way from a supply junction to a return junction, counting those of
+  plants and of buildings that take heat.
 - A plant that nothing joined to a building that takes heat isn't closed off, so it stays. In a town
   where no building takes heat, closing every pipe to one of two plants is "disconnected".
 - A closed pipe's line is still read, so a mistake in it is still a mistake.

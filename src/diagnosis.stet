@@ -15,3 +15,10 @@ pub fn Diagnosis.message(self) -> Text {
   for reason in @reasons { message.add("\n  {reason}") }
   message
 }
+
+// A name is one word, so no name can pass for these words.
+pub fn Diagnosis.mentions_max_heat(self) -> Bool {
+  @reasons.any(
+    reason => reason.ends_with(" its max_heat") or reason.starts_with("the plants' max_heat")
+  )
+}

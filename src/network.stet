@@ -72,6 +72,10 @@ pub fn Network.has_controls(self) -> Bool {
   @plants.any(plant => plant.max_heat is not none or plant.priority is not none)
 }
 
+pub fn Network.without_max_heat(self) -> Network {
+  Network { ..self, plants: @plants.map(plant => Plant { ..plant, max_heat: none }) }
+}
+
 // Returns the plants that have a priority, lowest number first. It's empty if no building takes
 // heat, since priorities are then ignored.
 pub fn Network.calling_order(self) -> List<Size> {

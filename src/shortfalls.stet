@@ -1,7 +1,10 @@
 // Explains why a connected network has no steady state that does its job.
 import printf
 import ./audit
+import ./bypasses
+import ./connectivity
 import ./diagnosis { Diagnosis }
+import ./dispatch
 import ./draw_limits
 import ./draws { Trial }
 import ./heat_caps
@@ -59,11 +62,29 @@ fn overloaded_plants(network: Network, trial: Trial) -> List<Text> {
 pub fn check_free_output(network: Network, refused: Trial, max_steps: Size) {
   if refused.heats_every_building() or not heat_caps.capacity(network.plants).is_finite() { return }
 
-  plants = network.plants.map(plant => Plant { ..plant, max_heat: none })
-  free = draws.search(Network { ..network, plants }, max_steps) else return
+  free = draws.search(network.without_max_heat(), max_steps) else return
   if free.heats_every_building()
       and heat_caps.exceeds_capacity(network, free.settled.flows, free.mixed) {
     fail Diagnosis { fault: :unmet_demand, reasons: [too_little_capacity(network)] }
+  }
+}
+
+// A bypass lets a plant keep to its max_heat even if no other can relieve it. The pressure then
+// collapses, and buildings draw return water. So this asks whether, with the bypasses shut, the
+// plants that were capped would have to make more.
+pub fn check_without_bypasses(network: Network, refused: Trial, max_steps: Size) {
+  is_served =
+    refused.heats_every_building() and refused.least_spare(network) >= -audit.pressure_tolerance
+  if is_served or refused.loads.is_empty() { return }
+
+  shut = bypasses.removed(network)
+  if shut.pipes.size == network.pipes.size { return }
+  connectivity.check(shut) catch _ { return }
+
+  trial = dispatch.search(shut, max_steps) else return
+  if trial.heats_every_building()
+      and trial.overloads(shut).any((plant, _) => refused.loads.has(plant)) {
+    fail Diagnosis { fault: :unmet_demand, reasons: overloaded_plants(shut, trial) }
   }
 }
 

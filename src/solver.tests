@@ -1,5 +1,6 @@
 import random
 import ./diagnosis { Fault }
+import ./heat_caps
 import ./helpers { are_near, random_town, spread, with_plant }
 import ./network { Building, Plant }
 import ./network_file
@@ -888,7 +889,12 @@ fn town_with_small_plant(edit rng: random.Rng) -> Network {
 test "bypasses, wherever they are, don't hide a plant that no other can relieve" {
   seed = each(0..40)
   var rng = random.new(seed), town = town_with_small_plant(edit rng)
-  expected = diagnosis_of(town) else panic("it was solved")
+  expected = diagnosis_of(town) else {
+    // Under a light load, the town may have another steady state that loses less.
+    expect solve(town).plants[0].heat <= (town.plants[0].max_heat else 0.0)
+    return
+  }
+
   expect expected.reasons[0].starts_with("plant local would have to make")
 
   corners = town.junctions.size / 2 - 1
@@ -904,5 +910,11 @@ test "bypasses, wherever they are, don't hide a plant that no other can relieve"
     })
   }
 
-  expect diagnosis_of(town) == expected
+  // What the bypasses lose can be more than both plants' max_heat, and that's then the reason.
+  diagnosis = diagnosis_of(town) else panic("it was solved")
+  if diagnosis.reasons[0].starts_with("the plants' max_heat") {
+    expect solve(town.without_max_heat()).totals().produced > heat_caps.capacity(town.plants)
+  } else {
+    expect diagnosis == expected
+  }
 }
