@@ -1104,3 +1104,32 @@ test "a max_heat that's too low is named in the same way with or without a bypas
     }
   })
 }
+
+// The ring, with the pipes to the east plant ten times as hard to get through.
+fn narrow_ring() -> Text {
+  winter_ring().replace("resistance=3", "resistance=30").replace("resistance=9", "resistance=90")
+}
+
+test "a plant at its max_heat is named before the buildings that lack pressure" with scenarios {
+  expect_unmet(
+    with_settings(narrow_ring(), [("west", "max_heat=300"), ("east", each("", "max_heat=5000"))]),
+    "plant west is at its max_heat\n"
+      + "  building hospital needs 7.93834 kg/s, but its supply would then be 616.556 kPa below its return",
+  )
+}
+
+test "several are named in the file's order, and before buildings that lack warmth" with scenarios {
+  input = with_settings(winter_ring(), [("west", "max_heat=100")])
+      .replace("temperature=80", "temperature=42")
+    + "\nplant boiler supply=s2 return=r2 temperature=95 lift=400 max_heat=50"
+  with_tool(() => {
+    result = run_command("-", input: input)
+    lines = result.stderr.lines()
+    expect lines.first_items(3) == [
+      "heatnet: no solution: the network can't meet demand",
+      "  plant west is at its max_heat",
+      "  plant boiler is at its max_heat",
+    ]
+    expect lines[3].starts_with("  building hospital can't get 1200 kW")
+  })
+}
