@@ -918,3 +918,34 @@ test "bypasses, wherever they are, don't hide a plant that no other can relieve"
     expect diagnosis == expected
   }
 }
+
+// Gives some of a planned town's plants less max_heat than they were planned to make.
+fn town_short_of_heat(seed: Int) -> Network {
+  var town = planned_town(seed, 0.1, seed % 3 == 0, if seed % 2 == 0 { :hot } else { :lukewarm })
+  var rng = random.new(seed + 1)
+  for plant in 0..town.sent.size {
+    heat = town.heat_from(plant)
+    if heat > 0.0 and rng.chance(0.5) {
+      town.network.plants[plant].max_heat = heat * spread(edit rng, 0.05, 1.0)
+    }
+  }
+
+  town.network
+}
+
+test "a town that can't meet demand only because of its max_heat is told so" {
+  set_time_limit(120s)
+  var with_buildings = 0
+  for seed in 0..100 {
+    town = town_short_of_heat(seed)
+    diagnosis = diagnosis_of(town) else continue
+    if diagnosis.fault != :unmet_demand or diagnosis_of(town.without_max_heat()) is not none {
+      continue
+    }
+
+    expect (seed, diagnosis.reasons[0].contains("max_heat")) == (seed, true)
+    if diagnosis.reasons.any(reason => reason.starts_with("building")) { with_buildings += 1 }
+  }
+
+  expect with_buildings >= 10
+}
