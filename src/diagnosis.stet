@@ -22,3 +22,7 @@ pub fn Diagnosis.mentions_max_heat(self) -> Bool {
     reason => reason.ends_with(" its max_heat") or reason.starts_with("the plants' max_heat")
   )
 }
+
+pub fn Diagnosis.after(self, first: List<Text>) -> Diagnosis {
+  Diagnosis { fault: @fault, reasons: first + @reasons }
+}

@@ -88,6 +88,19 @@ pub fn check_without_bypasses(network: Network, refused: Trial, max_steps: Size)
   }
 }
 
+// Names the plants that can make no more, in the file's order.
+pub fn plants_at_max_heat(network: Network, trial: Trial) -> List<Text> {
+  overloads = trial.overloads(network)
+  var reasons = List<Text>()
+  for i, plant in network.plants {
+    if plant.max_heat is not none and (trial.is_capped(i) or overloads.has(i)) {
+      reasons.push("plant {plant.name} is at its max_heat")
+    }
+  }
+
+  reasons
+}
+
 fn starved_buildings(network: Network, trial: Trial) -> List<Text> {
   var reasons = List<Text>()
   for i, building in network.buildings {

@@ -212,11 +212,11 @@ fn state_with_check_valves(network: Network) -> Solution {
   accepted(network, trial) catch diagnosis {
     if (gentler_state(network) else rival_state(network, trial)) is some(found) { return found }
     shortfalls.check_free_output(network, trial, max_steps)
-    if not diagnosis.mentions_max_heat() {
-      shortfalls.check_without_bypasses(network, trial, max_steps)
-    }
+    if diagnosis.mentions_max_heat() { fail diagnosis }
 
-    fail diagnosis
+    shortfalls.check_without_bypasses(network, trial, max_steps)
+    if diagnosis.fault != :unmet_demand { fail diagnosis }
+    fail diagnosis.after(shortfalls.plants_at_max_heat(network, trial))
   }
 }
 
