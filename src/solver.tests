@@ -919,8 +919,9 @@ test "bypasses, wherever they are, don't hide a plant that no other can relieve"
   }
 }
 
-// Gives some of a planned town's plants less max_heat than they were planned to make.
-fn town_short_of_heat(seed: Int) -> Network {
+// Gives some of a planned town's plants less max_heat than they were planned to make. That may get
+// a standby plant called on, which overpowers them all with water that's too cool.
+fn town_short_of_heat(seed: Int, has_standby: Bool) -> Network {
   var town = planned_town(seed, 0.1, seed % 3 == 0, if seed % 2 == 0 { :hot } else { :lukewarm })
   var rng = random.new(seed + 1)
   for plant in 0..town.sent.size {
@@ -930,14 +931,26 @@ fn town_short_of_heat(seed: Int) -> Network {
     }
   }
 
+  if has_standby {
+    beside = copy town.network.buildings[0]
+    town.network.plants.push(Plant {
+      name: "standby",
+      supply_junction: beside.supply_junction,
+      return_junction: beside.return_junction,
+      temperature: beside.return_temperature,
+      pressures: :lift(1000.0),
+      priority: 1,
+    })
+  }
+
   town.network
 }
 
 test "a town that can't meet demand only because of its max_heat is told so" {
   set_time_limit(120s)
   var with_buildings = 0
-  for seed in 0..100 {
-    town = town_short_of_heat(seed)
+  for seed in 0..120 {
+    town = town_short_of_heat(seed, has_standby: seed >= 100)
     diagnosis = diagnosis_of(town) else continue
     if diagnosis.fault != :unmet_demand or diagnosis_of(town.without_max_heat()) is not none {
       continue
@@ -948,4 +961,20 @@ test "a town that can't meet demand only because of its max_heat is told so" {
   }
 
   expect with_buildings >= 10
+}
+
+// Flat out, the cool plant overpowers the works, which then isn't at its max_heat.
+test "so is one in which the max_heat gets a cool plant called on" {
+  var network = with_plant("""
+    junctions s1 r1
+    plant cool supply=s1 return=r1 temperature=40 lift=500 priority=1
+    pipe out from=s0 to=s1 resistance=10 heat_loss=0
+    pipe back from=r1 to=r0 resistance=10 heat_loss=0
+    building school supply=s1 return=r1 heat=400 return_temperature=40
+    """)
+  network.plants[0].max_heat = 300.0
+  expect diagnosis_of(network)?.reasons == [
+    "demand is met with no max_heat, but plant works then makes 100 kW more than its max_heat",
+    "building school can't get 400 kW: even at 400000 kg/s, its water would arrive at 40 °C, and it returns water at 40 °C",
+  ]
 }
