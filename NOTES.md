@@ -27,6 +27,8 @@ None.
 12. A file gets the same answer whichever line ends it has.
 13. A repair that's "Solved" leaves out no building that takes heat, and no plant that's still joined
     to one.
+14. If a town can't meet demand, but is solved without its `max_heat` settings, the diagnosis mentions
+    `max_heat`.
 
 ## Other rules
 - Any `min_drop`, `max_heat` or `priority` brings the JSON's `state` and `worst_placed`, even
@@ -34,6 +36,7 @@ None.
 - If a `max_heat` is too low, and no other plant can relieve it, the reason says how much more that
   plant would have to make. A bypass is no relief. If one lets the plant keep to its `max_heat` while
   buildings go short, the amount is worked out with the bypasses shut, so it leaves out what they lose.
+- A plant that a starved building's flow takes over its `max_heat` is said to be at it.
 - A bypass is the narrowest pipe on a way from a supply junction to a return junction, counting those of
   plants and of buildings that take heat.
 - A plant that nothing joined to a building that takes heat isn't closed off, so it stays. In a town

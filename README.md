@@ -131,6 +131,14 @@ it's on something that `--close` leaves out.
 | A plant would run backward | Water would be drawn out of it at its return junction, or has nowhere to go but backward through it |
 | The calculation didn't converge | The search didn't settle, its answer failed the final check, or a plant that's needed couldn't be turned down far enough to follow demand |
 
+When "can't meet demand" lists buildings, it first names each plant that's at its `max_heat`, in the
+file's order:
+
+    plant west is at its max_heat
+
+If there's none, but the network is solved without its `max_heat` settings, it first says which plants
+then make more than theirs, and how much.
+
 A building that takes next to nothing, such as 1e-9 kW, can get "didn't converge", because its flow
 counts as stagnant. The diagnosis then says to give it `heat=0`.
 

@@ -8,7 +8,8 @@ import ./dispatch
 import ./draw_limits
 import ./draws { Trial }
 import ./heat_caps
-import ./network { Building, Network, Plant }
+import ./network { Building, Network }
+import ./solution { Solution }
 
 // A flow of this many times the stagnant limit can still be lost, if parallel pipes share it.
 const trickle_factor = 100.0
@@ -96,6 +97,20 @@ pub fn plants_at_max_heat(network: Network, trial: Trial) -> List<Text> {
     if plant.max_heat is not none and (trial.is_capped(i) or overloads.has(i)) {
       reasons.push("plant {plant.name} is at its max_heat")
     }
+  }
+
+  reasons
+}
+
+// `free` is the network's solution without its max_heat settings.
+pub fn plants_above_max_heat(network: Network, free: Solution) -> List<Text> {
+  var reasons = List<Text>()
+  for i, plant in network.plants {
+    excess = free.plants[i].heat - (plant.max_heat else continue)
+    if excess <= 0.0 { continue }
+    reasons.push(
+      "demand is met with no max_heat, but plant {plant.name} then makes {number(excess)} kW more than its max_heat"
+    )
   }
 
   reasons

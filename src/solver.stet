@@ -266,7 +266,7 @@ fn state_without_dead_ends(network: Network, refused: Trial) -> Solution? {
   audited(network, trimmed.restore(network, found)) catch _ { return none }
 }
 
-fn steady_state(network: Network) -> Solution {
+fn searched_state(network: Network) -> Solution {
   claim if succeeds { laws.is_steady_state(network, result) }
 
   connectivity.check(network)
@@ -275,6 +275,24 @@ fn steady_state(network: Network) -> Solution {
   open = first_trial(network, has_check_valves: false)
   working_state(network, open) catch diagnosis {
     state_without_dead_ends(network, open) else fail diagnosis
+  }
+}
+
+// A max_heat can be the cause though no plant is at it in the state that's diagnosed, as when it
+// gets a cool plant called on. Only solving the network without them shows that.
+fn steady_state(network: Network) -> Solution {
+  claim if succeeds { laws.is_steady_state(network, result) }
+
+  searched_state(network) catch diagnosis {
+    may_be_cause = network.plants.any(plant => plant.max_heat is not none)
+      and diagnosis.fault == :unmet_demand
+      and not diagnosis.mentions_max_heat()
+    if not may_be_cause { fail diagnosis }
+
+    free = searched_state(network.without_max_heat()) catch _ { fail diagnosis }
+    audited(network, free) catch _ {
+      fail diagnosis.after(shortfalls.plants_above_max_heat(network, free))
+    }
   }
 }
 
