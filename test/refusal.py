@@ -2,6 +2,7 @@
 """Closes mains in towns with bypasses, and checks that $PROGRAM refuses them promptly."""
 import os
 import random
+import re
 import resource
 import subprocess
 
@@ -60,3 +61,19 @@ assert reasons[:2] == [
     "  building b3263 needs 1.22788 kg/s, but its supply would then be 168062 kPa below its return",
 ], reasons[:2]
 assert refusing < 4 * solving, f"solved in {solving:.1f} s, but refused in {refusing:.1f} s"
+
+# Whichever main is closed, on one side or both, refusing takes about as long as solving on demand.
+solving = refusing = refusals = 0
+for seed in range(2, 8):
+    bypass = (1e4, 1e5, 1e6)[seed % 3]
+    _, solved_in = run(town(40, seed, bypass))
+    city = town(40, seed, bypass, on_demand=seed % 2 == 0)
+    mains = sorted(re.findall(r"pipe s(\S+) .* resistance=(\S+)", city), key=lambda m: float(m[1]))
+    for rank, (main, _) in enumerate(mains[:40:10]):
+        result, seconds = run(city, [side + main for side in ("sr", "s")[rank % 2]])
+        if "can't meet demand" in result.stderr:
+            refusals += 1
+            refusing += seconds
+            solving += solved_in
+assert refusals >= 12, refusals
+assert refusing < 3 * solving, f"solved in {solving:.1f} s, but refused in {refusing:.1f} s"
