@@ -10,7 +10,7 @@ pub fn hottest(network: Network) -> F64 {
 
 // Returns a difference that no two pressures exceed, while water runs downhill through every
 // building.
-fn pressure_span(network: Network) -> F64 {
+pub fn pressure_span(network: Network) -> F64 {
   var highest = -F64.infinity(), lowest = F64.infinity(), lifts = 0.0
   for plant in network.plants {
     match plant.pressures {
