@@ -4,11 +4,11 @@ import ./network { Network }
 
 type Side = supply | back
 
-// Returns the network without its bypasses. What's left is in the same order.
+// Returns the bypasses' names.
 //
 // The sides spread from the plants and the heated buildings along the widest pipes first, and a
 // pipe at which they meet is a bypass.
-pub fn removed(network: Network) -> Network {
+pub fn find(network: Network) -> Set<Text> {
   var sides: List<Side?> = List.filled(network.junctions.size, none)
   for building in network.buildings {
     if building.heat == 0.0 { continue }
@@ -34,5 +34,11 @@ pub fn removed(network: Network) -> Network {
     sides[pieces.find(pipe.from)] = first else second
   }
 
+  found
+}
+
+// Returns the network without its bypasses. What's left is in the same order.
+pub fn removed(network: Network) -> Network {
+  found = find(network)
   Network { ..network, pipes: network.pipes.filter(pipe => not found.has(pipe.name)) }
 }

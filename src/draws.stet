@@ -79,6 +79,15 @@ pub fn Trial.least_spare(self, network: Network) -> F64 {
   network.least_supplied(pressures)?.spare(pressures) else F64.infinity()
 }
 
+// Returns the buildings that take heat and lack pressure, with the worst first.
+pub fn Trial.short_of_pressure(self, network: Network) -> List<Size> {
+  pressures = @settled.pressures()
+  List
+    .filled_by(network.buildings.size, i => Size(i))
+    .filter(i => network.buildings[i].heat > 0.0 and network.buildings[i].spare(pressures) < 0.0)
+    .sorted_by(i => network.buildings[i].spare(pressures))
+}
+
 // Says whether every plant is at its cap, and a building is left with no pressure at all.
 fn Trial.has_collapsed(self, network: Network) -> Bool {
   if @caps.size < network.plants.size or @settled.fixed_flows() != @caps { return false }
@@ -335,6 +344,13 @@ pub fn search(
   state.run(
     try state.trial(start, Map.of(shut, plant => (plant, 0.0)), had_backflow: false),
     max_steps,
+  )
+}
+
+// Carries on from a trial of a search without check valves.
+pub fn search_on(network: Network, max_steps: Size, take from: Trial) -> Trial {
+  Search { network, limits: draw_limits.limits(network), has_check_valves: false }.run(
+    from, max_steps,
   )
 }
 

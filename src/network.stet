@@ -72,6 +72,8 @@ pub fn Network.has_controls(self) -> Bool {
   @plants.any(plant => plant.max_heat is not none or plant.priority is not none)
 }
 
+pub fn Network.has_max_heat(self) -> Bool { @plants.any(plant => plant.max_heat is not none) }
+
 pub fn Network.without_max_heat(self) -> Network {
   Network { ..self, plants: @plants.map(plant => Plant { ..plant, max_heat: none }) }
 }

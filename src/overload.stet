@@ -6,8 +6,10 @@
 // any, and it may come from any plant and go back to any. If even that's more than the span,
 // nothing can serve them, whatever the temperatures and however the plants are run.
 import math
+import ./bypasses
 import ./connectivity
 import ./draw_limits
+import ./draws { Trial }
 import ./hydraulics { Hydraulics }
 import ./network { Network, Plant }
 
@@ -47,11 +49,9 @@ fn least_loss(level: Network, hydraulics: Hydraulics, flows: [F64]) -> F64? {
   math.dot(flows, needs) / math.sum(flows) - shortcuts
 }
 
-// Returns a span that's too little for any steady state, or 0 if it can't show one. It tries the
-// suspects together, then the first half of them, and so on. They have to take heat.
-pub fn too_little_span(network: Network, suspects: [Size]) -> F64 {
-  if suspects.is_empty() { return 0.0 }
-
+// Tries the suspects together, and then the first quarter of them, for as long as that shows more.
+// They have to take heat.
+fn bound_from(network: Network, suspects: [Size]) -> F64 {
   level = leveled(network)
   connectivity.check(level) catch _ { return 0.0 }
 
@@ -61,9 +61,25 @@ pub fn too_little_span(network: Network, suspects: [Size]) -> F64 {
   while count > 0 {
     var flows = List.filled(network.buildings.size, 0.0)
     for i in suspects[..count] { flows[i] = limits[i].least }
-    if least_loss(level, hydraulics, flows) is some(loss) and loss > found { found = loss }
-    count /= 2
+    loss = least_loss(level, hydraulics, flows) else break
+    if not loss > found { break }
+    found = loss
+    count = if count > 1 { count.ceil_div(4) } else { 0 }
   }
 
   margin * found
+}
+
+// Returns a span that's too little for any steady state, or 0 if it shows none. The buildings that
+// lack pressure in `trial` are the suspects.
+//
+// That can cost as much as a search, so it's only done where a refusal is slowest. With a bypass,
+// return water reaches those buildings and makes every search long, and a max_heat doubles them.
+pub fn too_little_span(network: Network, trial: Trial) -> F64 {
+  suspects = trial.short_of_pressure(network)
+  if suspects.is_empty() or (bypasses.find(network).is_empty() and not network.has_max_heat()) {
+    return 0.0
+  }
+
+  bound_from(network, suspects)
 }

@@ -15,12 +15,12 @@ const street = """
 
 test "a building needs what its least flow loses both ways, and its min_drop" {
   bypass = each("", "pipe bypass from=r1 to=s1 resistance=1 heat_loss=0")
-  expect too_little_span(with_plant(street + bypass), [0]).is_near(0.99 * 700.0, 1e-6)
+  expect bound_from(with_plant(street + bypass), [0]).is_near(0.99 * 700.0, 1e-6)
 }
 
 test "neighbors that are better off don't hide it" {
   hall = "building hall supply=s0 return=r0 heat=40000 return_temperature=40"
-  expect too_little_span(with_plant(street + hall), [0, 1]).is_near(0.99 * 700.0, 1e-6)
+  expect bound_from(with_plant(street + hall), [0, 1]).is_near(0.99 * 700.0, 1e-6)
 }
 
 // Tries the buildings that take heat in a random order.
@@ -28,7 +28,7 @@ fn bound_for(network: Network, seed: Int) -> F64 {
   var suspects = List.filled_by(network.buildings.size, i => Size(i)), rng = random.new(seed)
   suspects.retain(i => network.buildings[i].heat > 0.0)
   rng.shuffle(edit suspects)
-  too_little_span(network, suspects)
+  bound_from(network, suspects)
 }
 
 // Says how near the bound comes to the span, once every building has nothing to spare.

@@ -10,6 +10,7 @@ import ./draws { Trial }
 import ./laws
 import ./network { Building, Network, Pipe }
 import ./orientation
+import ./overload
 import ./shortfalls
 import ./solution { BuildingState, JunctionState, PipeState, PlantState, Solution }
 import ./stability
@@ -184,13 +185,7 @@ fn later_state(network: Network, refused: Trial) -> Solution? {
   rival_state(network, refused) else scattered_state(network)
 }
 
-fn first_trial(network: Network, has_check_valves: Bool) -> Trial {
-  found = if has_check_valves {
-    dispatch.search(network, max_steps)
-  } else {
-    draws.search(network, max_steps, has_check_valves: false)
-  }
-
+fn started(found: Trial?) -> Trial {
   found else fail Diagnosis {
     fault: :no_convergence,
     reasons: [
@@ -199,24 +194,33 @@ fn first_trial(network: Network, has_check_valves: Bool) -> Trial {
   }
 }
 
+fn start_of(network: Network) -> Trial {
+  started(draws.search(network, 0, has_check_valves: false))
+}
+
 fn gentler_state(network: Network) -> Solution? {
   claim if result is some(found) { laws.is_steady_state(network, found) }
 
   usable(network, try dispatch.search_below_settings(network), must_be_stable: false)
 }
 
+// Brings out any part that the plants' max_heat has in a refusal.
+fn with_max_heat(network: Network, refused: Trial, diagnosis: Diagnosis) -> Diagnosis {
+  shortfalls.check_free_output(network, refused, max_steps) catch cause { return cause }
+  if diagnosis.mentions_max_heat() { return diagnosis }
+
+  shortfalls.check_without_bypasses(network, refused, max_steps) catch cause { return cause }
+  if diagnosis.fault != :unmet_demand { return diagnosis }
+  diagnosis.after(shortfalls.plants_at_max_heat(network, refused))
+}
+
 fn state_with_check_valves(network: Network) -> Solution {
   claim if succeeds { laws.is_steady_state(network, result) }
 
-  trial = first_trial(network, has_check_valves: true)
+  trial = started(dispatch.search(network, max_steps))
   accepted(network, trial) catch diagnosis {
     if (gentler_state(network) else rival_state(network, trial)) is some(found) { return found }
-    shortfalls.check_free_output(network, trial, max_steps)
-    if diagnosis.mentions_max_heat() { fail diagnosis }
-
-    shortfalls.check_without_bypasses(network, trial, max_steps)
-    if diagnosis.fault != :unmet_demand { fail diagnosis }
-    fail diagnosis.after(shortfalls.plants_at_max_heat(network, trial))
+    fail with_max_heat(network, trial, diagnosis)
   }
 }
 
@@ -262,17 +266,16 @@ fn state_without_dead_ends(network: Network, refused: Trial) -> Solution? {
     is_small(live) == is_small(network) and draw_limits.limits(live) == draw_limits.limits(network)
   if has_had_them or not gets_later_searches { return none }
 
-  found = working_state(live, first_trial(live, has_check_valves: false)) catch _ { return none }
+  open = try draws.search(live, max_steps, has_check_valves: false)
+  found = working_state(live, open) catch _ { return none }
   audited(network, trimmed.restore(network, found)) catch _ { return none }
 }
 
-fn searched_state(network: Network) -> Solution {
+// `start` has the buildings' least flows, and ignores the check valves.
+fn searched_state(network: Network, take start: Trial) -> Solution {
   claim if succeeds { laws.is_steady_state(network, result) }
 
-  connectivity.check(network)
-  shortfalls.check_temperatures(network)
-  shortfalls.check_capacity(network)
-  open = first_trial(network, has_check_valves: false)
+  open = draws.search_on(network, max_steps, start)
   working_state(network, open) catch diagnosis {
     state_without_dead_ends(network, open) else fail diagnosis
   }
@@ -280,20 +283,38 @@ fn searched_state(network: Network) -> Solution {
 
 // A max_heat can be the cause though no plant is at it in the state that's diagnosed, as when it
 // gets a cool plant called on. Only solving the network without them shows that.
+fn state_without_max_heat(network: Network, diagnosis: Diagnosis) -> Solution {
+  claim if succeeds { laws.is_steady_state(network, result) }
+
+  if not network.has_max_heat()
+      or diagnosis.fault != :unmet_demand
+      or diagnosis.mentions_max_heat() {
+    fail diagnosis
+  }
+
+  unlimited = network.without_max_heat()
+  free = searched_state(unlimited, start_of(unlimited)) catch _ { fail diagnosis }
+  audited(network, free) catch _ {
+    fail diagnosis.after(shortfalls.plants_above_max_heat(network, free))
+  }
+}
+
 fn steady_state(network: Network) -> Solution {
   claim if succeeds { laws.is_steady_state(network, result) }
 
-  searched_state(network) catch diagnosis {
-    may_be_cause = network.plants.any(plant => plant.max_heat is not none)
-      and diagnosis.fault == :unmet_demand
-      and not diagnosis.mentions_max_heat()
-    if not may_be_cause { fail diagnosis }
-
-    free = searched_state(network.without_max_heat()) catch _ { fail diagnosis }
-    audited(network, free) catch _ {
-      fail diagnosis.after(shortfalls.plants_above_max_heat(network, free))
+  connectivity.check(network)
+  shortfalls.check_temperatures(network)
+  shortfalls.check_capacity(network)
+  start = start_of(network)
+  if draw_limits.pressure_span(network) < overload.too_little_span(network, start) {
+    // No search can succeed, so this makes just the one that's diagnosed.
+    flat_out = started(draws.search(network, max_steps))
+    return accepted(network, flat_out) catch diagnosis {
+      fail with_max_heat(network, flat_out, diagnosis)
     }
   }
+
+  searched_state(network, start) catch diagnosis { state_without_max_heat(network, diagnosis) }
 }
 
 // This holds in spite of rounding.

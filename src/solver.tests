@@ -647,7 +647,7 @@ test "nor does it replace a diagnosis" {
 
 test "a check valve that ends up open doesn't steer a town to another steady state" {
   network = planned_town(each(97, 169, 188), 3.0, style: :lukewarm).network
-  open = accepted(network, first_trial(network, has_check_valves: false))
+  open = accepted(network, draws.search_on(network, max_steps, start_of(network)))
   expect are_near(
     solve(network).buildings.map(building => building.flow),
     open.buildings.map(building => building.flow),
