@@ -138,9 +138,7 @@ fn state_from(network: Network, openings: [F64], must_be_stable: Bool) -> Soluti
 // Under a light load, one building can end up drawing enough to keep the pipes warm for all, and
 // run out of pressure, though the network works if the others do that job. Starting again with
 // their valves wide open usually finds that state.
-fn rival_state(network: Network, refused: Trial) -> Solution? {
-  claim if result is some(rival) { laws.is_steady_state(network, rival) }
-
+fn rival_openings(network: Network, refused: Trial) -> List<F64>? {
   if not refused.may_have_rival(network) { return none }
 
   pressures = refused.settled.pressures()
@@ -152,7 +150,15 @@ fn rival_state(network: Network, refused: Trial) -> Solution? {
     }
   })
 
-  if not openings.has(1.0) { return none }  // The search would only repeat itself.
+  if openings.has(1.0) { openings } else { none }  // Otherwise the search would only repeat itself.
+}
+
+// `earlier` is a trial whose rival has been looked for already.
+fn rival_state(network: Network, refused: Trial, earlier: Trial? = none) -> Solution? {
+  claim if result is some(rival) { laws.is_steady_state(network, rival) }
+
+  openings = try rival_openings(network, refused)
+  if earlier is some(other) and rival_openings(network, other) == openings { return none }
   state_from(network, openings, must_be_stable: false)
 }
 
@@ -179,10 +185,10 @@ fn scattered_state(network: Network) -> Solution? {
   none
 }
 
-fn later_state(network: Network, refused: Trial) -> Solution? {
+fn later_state(network: Network, refused: Trial, earlier: Trial? = none) -> Solution? {
   claim if result is some(found) { laws.is_steady_state(network, found) }
 
-  rival_state(network, refused) else scattered_state(network)
+  rival_state(network, refused, earlier) else scattered_state(network)
 }
 
 fn started(found: Trial?) -> Trial {
@@ -214,10 +220,10 @@ fn with_max_heat(network: Network, refused: Trial, diagnosis: Diagnosis) -> Diag
   diagnosis.after(shortfalls.plants_at_max_heat(network, refused))
 }
 
-fn state_with_check_valves(network: Network) -> Solution {
+fn state_with_check_valves(network: Network, checked: Trial?) -> Solution {
   claim if succeeds { laws.is_steady_state(network, result) }
 
-  trial = started(dispatch.search(network, max_steps))
+  trial = started(checked)
   accepted(network, trial) catch diagnosis {
     if (gentler_state(network) else rival_state(network, trial)) is some(found) { return found }
     fail with_max_heat(network, trial, diagnosis)
@@ -235,8 +241,9 @@ fn working_state(network: Network, open: Trial) -> Solution {
 
   // `open` runs every plant, and the audit can't tell whether fewer would have done.
   if not network.calling_order().is_empty() {
-    return state_with_check_valves(network) catch diagnosis {
-      later_state(network, open) else fail diagnosis
+    checked = dispatch.search(network, max_steps)
+    return state_with_check_valves(network, checked) catch diagnosis {
+      later_state(network, open, checked) else fail diagnosis
     }
   }
 
@@ -245,8 +252,9 @@ fn working_state(network: Network, open: Trial) -> Solution {
       return later_state(network, open) else fail open_diagnosis
     }
 
-    found = state_with_check_valves(network) catch diagnosis {
-      return later_state(network, open) else fail diagnosis
+    checked = dispatch.search(network, max_steps)
+    found = state_with_check_valves(network, checked) catch diagnosis {
+      return later_state(network, open, checked) else fail diagnosis
     }
 
     if may_use_valves(network, found) { found } else { later_state(network, open) else found }
