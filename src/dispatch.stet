@@ -3,9 +3,11 @@
 // Each in turn is run flat out, with the later ones shut off. The first that leaves pressure to
 // spare is then turned down until there's none.
 import math
+import ./draw_limits
 import ./draws { Trial, spare_tolerance }
 import ./heat_caps
 import ./network { Network }
+import ./overload
 
 const max_rounds = 40
 
@@ -55,6 +57,17 @@ fn Dispatch.flat_out(self, called: Size, max_steps: Size, openings: [F64]) -> Tr
   running = List.filled_by(@network.plants.size, i => Size(i)).filter(i => not shut.has(i))
   if heat_caps.are_too_small(@network, running.map(i => @network.plants[i])) { return none }
   draws.search(@network, min(max_steps, max_passing_steps), openings, shut: shut)
+}
+
+// Returns a number of the plants with a priority. No fewer could give the buildings their pressure.
+fn Dispatch.fewest_needed(self) -> Size {
+  start = draws.search(@network, 0, has_check_valves: false) else return 0
+  too_little = overload.too_little_span(@network, start)
+  for called in 0..@order.size {
+    if draw_limits.pressure_span(@network, shut: @order[called..]) >= too_little { return called }
+  }
+
+  @order.size
 }
 
 // Lowers a plant's lift from a state that serves the buildings, toward `too_low`, which doesn't.
@@ -126,11 +139,19 @@ pub fn search(network: Network, max_steps: Size, openings: [F64] = []) -> Trial?
   dispatch = Dispatch { network, order: network.calling_order() }
   if dispatch.order.is_empty() { return draws.search(network, max_steps, openings) }
 
+  fewest = dispatch.fewest_needed()
   var last: Trial? = none, before: Probe? = none
-  for called in 0..=dispatch.order.size {
+  for called in fewest..=dispatch.order.size {
     last = dispatch.flat_out(called, max_steps, openings)
     top = dispatch.probe(last)
-    if top is some(probe) and probe.serves() { return dispatch.following(probe, before).trial }
+    if top is some(probe) and probe.serves() {
+      if called == fewest and called > 0 {
+        before = dispatch.probe(dispatch.flat_out(called - 1, max_steps, openings))
+      }
+
+      return dispatch.following(probe, before).trial
+    }
+
     before = top
   }
 
@@ -190,8 +211,10 @@ pub fn search_below_settings(network: Network) -> Trial? {
   if dispatch.order.is_empty() { return none }
 
   all_lifts = math.sum(network.plants.map(plant => plant.full_lift()))
-  var before = dispatch.probe(dispatch.flat_out(0, max_passing_steps, []))
-  for turn, plant in dispatch.order {
+  first_turn = max(dispatch.fewest_needed() - 1, 0)
+  var before = dispatch.probe(dispatch.flat_out(first_turn, max_passing_steps, []))
+  for turn in first_turn..dispatch.order.size {
+    plant = dispatch.order[turn]
     fresh = dispatch.flat_out(turn + 1, 0, []) else continue
     top = dispatch.probe(dispatch.flat_out(turn + 1, max_passing_steps, []))
     full = network.plants[plant].full_lift()

@@ -255,3 +255,24 @@ test "a building that has nothing to spare whatever runs doesn't get a plant cal
   )
   expect outcome(network) == [(:holding, 400.0), (:not_needed, 320.0)]
 }
+
+// The school's own pipe loses 400 kPa. The works gives it 400, and each other plant's lift is 700.
+test "turns at which the plants have too little pressure are passed over" {
+  (min_drop, fewest) = each((0, 0), (100, 1), (699, 1), (900, 2))
+  network = with_plant("""
+    junctions s1 r1 s2 r2 s3
+    plant first supply=s1 return=r1 temperature=90 lift=700 priority=1
+    plant second supply=s2 return=r2 temperature=90 lift=700 priority=2
+    pipe s01 from=s0 to=s1 resistance=1e-4 heat_loss=0
+    pipe r01 from=r0 to=r1 resistance=1e-4 heat_loss=0
+    pipe s02 from=s0 to=s2 resistance=1e-4 heat_loss=0
+    pipe r02 from=r0 to=r2 resistance=1e-4 heat_loss=0
+    pipe own from=s0 to=s3 resistance=100 heat_loss=0
+    pipe bypass from=s3 to=r0 resistance=1e12 heat_loss=0
+    building school supply=s3 return=r0 heat=400 return_temperature=40 min_drop={min_drop}
+    """)
+  expect Dispatch { network, order: network.calling_order() }.fewest_needed() == fewest
+  if min_drop == 100 {
+    expect outcome(network) == [(:overpowered, 500.0), (:following, 500.0), (:not_needed, 500.0)]
+  }
+}

@@ -9,16 +9,16 @@ pub fn hottest(network: Network) -> F64 {
 }
 
 // Returns a difference that no two pressures exceed, while water runs downhill through every
-// building.
-pub fn pressure_span(network: Network) -> F64 {
+// building and the plants in `shut` send none.
+pub fn pressure_span(network: Network, shut: [Size] = []) -> F64 {
   var highest = -F64.infinity(), lowest = F64.infinity(), lifts = 0.0
-  for plant in network.plants {
+  for i, plant in network.plants {
     match plant.pressures {
       :held(at_supply, at_return) => {
         highest = max(highest, at_supply)
         lowest = min(lowest, at_return)
       }
-      :lift(lift) => lifts += lift
+      :lift(lift) => if not shut.has(i) { lifts += lift }
     }
   }
 
