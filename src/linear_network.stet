@@ -36,14 +36,21 @@ fn eliminate(node_count: Size, links: [(Size, Size)]) -> (List<Size>, List<List<
   while queue.pop((a, b) => a < b) is some((degree, node)) {
     if is_done[node] or degree != neighbors[node].size { continue }  // The entry is out of date.
     is_done[node] = true
-    order.push(node)
     later[node] = replace(edit neighbors[node], Set()).keys()
+
+    // If it has only the neighbors that the last node left it, they're linked to each other
+    // already.
+    are_linked =
+      order.last() is some(last) and later[last].size == degree + 1 and later[last].has(node)
+    order.push(node)
     for neighbor in later[node] {
       if neighbor == 0 { continue }
       edit others = neighbors[neighbor]
       others.swap_remove(node)
-      for other in later[node] {
-        if other != neighbor { others.add(other) }
+      if not are_linked {
+        for other in later[node] {
+          if other != neighbor { others.add(other) }
+        }
       }
 
       queue.push((others.size, neighbor), (a, b) => a < b)
@@ -83,17 +90,25 @@ pub type Factors { conductances: List<List<F64>>, totals: List<F64>, strongest: 
 // Takes a positive conductance for each link.
 pub fn Plan.factor(self, link_conductances: [F64]) -> Factors {
   var conductances = List.filled(@later.size, List<F64>()), totals = List.filled(@later.size, 0.0)
-  var toward = List.filled(@later.size, 0.0), strongest = List.filled(@later.size, Size(0))
+  var place = List.filled(@later.size, Size(0)), strongest = List.filled(@later.size, Size(0))
   for node in @order {
-    for (link, other) in @links[node] { toward[other] += link_conductances[link] }
+    var own = List.filled(@later[node].size, 0.0)
+    for i, other in @later[node] { place[other] = i }
+    for (link, other) in @links[node] { own[place[other]] += link_conductances[link] }
     for earlier in @earlier[node] {
-      theirs = conductances[earlier.node]
-      neighbors = @later[earlier.node]
-      share = theirs[earlier.position] / totals[earlier.node]
-      for i in earlier.position + 1..theirs.size { toward[neighbors[i]] += share * theirs[i] }
+      share = conductances[earlier.node][earlier.position] / totals[earlier.node]
+      theirs = conductances[earlier.node][earlier.position + 1..]
+      neighbors = @later[earlier.node][earlier.position + 1..]
+
+      // Their neighbors are among this node's. Most of the work is where they're all of them.
+      if theirs.size == own.size {
+        for i in 0..own.size { own[i] += share * theirs[i] }
+      } else {
+        for i, other in neighbors { own[place[other]] += share * theirs[i] }
+      }
     }
 
-    for other in @later[node] { conductances[node].push(replace(edit toward[other], 0.0)) }
+    conductances[node] = own
     totals[node] = math.sum(conductances[node])
     position = conductances[node].find_max_by(conductance => conductance)
       else panic("every node is joined to the reference")
