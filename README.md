@@ -166,18 +166,46 @@ counts as stagnant. The diagnosis then says to give it `heat=0`.
   stated, with the make-up water reported.
 - **Two networks in one file are disconnected,** even if each has its own plant.
 - **Nothing checks for freezing or boiling.** Water at −20 °C, or at 180 °C and no pressure, is "Solved".
+- **Nothing checks for a pressure below 0.** It's "Solved", and shows only in the junctions' table.
+- **Nothing checks for a file that's cut short.** If what's left is a valid network, that's solved.
 
 The method is Newton's, for the pipes' flows (src/hydraulics.stet) and with damping for the
-buildings' (src/draws.stet). A grid of 25,000 pipes takes a few seconds, and one of 250,000 takes
-about a minute and 400 MB. A very light load takes several times as long, and a second search can
+buildings' (src/draws.stet). Without bypasses, a grid of 25,000 pipes takes a few seconds at most, and
+one of 250,000 takes under a minute and 400 MB. A very light load takes several times as long, and a second search can
 double that. So can an idle plant, since each search is first made without check valves
 (src/check_valves.stet), and that grid then needs 700 MB. Many idle plants take longer still. The
 scattered starts can hold up a diagnosis by several seconds.
 
 Plants on demand take a search for each priority, and a few more to turn the last one down
-(src/dispatch.stet). With five such plants, a town of 2,000 pipes is solved in under a second, and
-refused in 2 to 7. One of 25,000 pipes took 9 seconds to solve and 90 to refuse, and one of 100,000
-took 80 to solve.
+(src/dispatch.stet). If "can't meet demand" wouldn't otherwise mention a network's `max_heat`, it's
+searched again without them.
+
+Bypasses add to the time in two ways. They tie the two sides together, which makes every step in a
+dense grid 3 to 10 times as long, though it matters little in a town of branching streets. And where
+buildings lack pressure, return water runs back through them, and searches take more steps. So a network
+with a bypass or a `max_heat` gets just one search if some buildings need more pressure than its plants
+have between them, with all their lifts added up (src/overload.stet). **A narrower miss still gets the
+later searches, and with bypasses can take 4 to 10 times as long as without.**
+
+These times are in seconds. The grids have a bypass at every tenth building, and the branching town,
+which is test/refusal.py's, at half of its street ends.
+
+| Network | Pipes | Outcome | No bypasses | With them |
+|-|-|-|-|-|
+| Grid, two plants | 25,000 | Solved | 1 | 2 |
+| | | Refused narrowly | 1 | 8 |
+| | 250,000 | Solved | 20 | 170, and 600 MB |
+| Grid, five plants on demand | 2,000 | Solved | under 1 | under 1 |
+| | | Refused narrowly | 3 | 4 |
+| | 25,000 | Solved | 2 | 13 |
+| | | Refused by far | 1 | 3 |
+| | | Refused for too little `max_heat` | 18 | 110 |
+| | | Refused narrowly | 90 | 380 |
+| | 100,000 | Solved | 17 | 170 |
+| Branching town, three plants on demand | 9,500 | Refused by far | 3 | 2 |
+| | 25,000 | Solved | 3 | 7 |
+| | | Refused by far | 23 | 9 |
+| | | Refused narrowly | 8 | 35 |
 
 ## How sure it is
 
@@ -211,8 +239,9 @@ an answer. If none passes the audit, the network gets a diagnosis.
 - The solution that's handed over for printing obeys the laws for the network that was read, unchanged.
   With `--close`, it obeys them for what's left of that network.
 - No closed pipe is in what's left, so none carries water or loses heat. Every building that takes heat
-  is still there, with its heat, `return_temperature` and `min_drop`. That the rest is as the file has
-  it, such as the plants' settings or where a building is attached, isn't proved.
+  is still there, with its heat, `return_temperature` and `min_drop`. So is every plant that open pipes
+  and plants still join to such a building. That the rest is as the file has it, such as the plants'
+  settings or where a building is attached, isn't proved.
 - Nothing is solved unless every name that `--close` gives is a pipe's.
 - A mistake that's found in the file's lines, or in those names, exits with 2, and a diagnosis with 1.
   A solution exits with 0 if it was written, and 3 if that failed. Once the command line is accepted,
@@ -233,9 +262,12 @@ pressure behind closed valves, whose leaks are under the mass tolerance.
   settings. The laws only ask that some plant holds its settings or sends water.
 - That plants with a priority send nothing if the others could serve every building. The laws judge
   one state, and can't see what another would have been.
-- Which junctions `--close` cuts off, however the pipes were drawn, the two lists of names, and that
-  everything else keeps its settings and is joined as it was. On 4,000 small networks, that's compared
-  with deleting lines from the file.
+- Which junctions `--close` cuts off and that a closed-off plant is left out, however the pipes were
+  drawn, the two lists of names, and that everything else keeps its settings and is joined as it was.
+  On 4,000 small networks, that's compared with deleting lines from the file.
+- That no search is skipped that could have found a solution. The bound that rules them out is tried on
+  towns that are known to work with nothing to spare.
+- That a diagnosis mentions a `max_heat` that's its cause, with or without bypasses, on random towns.
 - Which building is named as the worst placed, and which line and `state` each plant gets.
 - The two things that the tolerances leave open, against answers that are known beforehand.
 - That diagnoses are true. "Disconnected" is compared with a plain model on 3,000 small networks, and
@@ -244,5 +276,5 @@ pressure behind closed valves, whose leaks are under the mass tolerance.
   their towns are solved. The rest have examples.
 - Which flows are rounded to none: those under a hundredth of the mass tolerance, and a plant's
   backward flow of under half of it.
-- Reading the command line and the file, printing the report and the JSON, and that no input crashes
+- Reading the command line and the file, with any mix of line ends, printing the report and the JSON, and that no input crashes
   the program.
