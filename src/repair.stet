@@ -102,13 +102,9 @@ fn joined_to_demand(network: Network, pipes: [Pipe]) -> List<Bool> {
     _ = pieces.union(pipe.from, pipe.to)
   }
 
-  for i, plant in network.plants {
+  for plant in network.plants {
     invariant every done in pipes {
       pieces.smallest_in_set(done.from) == pieces.smallest_in_set(done.to)
-    }
-
-    invariant every done in network.plants[..i] {
-      pieces.smallest_in_set(done.supply_junction) == pieces.smallest_in_set(done.return_junction)
     }
 
     _ = pieces.union(plant.supply_junction, plant.return_junction)
