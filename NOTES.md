@@ -1,7 +1,9 @@
 # Notes
 
 ## Open questions about the spec
-None.
+- **How fast must a narrow refusal be?** A town with bypasses should be refused about as fast as one
+  without, but no town that works may be refused for speed. So searches are skipped only where they
+  can be shown to be in vain. A town that misses by less still gets them all, and README.md has its times.
 
 ## Rules that must always hold
 1. At every junction, as much water leaves as arrives.
@@ -29,6 +31,7 @@ None.
     to one.
 14. If a town can't meet demand, but is solved without its `max_heat` settings, the diagnosis mentions
     `max_heat`.
+15. No search is skipped for the sake of speed unless it couldn't have found a solution.
 
 ## Other rules
 - Any `min_drop`, `max_heat` or `priority` brings the JSON's `state` and `worst_placed`, even
