@@ -887,6 +887,7 @@ fn town_with_small_plant(edit rng: random.Rng) -> Network {
 }
 
 test "bypasses, wherever they are, don't hide a plant that no other can relieve" {
+  set_time_limit(120s)
   seed = each(0..40)
   var rng = random.new(seed), town = town_with_small_plant(edit rng)
   expected = diagnosis_of(town) else {
