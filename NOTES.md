@@ -31,7 +31,6 @@
     to one.
 14. If a town can't meet demand, but is solved without its `max_heat` settings, the diagnosis mentions
     `max_heat`.
-15. No search is skipped for the sake of speed unless it couldn't have found a solution.
 
 ## Other rules
 - Any `min_drop`, `max_heat` or `priority` brings the JSON's `state` and `worst_placed`, even

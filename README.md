@@ -265,8 +265,8 @@ pressure behind closed valves, whose leaks are under the mass tolerance.
 - Which junctions `--close` cuts off and that a closed-off plant is left out, however the pipes were
   drawn, the two lists of names, and that everything else keeps its settings and is joined as it was.
   On 4,000 small networks, that's compared with deleting lines from the file.
-- That no search is skipped that could have found a solution. The bound that rules them out is tried on
-  towns that are known to work with nothing to spare.
+- That a network which gets just one search has no state that works. The bound that shows that is tried
+  on towns that are known to work with nothing to spare.
 - That a diagnosis mentions a `max_heat` that's its cause, with or without bypasses, on random towns.
 - Which building is named as the worst placed, and which line and `state` each plant gets.
 - The two things that the tolerances leave open, against answers that are known beforehand.
