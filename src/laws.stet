@@ -1,7 +1,6 @@
-// States what a steady state is, for the claims: rules 1 to 4, 8 and 9 of NOTES.md, with the
-// tolerances that README.md promises. None of this runs. It deliberately borrows no function or
-// constant from the solver or the audit, so that an edit to either can't change what's claimed of
-// them.
+// States what a steady state is, for the claims: rules 1 to 5 of NOTES.md, with the tolerances that
+// README.md promises. None of this runs. It deliberately borrows no function or constant from the
+// solver or the audit, so that an edit to either can't change what's claimed of them.
 import math
 import ./network { Building, Network, Pipe, Plant }
 import ./solution { BuildingState, JunctionState, PipeState, PlantState, Solution }
@@ -34,7 +33,7 @@ spec fn carries(
     and same_heat(network, state.heat_loss, lost, flow)
 }
 
-// Rule 3, for a pipe. A stagnant one may have the drop that a flow of `allowed` would give it.
+// Rule 3. A stagnant pipe may have the drop that a flow of `allowed` would give it.
 pub spec fn pipe_obeys(
   network: Network,
   pipe: Pipe,
@@ -77,7 +76,7 @@ spec fn is_overpowered(plant: Plant, junctions: [JunctionState]) -> Bool {
   }
 }
 
-// Pressure has to come from a plant, so they can't all be idle.
+// The start of rule 4. Pressure has to come from a plant, so they can't all be idle.
 pub spec fn is_pressurized(network: Network, solution: Solution) -> Bool {
   solution.plants.size == network.plants.size and any i, plant in network.plants {
     holds_settings(plant, solution.junctions) or solution.plants[i].sent > 0.0
@@ -99,8 +98,8 @@ pub spec fn is_flat_out(
     or is_at_max_heat(network, plant, state)
 }
 
-// Rules 3 and 8, for a plant. Its temperature is held by the stream that it sends to its supply
-// junction.
+// The first point of rule 4. A plant's temperature is held by the stream that it sends to its
+// supply junction.
 pub spec fn plant_obeys(
   network: Network,
   plant: Plant,
@@ -135,7 +134,7 @@ pub spec fn plant_obeys(
     }
 }
 
-// Rule 4.
+// Rule 5, for a building that's in the network.
 pub spec fn building_obeys(
   network: Network,
   building: Building,
@@ -171,7 +170,7 @@ pub spec fn are_flat_out_before(network: Network, solution: Solution, priority: 
   }
 }
 
-// Rule 9, and the end of rule 3.
+// The second point of rule 4.
 pub spec fn takes_its_turn(
   network: Network,
   plant: Plant,
