@@ -184,7 +184,7 @@ Bypasses add to the time in two ways. They tie the two sides together, which mak
 dense grid 3 to 10 times as long, though it matters little in a town of branching streets. And where
 buildings lack pressure, return water runs back through them, and searches take more steps. So a network
 with a bypass or a `max_heat` gets just one search if some buildings need more pressure than its plants
-have between them, with all their lifts added up (src/overload.stet). **A narrower miss still gets the
+have between them, with all their lifts added up (src/pressure_bound.stet). **A narrower miss still gets the
 later searches, and with bypasses can take 4 to 10 times as long as without.**
 
 These times are in seconds. The grids have a bypass at every tenth building, and the branching town,

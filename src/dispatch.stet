@@ -7,7 +7,7 @@ import ./draw_limits
 import ./draws { Trial, spare_tolerance }
 import ./heat_caps
 import ./network { Network }
-import ./overload
+import ./pressure_bound
 
 const max_rounds = 40
 
@@ -62,7 +62,7 @@ fn Dispatch.flat_out(self, called: Size, max_steps: Size, openings: [F64]) -> Tr
 // Returns a number of the plants with a priority. No fewer could give the buildings their pressure.
 fn Dispatch.fewest_needed(self) -> Size {
   start = draws.search(@network, 0, has_check_valves: false) else return 0
-  too_little = overload.too_little_span(@network, start)
+  too_little = pressure_bound.too_little_span(@network, start)
   for called in 0..@order.size {
     if draw_limits.pressure_span(@network, shut: @order[called..]) >= too_little { return called }
   }

@@ -10,7 +10,7 @@ import ./draws { Trial }
 import ./laws
 import ./network { Building, Network, Pipe }
 import ./orientation
-import ./overload
+import ./pressure_bound
 import ./shortfalls
 import ./solution { BuildingState, JunctionState, PipeState, PlantState, Solution }
 import ./stability
@@ -314,7 +314,7 @@ fn steady_state(network: Network) -> Solution {
   shortfalls.check_temperatures(network)
   shortfalls.check_capacity(network)
   start = start_of(network)
-  if draw_limits.pressure_span(network) < overload.too_little_span(network, start) {
+  if draw_limits.pressure_span(network) < pressure_bound.too_little_span(network, start) {
     // No search can succeed, so this makes just the one that's diagnosed.
     flat_out = started(draws.search(network, max_steps))
     return accepted(network, flat_out) catch diagnosis {

@@ -22,8 +22,8 @@ example=$(dirname "$0")/../examples/ring.net
 expect_exit 0 "$PROGRAM" "$example"
 expect_text out 'Solved: 1548.09 kW produced, 1500.00 kW delivered, 48.09 kW lost from pipes.'
 
-sed 's/heat=1200/heat=6000/' "$example" > overloaded.net
-expect_exit 1 "$PROGRAM" - < overloaded.net
+sed 's/heat=1200/heat=6000/' "$example" > too_much_demand.net
+expect_exit 1 "$PROGRAM" - < too_much_demand.net
 expect_text err "the network can't meet demand"
 test ! -s out
 
