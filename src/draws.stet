@@ -79,13 +79,19 @@ pub fn Trial.least_spare(self, network: Network) -> F64 {
   network.least_supplied(pressures)?.spare(pressures) else F64.infinity()
 }
 
-// Returns the buildings that take heat and lack pressure, with the worst first.
-pub fn Trial.short_of_pressure(self, network: Network) -> List<Size> {
+pub data Shortage { building: Size, lack: F64 }
+
+// Returns the buildings that take heat and lack more than `tolerance` kPa, with the worst first.
+pub fn Trial.short_of_pressure(self, network: Network, tolerance: F64) -> List<Shortage> {
   pressures = @settled.pressures()
-  List
-    .filled_by(network.buildings.size, i => Size(i))
-    .filter(i => network.buildings[i].heat > 0.0 and network.buildings[i].spare(pressures) < 0.0)
-    .sorted_by(i => network.buildings[i].spare(pressures))
+  var found = List<Shortage>()
+  for i, building in network.buildings {
+    lack = -building.spare(pressures)
+    if building.heat == 0.0 or lack <= tolerance { continue }
+    found.push(Shortage { building: i, lack })
+  }
+
+  found.sorted_by(shortage => -shortage.lack)
 }
 
 // Says whether every plant is at its cap, and a building is left with no pressure at all.

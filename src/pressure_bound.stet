@@ -76,7 +76,8 @@ fn bound_from(network: Network, suspects: [Size]) -> F64 {
 // That can cost as much as a search, so it's only done where a refusal is slowest. With a bypass,
 // return water reaches those buildings and makes every search long, and a max_heat doubles them.
 pub fn too_little_span(network: Network, trial: Trial) -> F64 {
-  suspects = trial.short_of_pressure(network)
+  // The bound holds whichever buildings are tried, so a suspect needs no tolerance.
+  suspects = trial.short_of_pressure(network, tolerance: 0.0).map(shortage => shortage.building)
   if suspects.is_empty() or (bypasses.find(network).is_empty() and not network.has_max_heat()) {
     return 0.0
   }

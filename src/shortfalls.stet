@@ -130,24 +130,19 @@ fn starved_buildings(network: Network, trial: Trial) -> List<Text> {
   reasons
 }
 
-// Lists the worst first.
+// Lists the worst first. A lack that the audit would allow is no reason to refuse a network.
 fn buildings_short_of_pressure(network: Network, trial: Trial) -> List<Text> {
-  pressures = trial.settled.pressures()
-  var found = List<(F64, Text)>()
-  for i, building in network.buildings {
-    short = -building.spare(pressures)
-    if building.heat == 0.0 or short <= audit.pressure_tolerance { continue }
-    flow = number(trial.settled.flows.buildings[i])
+  trial.short_of_pressure(network, audit.pressure_tolerance).map(shortage => {
+    building = network.buildings[shortage.building]
+    flow = number(trial.settled.flows.buildings[shortage.building])
     lack = if (building.min_drop else 0.0) > 0.0 {
-      "would then be {number(short)} kPa short of its min_drop"
+      "would then be {number(shortage.lack)} kPa short of its min_drop"
     } else {
-      "its supply would then be {number(short)} kPa below its return"
+      "its supply would then be {number(shortage.lack)} kPa below its return"
     }
 
-    found.push((short, "building {building.name} needs {flow} kg/s, but {lack}"))
-  }
-
-  found.sorted_by(((short, _)) => -short).map(((_, reason)) => reason)
+    "building {building.name} needs {flow} kg/s, but {lack}"
+  })
 }
 
 fn backward_plants(network: Network, trial: Trial) -> List<Text> {
