@@ -34,10 +34,8 @@ fn Dispatch.probe(self, found: Trial?) -> Probe? {
   if is_sound { Probe { trial, spare: trial.least_spare(@network) } } else { none }
 }
 
-fn Dispatch.lift(self, probe: Probe, index: Size) -> F64 {
-  pressures = probe.trial.settled.pressures()
-  plant = @network.plants[index]
-  pressures[plant.supply_junction] - pressures[plant.return_junction]
+fn Dispatch.real_lift(self, probe: Probe, index: Size) -> F64 {
+  @network.plants[index].real_lift(probe.trial.settled.pressures())
 }
 
 // Returns the last of the plants with a priority that sends water.
@@ -76,12 +74,12 @@ fn Dispatch.fewest_needed(self) -> Size {
 // This is the secant method, with bisection where that strays or stalls.
 fn Dispatch.turned_down(self, plant: Size, take start: Probe, too_low: F64) -> Probe {
   var served = start, latest = copy served
-  var low = too_low, high = @lift(served, plant)
+  var low = too_low, high = @real_lift(served, plant)
   var fall = served.spare  // For a plant that runs by itself, this is just right.
   for round in 0..max_rounds {
     if @is_balanced(served) or @last_called(served) != plant { break }
 
-    var lift = @lift(latest, plant) - fall
+    var lift = @real_lift(latest, plant) - fall
     if not low.is_finite() {
       furthest = high - served.spare * 2.0.powi(round)
       if not (furthest <= lift < high) { lift = furthest }
@@ -96,8 +94,8 @@ fn Dispatch.turned_down(self, plant: Size, take start: Probe, too_low: F64) -> P
       continue
     }
 
-    reached = @lift(next, plant)
-    fall = next.spare * (reached - @lift(latest, plant)) / (next.spare - latest.spare)
+    reached = @real_lift(next, plant)
+    fall = next.spare * (reached - @real_lift(latest, plant)) / (next.spare - latest.spare)
     if next.spare.abs() > 0.75 * latest.spare.abs() { fall = F64.infinity() }
     if next.serves() {
       high = min(lift, reached)
@@ -116,7 +114,7 @@ fn Dispatch.turned_down(self, plant: Size, take start: Probe, too_low: F64) -> P
 fn Dispatch.following(self, take start: Probe, before: Probe?) -> Probe {
   plant = @last_called(start) else return start
   too_low = if before is some(short) and not short.serves() {
-    @lift(short, plant)
+    @real_lift(short, plant)
   } else {
     -F64.infinity()
   }
@@ -220,10 +218,10 @@ pub fn search_below_settings(network: Network) -> Trial? {
     full = network.plants[plant].full_lift()
     ends: List<Sample> = [
       Sample {
-        lift: before.map(probe => dispatch.lift(probe, plant)) else (full - all_lifts),
+        lift: before.map(probe => dispatch.real_lift(probe, plant)) else (full - all_lifts),
         probe: before,
       },
-      Sample { lift: top.map(probe => dispatch.lift(probe, plant)) else full, probe: top },
+      Sample { lift: top.map(probe => dispatch.real_lift(probe, plant)) else full, probe: top },
     ]
 
     samples = dispatch.scan(plant, ends, fresh)

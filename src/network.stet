@@ -42,6 +42,11 @@ pub fn Plant.full_lift(self) -> F64 {
   }
 }
 
+// Returns the difference that there really is across it, given every junction's pressure.
+pub fn Plant.real_lift(self, pressures: [F64]) -> F64 {
+  pressures[@supply_junction] - pressures[@return_junction]
+}
+
 // A building draws as much water from its supply junction as it takes to get its heat.
 pub data Building {
   name: Text,

@@ -1,6 +1,6 @@
 // Lays out a solution as tables, for a person to read.
 import unicode { Align }
-import ./network { Network, Plant }
+import ./network { Network }
 import ./repair { Repair }
 import ./solution { Solution }
 import ./standings
@@ -26,12 +26,8 @@ fn section(headings: [Text], name_columns: Size, rows: [List<Text>]) -> Text {
   "\n" + unicode.format_table(lines, alignments)
 }
 
-fn real_lift(plant: Plant, solution: Solution) -> F64 {
-  solution.junctions[plant.supply_junction].pressure
-    - solution.junctions[plant.return_junction].pressure
-}
-
 fn plants(network: Network, solution: Solution) -> Text {
+  pressures = solution.pressures()
   rows: List<List<Text>> = List.filled_by(network.plants.size, i => {
     plant = network.plants[i]
     state = solution.plants[i]
@@ -40,7 +36,7 @@ fn plants(network: Network, solution: Solution) -> Text {
       plant.name,
       flow(state.sent),
       flow(state.received),
-      amount(real_lift(plant, solution)),
+      amount(plant.real_lift(pressures)),
       amount(plant.temperature),
       amount(inlet.temperature),
       amount(state.heat),
@@ -109,6 +105,7 @@ fn junctions(network: Network, solution: Solution) -> Text {
 
 // Points out each plant that doesn't hold its setting.
 fn plant_notes(network: Network, solution: Solution) -> Text {
+  pressures = solution.pressures()
   var notes = ""
   for i, plant in network.plants {
     note: Text = match standings.of_plant(network, solution, i) {
@@ -116,7 +113,7 @@ fn plant_notes(network: Network, solution: Solution) -> Text {
       :overpowered =>
         "stands idle, overpowered by {amount(standings.overpressure(plant, solution))} kPa"
       :max_heat => "is at its max_heat"
-      :following => "follows demand, at a lift of {amount(real_lift(plant, solution))} kPa"
+      :following => "follows demand, at a lift of {amount(plant.real_lift(pressures))} kPa"
       :not_needed => "isn't needed"
     }
 

@@ -37,6 +37,8 @@ pub data Solution {
   buildings: List<BuildingState>,
 }
 
+pub fn Solution.pressures(self) -> List<F64> { @junctions.map(junction => junction.pressure) }
+
 // Where the plants' heat goes.
 pub data HeatTotals { produced: F64, delivered: F64, lost: F64, drained: F64 }
 

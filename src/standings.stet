@@ -35,7 +35,7 @@ pub data WorstPlaced { building: Text, spare: F64 }
 
 // Returns none if no building takes heat.
 pub fn worst_placed(network: Network, solution: Solution) -> WorstPlaced? {
-  pressures = solution.junctions.map(junction => junction.pressure)
+  pressures = solution.pressures()
   least = (try network.least_supplied(pressures)).spare(pressures)
   first = network.buildings.first_where(
     building => building.heat > 0.0 and building.spare(pressures) <= least + tie
