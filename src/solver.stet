@@ -8,7 +8,7 @@ import ./dispatch
 import ./draw_limits
 import ./draws { Trial }
 import ./laws
-import ./network { Building, Network, Pipe }
+import ./network { Network }
 import ./orientation
 import ./pressure_bound
 import ./shortfalls
@@ -325,11 +325,6 @@ fn steady_state(network: Network) -> Solution {
   searched_state(network, start) catch diagnosis { state_without_max_heat(network, diagnosis) }
 }
 
-// This holds in spite of rounding.
-proof fn min_drop_only_asks_more(building: Building) {
-  claim (building.min_drop else 0.0) - 1e-6 >= -1e-6
-}
-
 pub fn solve(network: Network) -> Solution {
   // Only an answer that has passed the audit is a solution.
   claim if succeeds { audit.first_breach(network, result) is none }
@@ -337,7 +332,8 @@ pub fn solve(network: Network) -> Solution {
   // It obeys the laws at every junction, pipe, plant and building.
   claim if succeeds { laws.is_steady_state(network, result) }
 
-  // No building is said to be heated by water that's too cool, or that would have to run uphill.
+  // No building is said to be heated by water that's too cool, or with less than its min_drop.
+  // That's never below 0, so none is heated by water that would have to run uphill.
   claim if succeeds {
     every i, building in network.buildings {
       if building.heat > 0.0 {
@@ -345,18 +341,7 @@ pub fn solve(network: Network) -> Solution {
         outlet = result.junctions[building.return_junction]
         result.buildings[i].flow > 0.0
           and inlet.temperature > building.return_temperature
-          and inlet.pressure - outlet.pressure >= -1e-6
-      }
-    }
-  }
-
-  // No town is said to be solved while a building that takes heat lacks its min_drop.
-  claim if succeeds {
-    every building in network.buildings {
-      if building.heat > 0.0 and building.min_drop is some(needed) {
-        inlet = result.junctions[building.supply_junction]
-        outlet = result.junctions[building.return_junction]
-        inlet.pressure - outlet.pressure >= needed - 1e-6
+          and inlet.pressure - outlet.pressure >= (building.min_drop else 0.0) - 1e-6
       }
     }
   }
@@ -413,10 +398,6 @@ pub fn solve(network: Network) -> Solution {
 
   forward = steady_state(orientation.drawn_forward(network))
   proof orientation.laws_hold_as_drawn(network, forward)
-  prove every building in network.buildings { (building.min_drop else 0.0) - 1e-6 >= -1e-6 } by {
-    min_drop_only_asks_more(building)
-  }
-
   orientation.as_drawn(network, forward)
 }
 

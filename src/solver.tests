@@ -2,7 +2,7 @@ import random
 import ./diagnosis { Fault }
 import ./heat_caps
 import ./helpers { are_near, random_town, spread, with_plant }
-import ./network { Building, Plant }
+import ./network { Building, Pipe, Plant }
 import ./network_file
 import ./planned_town { PlannedTown, planned_town }
 import ./small_networks { rival_plants, small_network }
