@@ -1,7 +1,8 @@
 // Writes a solution as JSON, with every digit, for other programs to read.
 import format { Flat }
 import json { Json }
-import ./repair { Repair }
+import ./network { Network }
+import ./repair { Closure }
 import ./solution { BuildingState, HeatTotals, JunctionState, PipeState, PlantState, Solution }
 import ./standings { Standing, WorstPlaced }
 
@@ -27,12 +28,16 @@ fn by_name<T: Copy + Owned>(names: [Text], states: [T]) -> Map<Text, T> {
   named
 }
 
-pub fn document(rest: Repair, solution: Solution) -> Text {
-  Repair { network, closure, has_options } = rest
+pub fn document(
+  network: Network,
+  solution: Solution,
+  closure: Closure,
+  file_has_options: Bool,
+) -> Text {
   has_closed = not closure.closed.is_empty()
   plants = List.filled_by(network.plants.size, i => PlantEntry {
     numbers: Flat(solution.plants[i]),
-    state: if has_options { standings.of_plant(network, solution, i) } else { none },
+    state: if file_has_options { standings.of_plant(network, solution, i) } else { none },
   })
 
   report = Report {
@@ -41,7 +46,11 @@ pub fn document(rest: Repair, solution: Solution) -> Text {
     buildings: by_name(network.buildings.map(building => building.name), solution.buildings),
     pipes: by_name(network.pipes.map(pipe => pipe.name), solution.pipes),
     junctions: by_name(network.junctions, solution.junctions),
-    worst_placed: if has_options { some(standings.worst_placed(network, solution)) } else { none },
+    worst_placed: if file_has_options {
+      some(standings.worst_placed(network, solution))
+    } else {
+      none
+    },
     closed: if has_closed { closure.closed } else { none },
     cut_off: if has_closed { closure.cut_off } else { none },
   }

@@ -5,7 +5,7 @@ import ./solver
 test "every number reads back to the last digit, under its own part's name" {
   network = planned_town(each(0..20), 0.1).network
   solution = solver.solve(network)
-  printed = json.decode<Report>(document(repair.close(network, []), solution))
+  printed = json.decode<Report>(document(network, solution, Closure {}, file_has_options: false))
   expect printed.heat == solution.totals()
   expect printed.junctions.keys() == network.junctions
   expect printed.junctions.values() == solution.junctions
@@ -19,7 +19,8 @@ test "every number reads back to the last digit, under its own part's name" {
 
 fn document_for(school: Str) -> Text {
   network = with_plant("building school supply=s0 return=r0 return_temperature=40 {school}")
-  document(repair.close(network, []), solver.solve(network)).words().list().join("")
+  printed = document(network, solver.solve(network), Closure {}, network.has_optional_settings())
+  printed.words().list().join("")
 }
 
 test "the worst placed is given, or null, only if the file has an optional setting" {

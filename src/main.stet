@@ -43,13 +43,13 @@ fn report_diagnosis(diagnosis: Diagnosis) -> u8 {
 }
 
 // Only a steady state of this very network can be printed as its solution.
-fn print_solution(rest: Repair, solution: Solution, as_json: Bool) {
+fn print_solution(rest: Repair, solution: Solution, file_has_options: Bool, as_json: Bool) {
   proved require laws.is_steady_state(rest.network, solution)
 
   output = if as_json {
-    json_report.document(rest, solution)
+    json_report.document(rest.network, solution, rest.closure, file_has_options)
   } else {
-    report.tables(rest, solution)
+    report.tables(rest.network, solution, rest.closure, file_has_options)
   }
 
   io.with_stdout(add => add(output))
@@ -64,8 +64,13 @@ fn main() -> u8 {
       and names == given.close
   }
 
-  claim before print_solution(printed, _, _) {
+  claim before print_solution(printed, _, _, _) {
     last repair.close(_, _) returned left and identical(printed, left)
+  }
+
+  // An optional setting anywhere in the file counts, even on something that the repair leaves out.
+  claim before print_solution(_, _, has_options, _) {
+    last network_file.parse(_) returned parsed and has_options == parsed.has_optional_settings()
   }
 
   // A misspelled name can't be passed over, leaving its pipe open.
@@ -97,9 +102,10 @@ fn main() -> u8 {
     return report_error(exit_bad_input, "--close: no pipe is named \"{name}\"")
   }
 
+  file_has_options = network.has_optional_settings()
   rest = repair.close(network, options.close) catch e { return report_diagnosis(e) }
   solution = solver.solve(rest.network) catch e { return report_diagnosis(e) }
-  print_solution(rest, solution, options.json) catch e {
+  print_solution(rest, solution, file_has_options, options.json) catch e {
     return report_error(exit_output_lost, "the output is incomplete: {e}")
   }
 

@@ -102,8 +102,8 @@ pub fn Network.called_after(self, plant: Size) -> List<Size> {
   copy order[turn + 1..]
 }
 
-// Says whether its file gives any of the optional settings.
-pub fn Network.has_options(self) -> Bool {
+// Says whether any of its plants or buildings has a max_heat, a priority or a min_drop.
+pub fn Network.has_optional_settings(self) -> Bool {
   @has_controls() or @buildings.any(building => building.min_drop is not none)
 }
 

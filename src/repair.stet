@@ -10,12 +10,7 @@ pub data Closure {
 }
 
 // The network that's still in service, and what was closed to leave it.
-pub data Repair {
-  network: Network,
-  closure: Closure,
-  // whether the file gives any optional setting, even on what's left out
-  has_options: Bool = false,
-}
+pub data Repair { network: Network, closure: Closure }
 
 // Returns the first of these names that isn't a pipe's.
 pub fn unknown_pipe(network: Network, names: [Text]) -> Text? {
@@ -164,9 +159,6 @@ pub fn close(take whole: Network, names: [Text]) -> Repair {
     succeeds and identical(result.network, whole) and result.closure == Closure {}
   }
 
-  // A setting anywhere in the file counts.
-  claim if succeeds { result.has_options == whole.has_options() }
-
   // No closed pipe is left to carry water or lose heat.
   claim if succeeds {
     every pipe in result.network.pipes { not names.has(pipe.name) }
@@ -193,10 +185,7 @@ pub fn close(take whole: Network, names: [Text]) -> Repair {
     }
   }
 
-  has_options = whole.has_options()
-  if names.is_empty() {
-    return Repair { network: whole, closure: Closure {}, has_options }
-  }
+  if names.is_empty() { return Repair { network: whole, closure: Closure {} } }
 
   named = Set.of(names)
   pipes = whole.pipes.filter(pipe => not named.has(pipe.name))
@@ -212,5 +201,5 @@ pub fn close(take whole: Network, names: [Text]) -> Repair {
     if not is_kept[junction] { cut_off.push(name) }
   }
 
-  Repair { network: open.keeping(is_kept), closure: Closure { closed, cut_off }, has_options }
+  Repair { network: open.keeping(is_kept), closure: Closure { closed, cut_off } }
 }

@@ -1,7 +1,7 @@
 // Lays out a solution as tables, for a person to read.
 import unicode { Align }
 import ./network { Network }
-import ./repair { Repair }
+import ./repair { Closure }
 import ./solution { Solution }
 import ./standings
 
@@ -161,13 +161,18 @@ fn name_list(label: Str, names: [Text]) -> Text {
   if names.is_empty() { "" } else { "{label}: {names.join(", ")}.\n" }
 }
 
-pub fn tables(rest: Repair, solution: Solution) -> Text {
-  Repair { network, closure, has_options } = rest
+// Only a file that has an optional setting gets a line on the worst placed.
+pub fn tables(
+  network: Network,
+  solution: Solution,
+  closure: Closure,
+  file_has_options: Bool,
+) -> Text {
   summary(solution)
     + name_list("Closed", closure.closed)
     + name_list("Cut off", closure.cut_off)
     + plant_notes(network, solution)
-    + (if has_options { worst_placed_note(network, solution) } else { "" })
+    + (if file_has_options { worst_placed_note(network, solution) } else { "" })
     + make_up_notes(network, solution)
     + plants(network, solution)
     + buildings(network, solution)

@@ -2,11 +2,16 @@ import ./helpers { with_plant }
 import ./solver
 import ./worked_example { village, village_answer }
 
-fn lines_for(text: Str) -> List<Text> {
-  network = with_plant(text)
-  tables(repair.close(network, []), solver.solve(network))
+// Returns the report's lines, with one space between their words.
+fn lines_of(network: Network, solution: Solution) -> List<Text> {
+  tables(network, solution, Closure {}, network.has_optional_settings())
     .lines()
     .map(line => line.words().list().join(" "))
+}
+
+fn lines_for(text: Str) -> List<Text> {
+  network = with_plant(text)
+  lines_of(network, solver.solve(network))
 }
 
 expect fixed(-0.001, 2) == "0.00" and fixed(-0.01, 2) == "-0.01"
@@ -52,10 +57,7 @@ test "an idle plant is pointed out only if its excess would show" {
 }
 
 test "every number of the village's answer is in its own row and column" {
-  lines = tables(repair.close(village(), []), village_answer())
-    .lines()
-    .map(line => line.words().list().join(" "))
-  expect lines.join("\n") == """
+  expect lines_of(village(), village_answer()).join("\n") == """
     Solved: 1240.00 kW produced, 960.00 kW delivered, 160.00 kW lost from pipes, 120.00 kW drained.
     To hold its pressures, plant works has to add 1.0000 kg/s of make-up water.
     To hold its pressures, plant north has to drain 1.0000 kg/s.
