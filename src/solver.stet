@@ -1,5 +1,6 @@
 // Solves a network, or says why it can't.
 import random
+import ./acceptance { accepted, audited }
 import ./audit
 import ./connectivity
 import ./dead_ends
@@ -12,9 +13,8 @@ import ./network { Network }
 import ./orientation
 import ./pressure_bound
 import ./shortfalls
-import ./solution { BuildingState, JunctionState, PipeState, PlantState, Solution }
+import ./solution { Solution }
 import ./stability
-import ./thermal
 
 // Most networks take about ten steps, and the hardest random ones a few hundred.
 const max_steps = 2000
@@ -23,84 +23,6 @@ const max_steps = 2000
 const max_later_steps = 100
 const scattered_starts = 64
 const max_scattered_parts = 1000  // pipes and buildings
-
-fn pipe_states(network: Network, trial: Trial, pressures: [F64]) -> List<PipeState> {
-  ground = network.ground_temperature
-  List.filled_by(network.pipes.size, i => {
-    pipe = network.pipes[i]
-    flow = trial.settled.flows.pipes[i]
-    pressure_drop = (pressures[pipe.from] - pressures[pipe.to]).abs()
-    if flow == 0.0 { return PipeState.stagnant(pressure_drop, ground) }
-
-    warmth = trial.mixed.warmths[if flow > 0.0 { pipe.from } else { pipe.to }]
-    cooling = -warmth * (-thermal.decay(network, pipe, flow)).expm1()
-    PipeState {
-      flow,
-      pressure_drop,
-      inlet_temperature: ground + warmth,
-      outlet_temperature: ground + (warmth - cooling),
-      heat_loss: network.heat_capacity * flow.abs() * cooling,
-    }
-  })
-}
-
-fn plant_states(network: Network, trial: Trial) -> List<PlantState> {
-  List.filled_by(network.plants.size, i => {
-    plant = network.plants[i]
-    sent = trial.settled.flows.sent[i]
-    received = trial.settled.flows.received[i]
-    reheated = min(sent, received)
-    warmth_out = plant.temperature - network.ground_temperature
-    warmth_in = trial.mixed.warmths[plant.return_junction]
-    PlantState {
-      sent,
-      received,
-      heat: network.heat_capacity * (sent * warmth_out - reheated * warmth_in),
-      drained_heat: network.heat_capacity * (received - reheated) * warmth_in,
-    }
-  })
-}
-
-fn solution_of(network: Network, trial: Trial) -> Solution {
-  pressures = trial.settled.pressures()
-  junctions = List.filled_by(pressures.size, i => JunctionState {
-    pressure: pressures[i],
-    temperature: network.ground_temperature + trial.mixed.warmths[i],
-    is_stagnant: trial.mixed.inflows[i] == 0.0,
-  })
-
-  buildings = List.filled_by(network.buildings.size, i => {
-    building = network.buildings[i]
-    flow = trial.settled.flows.buildings[i]
-    cooling = junctions[building.supply_junction].temperature - building.return_temperature
-    BuildingState { flow, heat: network.heat_capacity * flow * cooling }
-  })
-
-  Solution {
-    junctions,
-    pipes: pipe_states(network, trial, pressures),
-    plants: plant_states(network, trial),
-    buildings,
-  }
-}
-
-fn audited(network: Network, take answer: Solution) -> Solution {
-  if audit.first_breach(network, answer) is some(place) {
-    fail Diagnosis {
-      fault: :no_convergence,
-      reasons: ["the best answer found is out of tolerance at {place}"],
-    }
-  }
-
-  answer
-}
-
-fn accepted(network: Network, trial: Trial) -> Solution {
-  claim if succeeds { laws.is_steady_state(network, result) }
-
-  shortfalls.check_outcome(network, trial)
-  audited(network, solution_of(network, trial))
-}
 
 fn usable(network: Network, trial: Trial, must_be_stable: Bool) -> Solution? {
   claim if result is some(found) { laws.is_steady_state(network, found) }

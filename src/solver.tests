@@ -6,6 +6,7 @@ import ./network { Building, Pipe, Plant }
 import ./network_file
 import ./planned_town { PlannedTown, planned_town }
 import ./small_networks { rival_plants, small_network }
+import ./solution { JunctionState, PlantState }
 import ./worked_example { village, village_answer }
 
 test "a stagnant stub is at the ground's temperature, and loses no heat" {
@@ -208,15 +209,6 @@ test "numbers of any size get a solution or a diagnosis" {
   expect answer.junctions.all(
     junction => junction.pressure.is_finite() and junction.temperature.is_finite()
   )
-}
-
-test "an answer that fails the audit gets a diagnosis" {
-  var wrong = village_answer()
-  wrong.buildings[0].heat += 1.0
-  expect audited(village(), wrong) fails Diagnosis {
-    fault: :no_convergence,
-    reasons: ["the best answer found is out of tolerance at building school"],
-  }
 }
 
 test "finds the village's answer that was worked out by hand" {
