@@ -32,6 +32,16 @@ pub fn check_temperatures(network: Network) {
   if not reasons.is_empty() { fail Diagnosis { fault: :unmet_demand, reasons } }
 }
 
+// This is for a network in which not even a first trial could be worked out.
+pub fn unsettled_pipes() -> Diagnosis {
+  Diagnosis {
+    fault: :no_convergence,
+    reasons: [
+      "the pipes' flows didn't settle. Look for a resistance, heat or pressure that's far too large or small",
+    ],
+  }
+}
+
 fn too_little_capacity(network: Network) -> Text {
   "the plants' max_heat, {number(heat_caps.capacity(network.plants))} kW in all, isn't enough"
 }

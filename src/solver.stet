@@ -1,136 +1,15 @@
 // Solves a network, or says why it can't.
-import random
 import ./acceptance { accepted, audited }
 import ./audit
 import ./connectivity
-import ./dead_ends
 import ./diagnosis { Diagnosis }
-import ./dispatch
-import ./draw_limits
 import ./draws { Trial }
 import ./laws
 import ./network { Network }
 import ./orientation
-import ./pressure_bound
+import ./searches { max_steps }
 import ./shortfalls
 import ./solution { Solution }
-import ./stability
-
-// Most networks take about ten steps, and the hardest random ones a few hundred.
-const max_steps = 2000
-
-// The later searches are for a rare case, so they mustn't hold up a diagnosis for long.
-const max_later_steps = 100
-const scattered_starts = 64
-const max_scattered_parts = 1000  // pipes and buildings
-
-fn usable(network: Network, trial: Trial, must_be_stable: Bool) -> Solution? {
-  claim if result is some(found) { laws.is_steady_state(network, found) }
-
-  found = accepted(network, trial) catch _ { return none }
-  if must_be_stable and not stability.is_stable(network, trial) { none } else { found }
-}
-
-// Says whether a search would go differently with the plants' valves, which also cap their flows.
-fn may_need_valves(network: Network, open: Trial) -> Bool {
-  open.has_met_backflow or network.has_controls()
-}
-
-fn may_use_valves(network: Network, solution: Solution) -> Bool {
-  network.has_controls() or solution.plants.any(plant => plant.sent == 0.0)
-}
-
-// Makes a later search from these openings, first without check valves, as `working_state` does.
-fn state_from(network: Network, openings: [F64], must_be_stable: Bool) -> Solution? {
-  claim if result is some(found) { laws.is_steady_state(network, found) }
-
-  if not network.calling_order().is_empty() {
-    return usable(network, try dispatch.search(network, max_later_steps, openings), must_be_stable)
-  }
-
-  open = try draws.search(network, max_later_steps, openings, has_check_valves: false)
-  if usable(network, open, must_be_stable) is some(found) { return found }
-  if not may_need_valves(network, open) { return none }
-
-  checked = try draws.search(network, max_later_steps, openings, has_check_valves: true)
-  found = try usable(network, checked, must_be_stable)
-  if may_use_valves(network, found) { found } else { none }
-}
-
-// Under a light load, one building can end up drawing enough to keep the pipes warm for all, and
-// run out of pressure, though the network works if the others do that job. Starting again with
-// their valves wide open usually finds that state.
-fn rival_openings(network: Network, refused: Trial) -> List<F64>? {
-  if not refused.may_have_rival(network) { return none }
-
-  pressures = refused.settled.pressures()
-  openings = network.buildings.map(building => {
-    if pressures[building.supply_junction] >= pressures[building.return_junction] {
-      1.0
-    } else {
-      0.0
-    }
-  })
-
-  if openings.has(1.0) { openings } else { none }  // Otherwise the search would only repeat itself.
-}
-
-// `earlier` is a trial whose rival has been looked for already.
-fn rival_state(network: Network, refused: Trial, earlier: Trial? = none) -> Solution? {
-  claim if result is some(rival) { laws.is_steady_state(network, rival) }
-
-  openings = try rival_openings(network, refused)
-  if earlier is some(other) and rival_openings(network, other) == openings { return none }
-  state_from(network, openings, must_be_stable: false)
-}
-
-fn is_small(network: Network) -> Bool {
-  network.pipes.size + network.buildings.size <= max_scattered_parts
-}
-
-// Where hot and cool water meet, a state that works can lie anywhere between those two starts, so
-// this tries many more. They're the same on every run. A search from such a start can also land on
-// a state that no real network would stay in, and that's no reason to withhold a diagnosis.
-fn scattered_state(network: Network) -> Solution? {
-  claim if result is some(found) { laws.is_steady_state(network, found) }
-
-  if not is_small(network) { return none }
-
-  // Each priority adds a search to every start.
-  starts = scattered_starts.ceil_div(1 + network.calling_order().size)
-  var rng = random.new(0)
-  for _ in 0..starts {
-    openings = List.filled_by(network.buildings.size, _ => rng.float())
-    if state_from(network, openings, must_be_stable: true) is some(found) { return found }
-  }
-
-  none
-}
-
-fn later_state(network: Network, refused: Trial, earlier: Trial? = none) -> Solution? {
-  claim if result is some(found) { laws.is_steady_state(network, found) }
-
-  rival_state(network, refused, earlier) else scattered_state(network)
-}
-
-fn started(found: Trial?) -> Trial {
-  found else fail Diagnosis {
-    fault: :no_convergence,
-    reasons: [
-      "the pipes' flows didn't settle. Look for a resistance, heat or pressure that's far too large or small",
-    ],
-  }
-}
-
-fn start_of(network: Network) -> Trial {
-  started(draws.search(network, 0, has_check_valves: false))
-}
-
-fn gentler_state(network: Network) -> Solution? {
-  claim if result is some(found) { laws.is_steady_state(network, found) }
-
-  usable(network, try dispatch.search_below_settings(network), must_be_stable: false)
-}
 
 // Brings out any part that the plants' max_heat has in a refusal.
 fn with_max_heat(network: Network, refused: Trial, diagnosis: Diagnosis) -> Diagnosis {
@@ -140,75 +19,6 @@ fn with_max_heat(network: Network, refused: Trial, diagnosis: Diagnosis) -> Diag
   shortfalls.check_without_bypasses(network, refused, max_steps) catch cause { return cause }
   if diagnosis.fault != :unmet_demand { return diagnosis }
   diagnosis.after(shortfalls.plants_at_max_heat(network, refused))
-}
-
-fn state_with_check_valves(network: Network, checked: Trial?) -> Solution {
-  claim if succeeds { laws.is_steady_state(network, result) }
-
-  trial = started(checked)
-  accepted(network, trial) catch diagnosis {
-    if (gentler_state(network) else rival_state(network, trial)) is some(found) { return found }
-    fail with_max_heat(network, trial, diagnosis)
-  }
-}
-
-// Returns the first search's state if it works, or else a later one's.
-//
-// That search, `open`, ignores the check valves. One that shuts for a few steps can steer a search
-// to another steady state, and a valve that ends up open mustn't change a network's answer. So they
-// come in only if the search fails after meeting backflow, and a state in which they all end up
-// open is the last resort. With a max_heat, they come in after any failure.
-fn working_state(network: Network, open: Trial) -> Solution {
-  claim if succeeds { laws.is_steady_state(network, result) }
-
-  // `open` runs every plant, and the audit can't tell whether fewer would have done.
-  if not network.calling_order().is_empty() {
-    checked = dispatch.search(network, max_steps)
-    return state_with_check_valves(network, checked) catch diagnosis {
-      later_state(network, open, checked) else fail diagnosis
-    }
-  }
-
-  accepted(network, open) catch open_diagnosis {
-    if not may_need_valves(network, open) {
-      return later_state(network, open) else fail open_diagnosis
-    }
-
-    checked = dispatch.search(network, max_steps)
-    found = state_with_check_valves(network, checked) catch diagnosis {
-      return later_state(network, open, checked) else fail diagnosis
-    }
-
-    if may_use_valves(network, found) { found } else { later_state(network, open) else found }
-  }
-}
-
-// Dead ends carry no water, but they add to a network's size and raise the limits on its buildings'
-// flows. Those decide which later searches are made, and where they start. So where dead ends made
-// a difference, the network also gets the searches that it would have had without them.
-fn state_without_dead_ends(network: Network, refused: Trial) -> Solution? {
-  claim if result is some(found) { laws.is_steady_state(network, found) }
-
-  trimmed = dead_ends.trim(network)
-  live = trimmed.network
-  gets_later_searches = is_small(live) or refused.may_have_rival(network)
-  has_had_them =
-    is_small(live) == is_small(network) and draw_limits.limits(live) == draw_limits.limits(network)
-  if has_had_them or not gets_later_searches { return none }
-
-  open = try draws.search(live, max_steps, has_check_valves: false)
-  found = working_state(live, open) catch _ { return none }
-  audited(network, trimmed.restore(network, found)) catch _ { return none }
-}
-
-// `start` has the buildings' least flows, and ignores the check valves.
-fn searched_state(network: Network, take start: Trial) -> Solution {
-  claim if succeeds { laws.is_steady_state(network, result) }
-
-  open = draws.search_on(network, max_steps, start)
-  working_state(network, open) catch diagnosis {
-    state_without_dead_ends(network, open) else fail diagnosis
-  }
 }
 
 // A max_heat can be the cause though no plant is at it in the state that's diagnosed, as when it
@@ -222,8 +32,7 @@ fn state_without_max_heat(network: Network, diagnosis: Diagnosis) -> Solution {
     fail diagnosis
   }
 
-  unlimited = network.without_max_heat()
-  free = searched_state(unlimited, start_of(unlimited)) catch _ { fail diagnosis }
+  free = searches.any_solution(network.without_max_heat()) else fail diagnosis
   audited(network, free) catch _ {
     fail diagnosis.after(shortfalls.plants_above_max_heat(network, free))
   }
@@ -235,16 +44,14 @@ fn steady_state(network: Network) -> Solution {
   connectivity.check(network)
   shortfalls.check_temperatures(network)
   shortfalls.check_capacity(network)
-  start = start_of(network)
-  if draw_limits.pressure_span(network) < pressure_bound.too_little_span(network, start) {
-    // No search can succeed, so this makes just the one that's diagnosed.
-    flat_out = started(draws.search(network, max_steps))
-    return accepted(network, flat_out) catch diagnosis {
-      fail with_max_heat(network, flat_out, diagnosis)
+  searches.first_solution(network) catch refusal {
+    refused = refusal.trial else fail shortfalls.unsettled_pipes()
+    accepted(network, refused) catch own {
+      diagnosis = with_max_heat(network, refused, own)
+      if refusal.is_hopeless { fail diagnosis }
+      state_without_max_heat(network, diagnosis)
     }
   }
-
-  searched_state(network, start) catch diagnosis { state_without_max_heat(network, diagnosis) }
 }
 
 pub fn solve(network: Network) -> Solution {

@@ -639,7 +639,8 @@ test "nor does it replace a diagnosis" {
 
 test "a check valve that ends up open doesn't steer a town to another steady state" {
   network = planned_town(each(97, 169, 188), 3.0, style: :lukewarm).network
-  open = accepted(network, draws.search_on(network, max_steps, start_of(network)))
+  trial = draws.search(network, max_steps, has_check_valves: false) else panic("it couldn't start")
+  open = accepted(network, trial)
   expect are_near(
     solve(network).buildings.map(building => building.flow),
     open.buildings.map(building => building.flow),
