@@ -1,4 +1,4 @@
-// Turns a search's trial into a solution, if it's good enough to be one.
+// Turns a search's trial into a solution if it's good enough to be one, or says why it isn't.
 import ./audit
 import ./diagnosis { Diagnosis }
 import ./draws { Trial }
@@ -79,9 +79,20 @@ pub fn audited(network: Network, take answer: Solution) -> Solution {
   answer
 }
 
-pub fn accepted(network: Network, trial: Trial) -> Solution {
-  claim if succeeds { laws.is_steady_state(network, result) }
+// Returns none if the trial has a flaw, has a plant over its max_heat or fails the audit.
+pub fn accepted(network: Network, trial: Trial) -> Solution? {
+  claim if result is some(found) { laws.is_steady_state(network, found) }
 
-  shortfalls.check_outcome(network, trial)
-  audited(network, solution_of(network, trial))
+  if shortfalls.first_flaw(network, trial) is not none or not trial.overloads(network).is_empty() {
+    return none
+  }
+
+  audited(network, solution_of(network, trial)) catch _ { return none }
+}
+
+// Says why a trial wasn't accepted. That has to be more than a plant that's over its max_heat.
+pub fn diagnose(network: Network, refused: Trial) -> Diagnosis {
+  if shortfalls.diagnose(network, refused) is some(diagnosis) { return diagnosis }
+  _ = audited(network, solution_of(network, refused)) catch diagnosis { return diagnosis }
+  panic("a trial with no flaw, and no plant over its max_heat, is refused only by the audit")
 }

@@ -1,4 +1,5 @@
 // Why a network has no solution.
+import printf
 
 pub table Fault  | headline: Str {
   disconnected   | "the network is disconnected"
@@ -10,17 +11,13 @@ pub table Fault  | headline: Str {
 // Each reason is a sentence that names the parts of the network to look at.
 pub data Diagnosis { fault: Fault, reasons: List<Text> }
 
+// Writes a number for a reason, to six digits.
+pub fn number(value: F64) -> Text { printf.format_double(value, 'g', 6) }
+
 pub fn Diagnosis.message(self) -> Text {
   var message = "no solution: {@fault.headline}"
   for reason in @reasons { message.add("\n  {reason}") }
   message
-}
-
-// A name is one word, so no name can pass for these words.
-pub fn Diagnosis.mentions_max_heat(self) -> Bool {
-  @reasons.any(
-    reason => reason.ends_with(" its max_heat") or reason.starts_with("the plants' max_heat")
-  )
 }
 
 pub fn Diagnosis.after(self, first: List<Text>) -> Diagnosis {

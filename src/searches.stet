@@ -14,7 +14,7 @@
 // when that makes a solution wait for a better one. If all fail, the trial that's diagnosed is
 // always the last of search 1.
 import random
-import ./acceptance
+import ./acceptance { accepted, audited }
 import ./dead_ends
 import ./dispatch
 import ./draw_limits
@@ -111,14 +111,14 @@ fn Start.finish(self, network: Network, open: Trial?) -> Outcome {
   claim if result.solution is some(found) { laws.is_steady_state(network, found) }
 
   if can_ignore_valves(network) and open is some(trial) {
-    solution = accepted(network, trial, @must_be_stable)
+    solution = @accepted(network, trial)
     may_need_valves = trial.has_met_backflow or network.has_controls()
     if solution is not none or not may_need_valves { return Outcome { solution } }
   }
 
   checked = dispatch.search(network, @max_steps, @openings)
     else return Outcome { solution: none, tried_valves: true }
-  Outcome { solution: accepted(network, checked, @must_be_stable), tried_valves: true, checked }
+  Outcome { solution: @accepted(network, checked), tried_valves: true, checked }
 }
 
 // With priorities, a search without the valves can't give a solution. It runs every plant, and the
@@ -145,11 +145,11 @@ fn Start.search(self, network: Network) -> Solution? {
   if outcome.is_last_resort(network) { none } else { outcome.solution }
 }
 
-fn accepted(network: Network, trial: Trial, must_be_stable: Bool = false) -> Solution? {
+fn Start.accepted(self, network: Network, trial: Trial) -> Solution? {
   claim if result is some(found) { laws.is_steady_state(network, found) }
 
-  found = acceptance.accepted(network, trial) catch _ { return none }
-  if must_be_stable and not stability.is_stable(network, trial) { none } else { found }
+  found = try accepted(network, trial)
+  if @must_be_stable and not stability.is_stable(network, trial) { none } else { found }
 }
 
 // Search 2. A cool plant may serve the buildings only while it runs gently.
@@ -224,5 +224,5 @@ fn without_dead_ends(network: Network, refused: Trial) -> Solution? {
 
   open = try draws.search(live, max_steps, has_check_valves: false)
   found = try search_as_given(live, open).solution
-  acceptance.audited(network, trimmed.restore(network, found)) catch _ { return none }
+  audited(network, trimmed.restore(network, found)) catch _ { return none }
 }

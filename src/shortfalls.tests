@@ -1,15 +1,10 @@
+import ./draws
 import ./helpers { with_plant }
 
 fn diagnosis_of(lines: Str, max_steps: Size = 500) -> Diagnosis? {
   network = with_plant(lines)
-  {
-    check_temperatures(network)
-    check_outcome(network, draws.search(network, max_steps) else panic("it couldn't start"))
-  } catch diagnosis {
-    return diagnosis
-  }
-
-  none
+  check_temperatures(network) catch diagnosis { return diagnosis }
+  diagnose(network, draws.search(network, max_steps) else panic("it couldn't start"))
 }
 
 fn street(resistance: F64, heat_loss: F64 = 0.0) -> Text {

@@ -1,55 +1,30 @@
 // Solves a network, or says why it can't.
-import ./acceptance { accepted, audited }
+import ./acceptance
 import ./audit
 import ./connectivity
 import ./diagnosis { Diagnosis }
-import ./draws { Trial }
 import ./laws
+import ./max_heat_blame
 import ./network { Network }
 import ./orientation
-import ./searches { max_steps }
+import ./searches
 import ./shortfalls
 import ./solution { Solution }
-
-// Brings out any part that the plants' max_heat has in a refusal.
-fn with_max_heat(network: Network, refused: Trial, diagnosis: Diagnosis) -> Diagnosis {
-  shortfalls.check_free_output(network, refused, max_steps) catch cause { return cause }
-  if diagnosis.mentions_max_heat() { return diagnosis }
-
-  shortfalls.check_without_bypasses(network, refused, max_steps) catch cause { return cause }
-  if diagnosis.fault != :unmet_demand { return diagnosis }
-  diagnosis.after(shortfalls.plants_at_max_heat(network, refused))
-}
-
-// A max_heat can be the cause though no plant is at it in the state that's diagnosed, as when it
-// gets a cool plant called on. Only solving the network without them shows that.
-fn state_without_max_heat(network: Network, diagnosis: Diagnosis) -> Solution {
-  claim if succeeds { laws.is_steady_state(network, result) }
-
-  if not network.has_max_heat()
-      or diagnosis.fault != :unmet_demand
-      or diagnosis.mentions_max_heat() {
-    fail diagnosis
-  }
-
-  free = searches.any_solution(network.without_max_heat()) else fail diagnosis
-  audited(network, free) catch _ {
-    fail diagnosis.after(shortfalls.plants_above_max_heat(network, free))
-  }
-}
 
 fn steady_state(network: Network) -> Solution {
   claim if succeeds { laws.is_steady_state(network, result) }
 
   connectivity.check(network)
   shortfalls.check_temperatures(network)
-  shortfalls.check_capacity(network)
+  max_heat_blame.check_capacity(network)
+
   searches.first_solution(network) catch refusal {
     refused = refusal.trial else fail shortfalls.unsettled_pipes()
-    accepted(network, refused) catch own {
-      diagnosis = with_max_heat(network, refused, own)
-      if refusal.is_hopeless { fail diagnosis }
-      state_without_max_heat(network, diagnosis)
+    match take max_heat_blame.find(network, refused, refusal.is_hopeless) {
+      :blameless => fail acceptance.diagnose(network, refused)
+      :cause(reasons) => fail Diagnosis { fault: :unmet_demand, reasons }
+      :factor(reasons) => fail acceptance.diagnose(network, refused).after(reasons)
+      :solved(found) => found
     }
   }
 }

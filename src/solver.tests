@@ -1,10 +1,13 @@
 import random
+import ./acceptance { accepted }
 import ./diagnosis { Fault }
+import ./draws
 import ./heat_caps
 import ./helpers { are_near, random_town, spread, with_plant }
 import ./network { Building, Pipe, Plant }
 import ./network_file
 import ./planned_town { PlannedTown, planned_town }
+import ./searches { max_steps }
 import ./small_networks { rival_plants, small_network }
 import ./solution { JunctionState, PlantState }
 import ./worked_example { village, village_answer }
@@ -307,7 +310,7 @@ test "a standby plant that just matches the network's pressure is idle, and so i
 test "a lightly loaded town isn't refused because the first steady state found is short of pressure" {
   network = planned_town(each(1578, 4617), 1.0).network
   first = draws.search(network, max_steps) else panic("it couldn't start")
-  expect accepted(network, first) fails Diagnosis { fault: :unmet_demand, .. }
+  expect shortfalls.diagnose(network, first)?.fault == :unmet_demand
   expect solve(network) succeeds
 }
 
@@ -574,8 +577,7 @@ fn add_dead_ends(edit network: Network, edit rng: random.Rng, count: Size) {
 
 fn is_solved_at_once(network: Network) -> Bool {
   trial = draws.search(network, max_steps, has_check_valves: false) else return false
-  _ = accepted(network, trial) catch _ { return false }
-  true
+  accepted(network, trial) is not none
 }
 
 test "a town that only a later search solves is solved with dead ends of any number and shape" {
@@ -640,7 +642,7 @@ test "nor does it replace a diagnosis" {
 test "a check valve that ends up open doesn't steer a town to another steady state" {
   network = planned_town(each(97, 169, 188), 3.0, style: :lukewarm).network
   trial = draws.search(network, max_steps, has_check_valves: false) else panic("it couldn't start")
-  open = accepted(network, trial)
+  open = accepted(network, trial) else panic("it needs its valves")
   expect are_near(
     solve(network).buildings.map(building => building.flow),
     open.buildings.map(building => building.flow),
