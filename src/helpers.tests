@@ -16,6 +16,11 @@ pub fn with_plant(lines: Str) -> Network {
   network_file.parse(start + lines) catch mistake { panic("{mistake.message}") }
 }
 
+// Writes an optional setting, or nothing if it isn't given.
+fn optional<T: Shown>(key: Str, value: T?) -> Text {
+  if value is some(given) { " {key}={given}" } else { "" }
+}
+
 // Writes the file that describes a network.
 pub fn file_for(network: Network) -> Text {
   names = network.junctions
@@ -29,6 +34,7 @@ pub fn file_for(network: Network) -> Text {
   for plant in network.plants {
     file.add("plant {plant.name} temperature={plant.temperature}")
     file.add(" supply={names[plant.supply_junction]} return={names[plant.return_junction]}")
+    file.add(optional("max_heat", plant.max_heat) + optional("priority", plant.priority))
     file.add(match plant.pressures {
       :held(at_supply, at_return) => " supply_pressure={at_supply} return_pressure={at_return}\n"
       :lift(lift) => " lift={lift}\n"
@@ -38,6 +44,7 @@ pub fn file_for(network: Network) -> Text {
   for building in network.buildings {
     file.add("building {building.name} supply={names[building.supply_junction]}")
     file.add(" return={names[building.return_junction]} heat={building.heat}")
+    file.add(optional("min_drop", building.min_drop))
     file.add(" return_temperature={building.return_temperature}\n")
   }
 

@@ -52,7 +52,12 @@ test "reads every kind of line" {
 expect parse("\u{feff}" + whole.replace("\n", "\r\n")) == parse(whole)
 
 test "a town's file reads back as that town, to the last digit" (seed: u32) {
-  network = planned_town(seed, 0.1).network
+  var network = planned_town(seed, 0.1).network
+  expect parse(file_for(network)) == network
+
+  network.plants[0].max_heat = 1000.0 / 3.0
+  network.plants[0].priority = 7
+  network.buildings[0].min_drop = 0.1 * F64(seed % 3)
   expect parse(file_for(network)) == network
 }
 
