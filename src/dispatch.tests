@@ -1,7 +1,7 @@
 import random
 import ./diagnosis { Diagnosis }
-import ./helpers { are_near, spread, with_plant }
-import ./network { Pipe, Plant, Pressures }
+import ./helpers { add_stub, are_near, shift_setting, spread, with_plant }
+import ./network { Plant, Pressures }
 import ./planned_town { PlannedTown, Style, planned_town }
 import ./small_networks { small_network }
 import ./solver
@@ -17,7 +17,7 @@ fn town_on_demand(seed: Int, most_decay: F64, style: Style = :hot) -> PlannedTow
   for turn, plant in order {
     if turn >= unranked { town.network.plants[plant].priority = turn + 1 }
     if turn == order.size - 1 {
-      town.raise_setting(plant, spread(edit rng, 1.0, 1000.0))
+      shift_setting(edit town.network.plants[plant], spread(edit rng, 1.0, 1000.0))
     } else if rng.chance(0.5) {
       town.hold_to_plan(edit rng, plant)
     }
@@ -178,17 +178,12 @@ test "a town that works is left as it is by plants with a priority, however stro
   var network = copy town.network, rng = random.new(seed)
   for priority in 1..=1 + rng.below(3) {
     beside = copy network.buildings[rng.below(town.draws.size)]
-    first = network.junctions.size
-    for from in [beside.supply_junction, beside.return_junction] {
-      to = network.junctions.size
-      network.junctions.push("end{to}")
-      network.pipes.push(Pipe { name: "{to}", from, to, resistance: 1.0, heat_loss: 0.1 })
-    }
-
+    supply_junction = add_stub(edit network, beside.supply_junction)
+    return_junction = add_stub(edit network, beside.return_junction)
     network.plants.push(Plant {
       name: "spare",
-      supply_junction: first,
-      return_junction: first + 1,
+      supply_junction,
+      return_junction,
       temperature: 90.0,
       pressures: :lift(spread(edit rng, 10.0, 2000.0)),
       priority,

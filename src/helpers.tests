@@ -1,6 +1,6 @@
 // Networks and comparisons that several modules' tests share.
 import random { Rng }
-import ./network { Network }
+import ./network { Network, Pipe, Plant }
 import ./network_file
 
 // Adds these lines to a plant that holds s0 at 600 kPa and 90 °C, and r0 at 200 kPa. Water's heat
@@ -49,6 +49,22 @@ pub fn file_for(network: Network) -> Text {
   }
 
   file
+}
+
+// Hangs a new junction from this one by a pipe, and returns it.
+pub fn add_stub(edit network: Network, from: Size, resistance: F64 = 1.0) -> Size {
+  to = network.junctions.size
+  network.junctions.push("end{to}")
+  network.pipes.push(Pipe { name: "to_end{to}", from, to, resistance, heat_loss: 0.1 })
+  to
+}
+
+// Adds this much to a plant's lift or supply_pressure.
+pub fn shift_setting(edit plant: Plant, by: F64) {
+  plant.pressures = match plant.pressures {
+    :held(at_supply, at_return) => :held(at_supply + by, at_return)
+    :lift(lift) => :lift(lift + by)
+  }
 }
 
 pub fn are_near(actual: [F64], expected: [F64], tolerance: F64 = 1e-9) -> Bool {

@@ -1,7 +1,7 @@
 // Builds a town backward from its answer, with no solving. It picks the pressures, sends water
 // downhill by random routes, and then works out the coefficients that give just those flows.
 import random { Rng }
-import ./helpers { spread, with_plant }
+import ./helpers { shift_setting, spread, with_plant }
 import ./hydraulics { Hydraulics }
 import ./network { Building, Network, Pipe, Plant }
 import ./thermal
@@ -245,18 +245,10 @@ pub fn PlannedTown.heat_from(self, plant: Size) -> F64 {
   )
 }
 
-pub fn PlannedTown.raise_setting(edit self, index: Size, by: F64) {
-  edit plant = @network.plants[index]
-  plant.pressures = match plant.pressures {
-    :held(at_supply, at_return) => :held(at_supply + by, at_return)
-    :lift(lift) => :lift(lift + by)
-  }
-}
-
 // Gives a plant a higher setting, and a max_heat that holds it to its planned state.
 pub fn PlannedTown.hold_to_plan(edit self, edit rng: Rng, plant: Size) {
   heat = @heat_from(plant)
   if heat <= 0.0 { return }
   @network.plants[plant].max_heat = heat
-  @raise_setting(plant, spread(edit rng, 0.1, 1000.0))
+  shift_setting(edit @network.plants[plant], spread(edit rng, 0.1, 1000.0))
 }

@@ -3,7 +3,7 @@ import ./acceptance { accepted }
 import ./diagnosis { Fault }
 import ./draws
 import ./heat_caps
-import ./helpers { are_near, random_town, spread, with_plant }
+import ./helpers { add_stub, are_near, random_town, shift_setting, spread, with_plant }
 import ./network { Building, Pipe, Plant }
 import ./network_file
 import ./planned_town { PlannedTown, planned_town }
@@ -257,13 +257,7 @@ test "planned towns have lifts, make-up water, stagnant pipes and pipes drawn ei
 
 // With no bypass, this lowers the whole supply side's pressure and changes no flow.
 fn with_less_lift(take network: Network, by: F64) -> Network {
-  for edit plant in network.plants {
-    plant.pressures = match plant.pressures {
-      :held(at_supply, at_return) => :held(at_supply - by, at_return)
-      :lift(lift) => :lift(lift - by)
-    }
-  }
-
+  for edit plant in network.plants { shift_setting(edit plant, -by) }
   network
 }
 
@@ -488,14 +482,17 @@ test "a town that closed valves split into districts is solved, even if some are
 // Hangs a dead end from every junction, as a stub or as a ring of two pipes. It changes no flow.
 fn with_dead_ends(take town: PlannedTown, resistance: F64, is_ring: Bool) -> PlannedTown {
   for at in 0..town.pressures.size {
-    end = town.pressures.size
-    town.network.junctions.push("end{at}")
+    end = add_stub(edit town.network, at, resistance)
     town.pressures.push(town.pressures[at])
     town.temperatures.push(10.0)
-    pipe = Pipe { name: "to_end{at}", from: at, to: end, resistance, heat_loss: 0.1 }
-    town.network.pipes.push(pipe)
     if is_ring {
-      town.network.pipes.push(Pipe { ..pipe, name: "from_end{at}", resistance: 3.0 * resistance })
+      town.network.pipes.push(Pipe {
+        name: "ring{end}",
+        from: at,
+        to: end,
+        resistance: 3.0 * resistance,
+        heat_loss: 0.1,
+      })
     }
   }
 
@@ -534,14 +531,6 @@ fn cool_and_hot() -> Network {
 test "a well insulated network isn't refused because its first steady state overpowers a plant" {
   answer = solve(cool_and_hot())
   expect answer.plants[0].sent == 0.0 and answer.buildings[0].flow.is_near(0.2357, 1e-4)
-}
-
-// Hangs a new junction from this one by a pipe, and returns it.
-fn add_stub(edit network: Network, from: Size, resistance: F64 = 1.0) -> Size {
-  to = network.junctions.size
-  network.junctions.push("end{to}")
-  network.pipes.push(Pipe { name: "to_end{to}", from, to, resistance, heat_loss: 0.1 })
-  to
 }
 
 test "nor is it refused with 1,000 dead ends" {
