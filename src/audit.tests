@@ -3,7 +3,7 @@ import ./network { Pressures }
 import ./worked_example { village, village_answer }
 
 // The main halves the warmth of 2 kg/s, and is drawn against its flow.
-fn street() -> Network {
+fn main_and_stub() -> Network {
   with_plant("""
     junctions s1 end
     pipe main from=s1 to=s0 resistance=10 heat_loss={8.0 * 2.0.ln()}
@@ -41,11 +41,11 @@ fn worked_by_hand() -> Solution {
   }
 }
 
-expect first_breach(street(), worked_by_hand()) is none
+expect first_breach(main_and_stub(), worked_by_hand()) is none
 expect first_breach(village(), village_answer()) is none
 
 test "an error in any one number is caught" {
-  (network, right) = each((street(), worked_by_hand()), (village(), village_answer()))
+  (network, right) = each((main_and_stub(), worked_by_hand()), (village(), village_answer()))
   error = each(1e-4, -1e-4, F64.nan(), F64.infinity())
   var wrong = copy right
   match each(0..13) {
@@ -70,15 +70,15 @@ test "an error in any one number is caught" {
 test "a flow with the wrong sign is caught" {
   var wrong = worked_by_hand()
   wrong.pipes[0].flow = 2.0
-  expect first_breach(street(), wrong) == "pipe main"
+  expect first_breach(main_and_stub(), wrong) == "pipe main"
 }
 
 test "a junction that leaks or mixes wrongly is caught" {
   var leaking = worked_by_hand()
   leaking.plants[0] = PlantState { sent: 3.0, received: 3.0, heat: 720.0, drained_heat: 0.0 }
-  expect first_breach(street(), leaking) == "junction s0"
+  expect first_breach(main_and_stub(), leaking) == "junction s0"
 
-  var network = street()
+  var network = main_and_stub()
   network.plants[0].temperature = 95.0
   var too_cool = worked_by_hand()
   too_cool.plants[0].heat = 520.0
@@ -86,7 +86,7 @@ test "a junction that leaks or mixes wrongly is caught" {
 }
 
 test "a building whose water would have to run uphill is caught" {
-  var network = street(), uphill = worked_by_hand()
+  var network = main_and_stub(), uphill = worked_by_hand()
   network.plants[0].pressures = :held(600.0, 570.0)
   uphill.junctions[1].pressure = 570.0
   expect first_breach(network, uphill) == "building school"
@@ -144,8 +144,8 @@ test "a plant with a lift can't add or drain water" {
 }
 
 // Adds a plant that sends nothing, with 560 kPa at its supply junction and 200 at its return.
-fn street_with_standby(pressures: Pressures) -> (Network, Solution) {
-  var network = street(), answer = worked_by_hand()
+fn with_standby(pressures: Pressures) -> (Network, Solution) {
+  var network = main_and_stub(), answer = worked_by_hand()
   network.junctions.push("r1")
   network.pipes.push(Pipe { ..network.pipes[1], from: 1, to: 4 })
   network.plants.push(Plant {
@@ -163,14 +163,14 @@ fn street_with_standby(pressures: Pressures) -> (Network, Solution) {
 }
 
 test "a plant may stand idle if it's overpowered or just matched" {
-  (network, answer) = street_with_standby(
+  (network, answer) = with_standby(
     each(Pressures.lift(1.0), :lift(360.0 + 0.9e-6), :held(300.0, 200.0), :held(560.0, 200.0))
   )
   expect first_breach(network, answer) is none
 }
 
 test "a plant can't stand idle if it could send water, or let go of its return pressure" {
-  (network, answer) = street_with_standby(
+  (network, answer) = with_standby(
     each(Pressures.lift(360.0 + 1.1e-6), :held(560.0 + 1e-9, 200.0), :held(300.0, 200.0 + 1e-9))
   )
   expect first_breach(network, answer) == "plant standby"
@@ -188,13 +188,13 @@ test "an overpowered plant can't send water, and one with a lift can't receive a
       PlantState { sent: 1.0, received: 0.0, heat: 280.0, drained_heat: 0.0 },
     ),
   )
-  (network, right) = street_with_standby(pressures)
+  (network, right) = with_standby(pressures)
   expect first_breach(network, Solution { ..right, plants: [right.plants[0], state] })
     == "plant standby"
 }
 
 test "pressure has to come from a plant" {
-  var network = street(), answer = worked_by_hand()
+  var network = main_and_stub(), answer = worked_by_hand()
   network.buildings[0].heat = 0.0
   answer.junctions = [601.0, 200.0, 601.0, 601.0].map(pressure => JunctionState {
     pressure,
@@ -354,7 +354,7 @@ test "and only once those before it are flat out" {
 
 test "an overpowered plant is flat out, and one that isn't needed isn't" {
   (lift, priority, is_right) = each((300.0, 1, true), (380.0, 1, false), (380.0, 3, true))
-  (plain, answer) = street_with_standby(:lift(lift))
+  (plain, answer) = with_standby(:lift(lift))
   var network = plain
   network.buildings[0].min_drop = 360.0
   network.plants[0].priority = 2

@@ -1,6 +1,6 @@
 import ./helpers { random_town, with_plant }
 
-const street = """
+const two_stretches = """
   junctions s1 s2 r1 r2
   pipe out from=s0 to=s1 resistance=2 heat_loss=0
   pipe back from=r0 to=r1 resistance=2 heat_loss=0
@@ -13,12 +13,12 @@ const street = """
 test "a bypass between junctions that plants or buildings use is found, however wide it is" {
   ends = each("from=s2 to=r2", "from=r0 to=s0", "from=s2 to=r0")
   bypass = "pipe bypass {ends} resistance={each(0.001, 1e5)} heat_loss=0"
-  expect removed(with_plant(street + bypass)) == with_plant(street)
+  expect removed(with_plant(two_stretches + bypass)) == with_plant(two_stretches)
 }
 
 test "elsewhere, it's the narrowest pipe on a way from one side to the other" {
-  expect removed(with_plant(street + "pipe bypass from=s1 to=r1 resistance=6 heat_loss=0"))
-    == with_plant(street)
+  expect removed(with_plant(two_stretches + "pipe bypass from=s1 to=r1 resistance=6 heat_loss=0"))
+    == with_plant(two_stretches)
 }
 
 test "a town with no bypass keeps all its pipes" {

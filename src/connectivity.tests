@@ -1,15 +1,5 @@
+import ./helpers { street }
 import ./network_file
-
-const street = """
-  water heat_capacity=4
-  ground temperature=10
-  junctions s0 s1 r0 r1
-  plant works supply=s0 return=r0 temperature=90 supply_pressure=600 return_pressure=200
-  pipe out from=s0 to=s1 resistance=10 heat_loss=0
-  pipe back from=r0 to=r1 resistance=5 heat_loss=0
-  building school supply=s1 return=r1 heat=400 return_temperature=40
-
-  """
 
 fn reasons_for(text: Str) -> List<Text> {
   network = network_file.parse(text)

@@ -67,7 +67,7 @@ fn outcome(network: Network) -> List<(Standing, F64)> {
 }
 
 // The school draws 2 kg/s, so the works alone leaves it 320 kPa.
-fn street(heat: Int, min_drop: Int, peak_lift: F64 = 500.0) -> Network {
+fn works_and_peak(heat: Int, min_drop: Int, peak_lift: F64 = 500.0) -> Network {
   with_plant("""
     junctions s1 r1
     plant peak supply=s1 return=r1 temperature=90 lift={peak_lift} priority=2
@@ -79,17 +79,17 @@ fn street(heat: Int, min_drop: Int, peak_lift: F64 = 500.0) -> Network {
 
 test "a plant is called on only if the others don't serve every building, however strong it is" {
   lift = each(500.0, 1e6, 1e30)
-  expect outcome(street(400, 320, lift)) == [(:holding, 400.0), (:not_needed, 320.0)]
-  expect outcome(street(400, 321, lift)) == [(:holding, 400.0), (:following, 321.0)]
-  expect outcome(street(400, 450, lift)) == [(:overpowered, 450.0), (:following, 450.0)]
+  expect outcome(works_and_peak(400, 320, lift)) == [(:holding, 400.0), (:not_needed, 320.0)]
+  expect outcome(works_and_peak(400, 321, lift)) == [(:holding, 400.0), (:following, 321.0)]
+  expect outcome(works_and_peak(400, 450, lift)) == [(:overpowered, 450.0), (:following, 450.0)]
 }
 
 test "priorities are ignored if no building takes heat" {
-  expect outcome(street(0, 70)) == [(:overpowered, 500.0), (:holding, 500.0)]
+  expect outcome(works_and_peak(0, 70)) == [(:overpowered, 500.0), (:holding, 500.0)]
 }
 
 test "a plant that's just large enough needs no help, and a smaller one does" {
-  var network = street(400, 70)
+  var network = works_and_peak(400, 70)
   network.plants[0].priority = 1
   network.plants[0].max_heat = 400.0
   expect outcome(network) == [(:following, 150.0), (:not_needed, 70.0)]
@@ -224,7 +224,7 @@ test "a small network of any shape and settings is solved or diagnosed, and fail
 
 test "settings of any size get a solution or a diagnosis" {
   extreme = each(5e-324, 1e-300, 1e-30, 1e-9, 1e30, 1e300, F64.max_value())
-  var network = street(400, 330)
+  var network = works_and_peak(400, 330)
   match each(0..5) {
     0 => network.plants[0].max_heat = extreme
     1 => network.plants[1].max_heat = extreme
@@ -242,7 +242,7 @@ test "settings of any size get a solution or a diagnosis" {
 }
 
 test "a building that has nothing to spare whatever runs doesn't get a plant called on" {
-  var network = street(400, 70, peak_lift: 390.0)
+  var network = works_and_peak(400, 70, peak_lift: 390.0)
   network.buildings.extend(
     with_plant(
       "building hall supply=s0 return=r0 heat=200 return_temperature=40 min_drop=400"

@@ -1,17 +1,11 @@
-import ./helpers { random_town, with_plant }
+import ./helpers { random_town, school_on_main, with_plant }
 
 fn searched(network: Network) -> Trial { search(network, 500) else panic("it couldn't start") }
 
-fn street(heat: F64, heat_loss: F64, resistance: F64 = 1.0) -> Network {
-  with_plant("""
-    junctions s1
-    pipe main from=s0 to=s1 resistance={resistance} heat_loss={heat_loss}
-    building school supply=s1 return=r0 heat={heat} return_temperature=40
-    """)
-}
+expect searched(with_plant(school_on_main(1.0))).settled.flows.buildings == [2.0]
 
-expect searched(street(400.0, 0.0)).settled.flows.buildings == [2.0]
-expect searched(street(0.0, 1.0)).settled.flows.buildings == [0.0]
+expect searched(with_plant(school_on_main(1.0, heat_loss: 1.0, heat: 0.0))).settled.flows.buildings
+  == [0.0]
 
 test "one building draws the flow that bisection finds, however light its load" {
   heat = each(0.001, 1.0, 400.0)
@@ -23,12 +17,13 @@ test "one building draws the flow that bisection finds, however light its load" 
     if 4.0 * flow * (arriving - 40.0) < heat { low = flow } else { high = flow }
   }
 
-  expect searched(street(heat, heat_loss)).settled.flows.buildings[0].is_near(low, 1e-9 * low)
+  trial = searched(with_plant(school_on_main(1.0, heat_loss, heat)))
+  expect trial.settled.flows.buildings[0].is_near(low, 1e-9 * low)
 }
 
 test "a building stops at its limit if its pipe can't bring warm enough water" {
   // The pipe could carry 1 kg/s, and the limit is four times that.
-  trial = searched(street(40.0, 100.0, resistance: 400.0))
+  trial = searched(with_plant(school_on_main(400.0, heat_loss: 100.0, heat: 40.0)))
   expect trial.intakes[0].is_starved and trial.settled.flows.buildings == [4.0]
 }
 

@@ -16,6 +16,29 @@ pub fn with_plant(lines: Str) -> Network {
   network_file.parse(start + lines) catch mistake { panic("{mistake.message}") }
 }
 
+// A whole file, in which that plant heats a school. The return pipe is drawn against its flow.
+pub const street = """
+  water heat_capacity=4
+  ground temperature=10
+  junctions s0 s1 r0 r1
+  plant works supply=s0 return=r0 temperature=90 supply_pressure=600 return_pressure=200
+  pipe out from=s0 to=s1 resistance=10 heat_loss=0
+  pipe back from=r0 to=r1 resistance=5 heat_loss=0
+  building school supply=s1 return=r1 heat=400 return_temperature=40
+
+  """
+
+// Lines for `with_plant`: one pipe leads to a school, which returns its water straight to the
+// plant.
+pub fn school_on_main(resistance: F64, heat_loss: F64 = 0.0, heat: F64 = 400.0) -> Text {
+  """
+    junctions s1
+    pipe main from=s0 to=s1 resistance={resistance} heat_loss={heat_loss}
+    building school supply=s1 return=r0 heat={heat} return_temperature=40
+
+    """
+}
+
 // Writes an optional setting, or nothing if it isn't given.
 fn optional<T: Shown>(key: Str, value: T?) -> Text {
   if value is some(given) { " {key}={given}" } else { "" }

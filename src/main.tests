@@ -1,16 +1,7 @@
 // These tests run the real main on a simulated machine.
 import json
 import server/scenarios { CommandResult, run_command, start_command, write_file }
-
-const street = """
-  water heat_capacity=4
-  ground temperature=10
-  junctions s0 s1 r0 r1
-  plant works supply=s0 return=r0 temperature=90 supply_pressure=600 return_pressure=200
-  pipe out from=s0 to=s1 resistance=10 heat_loss=0
-  pipe back from=r0 to=r1 resistance=5 heat_loss=0
-  building school supply=s1 return=r1 heat=400 return_temperature=40
-  """
+import ./helpers { street }
 
 // The school cools 2 kg/s by 50 K, and the return pipe is drawn against its flow.
 const street_report = """
@@ -57,14 +48,14 @@ test "--json prints the solution by name, or nothing if there's none" with scena
     expect document.at("pipes").at("back").at("flow").float() == -2.0
     expect document.at("junctions").at("r1").at("pressure").float() == 220.0
 
-    refused = run_command("--json -", input: street + "\njunctions x")
+    refused = run_command("--json -", input: street + "junctions x")
     expect refused.exit_code == 1 and refused.stdout == ""
   })
 }
 
 test "a disconnected network exits with 1, and prints only a diagnosis" with scenarios {
   with_tool(() => {
-    expect run_command("-", input: street + "\njunctions x") == CommandResult {
+    expect run_command("-", input: street + "junctions x") == CommandResult {
       exit_code: 1,
       stderr: """
         heatnet: no solution: the network is disconnected

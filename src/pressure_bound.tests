@@ -5,7 +5,7 @@ import ./small_networks { small_network }
 import ./solver
 
 // The school draws at least 2 kg/s.
-const street = """
+const narrow_pipes = """
   junctions s1 r1
   pipe out from=s0 to=s1 resistance=100 heat_loss=1
   pipe back from=r1 to=r0 resistance=50 heat_loss=1
@@ -15,12 +15,12 @@ const street = """
 
 test "a building needs what its least flow loses both ways, and its min_drop" {
   bypass = each("", "pipe bypass from=r1 to=s1 resistance=1 heat_loss=0")
-  expect bound_from(with_plant(street + bypass), [0]).is_near(0.99 * 700.0, 1e-6)
+  expect bound_from(with_plant(narrow_pipes + bypass), [0]).is_near(0.99 * 700.0, 1e-6)
 }
 
 test "neighbors that are better off don't hide it" {
   hall = "building hall supply=s0 return=r0 heat=40000 return_temperature=40"
-  expect bound_from(with_plant(street + hall), [0, 1]).is_near(0.99 * 700.0, 1e-6)
+  expect bound_from(with_plant(narrow_pipes + hall), [0, 1]).is_near(0.99 * 700.0, 1e-6)
 }
 
 // Tries the buildings that take heat in a random order.

@@ -1,20 +1,12 @@
 import random
-import ./helpers { are_near, file_for, random_town, with_plant }
+import ./helpers { are_near, file_for, random_town, street, with_plant }
 import ./network { Plant }
 import ./network_file
 import ./small_networks { small_network }
 import ./solver
 
-const street = """
-  junctions s1 r1
-  pipe out from=s0 to=s1 resistance=1 heat_loss=0
-  pipe back from=r1 to=r0 resistance=1 heat_loss=0
-  building school supply=s1 return=r1 heat=400 return_temperature=40
-
-  """
-
 test "only a pipe's name is known" {
-  network = with_plant(street)
+  network = network_file.parse(street)
   expect unknown_pipe(network, []) == none
   expect unknown_pipe(network, ["back", "out", "back"]) == none
   name = each("school", "works", "s1", "Out", "")
@@ -22,7 +14,7 @@ test "only a pipe's name is known" {
 }
 
 test "a building that takes heat can't be cut off, on either side" {
-  network = with_plant(
+  network = network_file.parse(
     street + """
       building empty supply=s1 return=r1 heat=0 return_temperature=40
       building shed supply=s1 return=r1 heat=1e-300 return_temperature=40
@@ -38,9 +30,9 @@ test "a building that takes heat can't be cut off, on either side" {
 
 test "a junction that was never joined to a plant isn't cut off" {
   strays = street + "junctions x y\n"
-  network = with_plant(strays + "pipe stray from=x to=y resistance=1 heat_loss=0")
+  network = network_file.parse(strays + "pipe stray from=x to=y resistance=1 heat_loss=0")
   expect close(network, ["stray"])
-    == Repair { network: with_plant(strays), closure: Closure { closed: ["stray"] } }
+    == Repair { network: network_file.parse(strays), closure: Closure { closed: ["stray"] } }
 }
 
 test "nor is one that's still joined to any plant, on either of its sides" {

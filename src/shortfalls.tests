@@ -1,19 +1,10 @@
 import ./draws
-import ./helpers { with_plant }
+import ./helpers { school_on_main, with_plant }
 
 fn diagnosis_of(lines: Str, max_steps: Size = 500) -> Diagnosis? {
   network = with_plant(lines)
   check_temperatures(network) catch diagnosis { return diagnosis }
   diagnose(network, draws.search(network, max_steps) else panic("it couldn't start"))
-}
-
-fn street(resistance: F64, heat_loss: F64 = 0.0) -> Text {
-  """
-    junctions s1
-    pipe main from=s0 to=s1 resistance={resistance} heat_loss={heat_loss}
-    building school supply=s1 return=r0 heat=400 return_temperature=40
-
-    """
 }
 
 fn unmet(take reason: Text) -> Diagnosis { Diagnosis { fault: :unmet_demand, reasons: [reason] } }
@@ -26,8 +17,8 @@ test "a building has to return its water cooler than a plant sends it, unless it
 }
 
 test "a building may use up all the pressure, but no more" {
-  expect diagnosis_of(street(100.0)) is none
-  expect diagnosis_of(street(100.25))
+  expect diagnosis_of(school_on_main(100.0)) is none
+  expect diagnosis_of(school_on_main(100.25))
     == unmet("building school needs 2 kg/s, but its supply would then be 1 kPa below its return")
 }
 
@@ -43,7 +34,7 @@ test "a building with its junctions swapped is short of pressure" {
 }
 
 test "water may cool too much on the way, at any flow that the pipe could carry" {
-  expect diagnosis_of(street(100.0, heat_loss: 32.0)) == unmet(
+  expect diagnosis_of(school_on_main(100.0, heat_loss: 32.0)) == unmet(
     "building school can't get 400 kW: even at 8 kg/s, its water would arrive at 39.4304 °C, and it returns water at 40 °C"
   )
 }
@@ -79,7 +70,7 @@ test "a starved building's huge flow doesn't drown a small one's" {
 }
 
 test "a starved building is diagnosed even if another hasn't settled" {
-  lines = street(100.0, heat_loss: 100.0) + """
+  lines = school_on_main(100.0, heat_loss: 100.0) + """
     junctions s2
     pipe service from=s0 to=s2 resistance=1 heat_loss=1
     building shed supply=s2 return=r0 heat=0.0001 return_temperature=40
@@ -123,7 +114,7 @@ test "a plant would run backward only if water has nowhere else to go, or is dra
 }
 
 test "a search that runs out of steps names the building that's furthest off" {
-  expect diagnosis_of(street(1.0, heat_loss: 8.0 * 2.0.ln()), max_steps: 0) == Diagnosis {
+  expect diagnosis_of(school_on_main(1.0, heat_loss: 8.0 * 2.0.ln()), max_steps: 0) == Diagnosis {
     fault: :no_convergence,
     reasons: [
       "when the search stopped, building school drew 2 kg/s at 50 °C, but that flow gives its heat at 90 °C",
@@ -133,7 +124,7 @@ test "a search that runs out of steps names the building that's furthest off" {
 
 test "only the buildings that are too small to solve for are told so" {
   diagnosis = diagnosis_of(
-    street(1.0, heat_loss: 1.0) + """
+    school_on_main(1.0, heat_loss: 1.0) + """
       junctions s2 s3
       pipe to_shed from=s1 to=s2 resistance=1 heat_loss=0
       pipe to_kiosk from=s1 to=s3 resistance=1 heat_loss=0
@@ -147,7 +138,7 @@ test "only the buildings that are too small to solve for are told so" {
 
 test "buildings that lack pressure are listed with the least to spare first" {
   diagnosis = diagnosis_of(
-    street(6.5) + """
+    school_on_main(6.5) + """
       building shop supply=s1 return=r0 heat=400 return_temperature=40 min_drop=0
       building clinic supply=s1 return=r0 heat=800 return_temperature=40 min_drop=70
       building hall supply=s0 return=r0 heat=200 return_temperature=40 min_drop=401

@@ -437,7 +437,7 @@ test "a town behind closed valves has the pressure at which their leaks balance,
 }
 
 // A supply pipe and a return pipe between two crossings.
-fn street(name: Str, from: Int, to: Int, resistance: F64) -> Text {
+fn pipe_pair(name: Str, from: Int, to: Int, resistance: F64) -> Text {
   """
     pipe s{name} from=s{from} to=s{to} resistance={resistance} heat_loss=0.05
     pipe r{name} from=r{from} to=r{to} resistance={resistance} heat_loss=0.05
@@ -453,7 +453,7 @@ fn districts(seed: Int, least_resistance: F64, valve_resistance: F64) -> Network
   for first in 0..32 by 8 {
     is_heated = first == 0 or rng.chance(0.5)
     if first > 0 {
-      lines.add(street("valve{first}", first + rng.below(8), rng.below(first), valve_resistance))
+      lines.add(pipe_pair("valve{first}", first + rng.below(8), rng.below(first), valve_resistance))
       if is_heated {
         lines.add("plant p{first} supply=s{first} return=r{first} temperature=90 lift=350\n")
       }
@@ -462,7 +462,7 @@ fn districts(seed: Int, least_resistance: F64, valve_resistance: F64) -> Network
     for at in first + 1..first + 8 {
       for i in 0..1 + rng.below(2) {
         resistance = spread(edit rng, least_resistance, 1.0)
-        lines.add(street("{at}_{i}", at, first + rng.below(at - first), resistance))
+        lines.add(pipe_pair("{at}_{i}", at, first + rng.below(at - first), resistance))
       }
 
       if is_heated and (at == first + 1 or rng.chance(0.5)) {
