@@ -29,9 +29,42 @@ fn with_tool(scene: fn()) {
   scenarios.run(main, autostart: false, files: [("street", street)], scene)
 }
 
+// Runs the tool with this file as its standard input.
+fn run(input: Str, options: Str = "") -> CommandResult {
+  var result = CommandResult {}
+  with_tool(() => { result = run_command("{options} -", input: input) })
+  result
+}
+
+// Returns the JSON without its spaces and line breaks.
+fn json_for(input: Str, options: Str = "") -> Text {
+  result = run(input, "--json {options}")
+  expect result.exit_code == 0
+  result.stdout.words().list().join("")
+}
+
+fn solved(report: Str) -> CommandResult { CommandResult { stdout: report } }
+
+// These are written out again, so that a slip in the program's own words is caught.
+table Refusal    | headline: Str {
+  disconnected   | "the network is disconnected"
+  unmet_demand   | "the network can't meet demand"
+  backward_plant | "a plant would run backward"
+  no_convergence | "the calculation didn't converge"
+}
+
+fn refused(refusal: Refusal, reasons: [Str]) -> CommandResult {
+  lines = reasons.map(reason => "  {reason}\n").join("")
+  CommandResult { exit_code: 1, stderr: "heatnet: no solution: {refusal.headline}\n{lines}" }
+}
+
+fn bad_input(message: Str) -> CommandResult {
+  CommandResult { exit_code: 2, stderr: "heatnet: {message}\n" }
+}
+
 test "solves a file or standard input" with scenarios {
   with_tool(() => {
-    expect run_command("street") == CommandResult { stdout: street_report }
+    expect run_command("street") == solved(street_report)
     expect run_command("-", input: street) == run_command("street")
     expect run_command("--help").stdout.contains("usage")
   })
@@ -54,50 +87,28 @@ test "--json prints the solution by name, or nothing if there's none" with scena
 }
 
 test "a disconnected network exits with 1, and prints only a diagnosis" with scenarios {
-  with_tool(() => {
-    expect run_command("-", input: street + "junctions x") == CommandResult {
-      exit_code: 1,
-      stderr: """
-        heatnet: no solution: the network is disconnected
-          no pipes join junction x to a plant that holds its pressures
-
-        """,
-    }
-  })
+  expect run(street + "junctions x")
+    == refused(:disconnected, ["no pipes join junction x to a plant that holds its pressures"])
 }
 
 test "so does one that can't meet demand, or won't converge" with scenarios {
-  with_tool(() => {
-    expect run_command("-", input: street.replace("heat=400", "heat=1200")) == CommandResult {
-      exit_code: 1,
-      stderr: """
-        heatnet: no solution: the network can't meet demand
-          building school needs 6 kg/s, but its supply would then be 140 kPa below its return
+  expect run(street.replace("heat=400", "heat=1200")) == refused(:unmet_demand, [
+    "building school needs 6 kg/s, but its supply would then be 140 kPa below its return",
+  ])
 
-        """,
-    }
-
-    expect run_command("-", input: street.replace("heat=400", "heat=1e300")) == CommandResult {
-      exit_code: 1,
-      stderr: """
-        heatnet: no solution: the calculation didn't converge
-          the pipes' flows didn't settle. Look for a resistance, heat or pressure that's far too large or small
-
-        """,
-    }
-  })
+  expect run(street.replace("heat=400", "heat=1e300")) == refused(:no_convergence, [
+    "the pipes' flows didn't settle. Look for a resistance, heat or pressure that's far too large or small",
+  ])
 }
 
 test "input that can't be read exits with 2" with scenarios {
   with_tool(() => {
-    expect run_command("x")
-      == CommandResult { exit_code: 2, stderr: "heatnet: \"x\": no such file or folder\n" }
+    expect run_command("x") == bad_input("\"x\": no such file or folder")
     expect run_command("-", input: street.replace("heat=400", "heat=-1"))
-      == CommandResult { exit_code: 2, stderr: "heatnet: line 7: heat can't be negative\n" }
+      == bad_input("line 7: heat can't be negative")
 
     write_file("binary", [u8(255)])
-    expect run_command("binary")
-      == CommandResult { exit_code: 2, stderr: "heatnet: the file isn't UTF-8 text\n" }
+    expect run_command("binary") == bad_input("the file isn't UTF-8 text")
     expect run_command("").exit_code == 2
   })
 }
@@ -144,12 +155,6 @@ test "so does one with a wrong digit or a stray # anywhere, which can end in all
   })
 }
 
-fn expect_report(input: Str, report: Str) {
-  with_tool(() => {
-    expect run_command("-", input: input) == CommandResult { stdout: report }
-  })
-}
-
 // examples/ring.net, with this lift at the east plant and these loads.
 fn ring(lift: Int, hospital: Int, school: Int) -> Text {
   """
@@ -170,7 +175,7 @@ fn ring(lift: Int, hospital: Int, school: Int) -> Text {
 }
 
 test "a peak plant stands idle under a light load" with scenarios {
-  expect_report(ring(lift: 380, hospital: 300, school: 75), """
+  expect run(ring(lift: 380, hospital: 300, school: 75)) == solved("""
     Solved: 422.12 kW produced, 375.00 kW delivered, 47.12 kW lost from pipes.
     Plant east stands idle, overpowered by 11.99 kPa.
 
@@ -202,7 +207,7 @@ test "a peak plant stands idle under a light load" with scenarios {
 }
 
 test "the plant that holds the return pressure may be the idle one" with scenarios {
-  expect_report(ring(lift: 600, hospital: 1200, school: 300), """
+  expect run(ring(lift: 600, hospital: 1200, school: 300)) == solved("""
     Solved: 1545.30 kW produced, 1500.00 kW delivered, 45.30 kW lost from pipes.
     Plant west stands idle, overpowered by 50.99 kPa.
 
@@ -234,7 +239,7 @@ test "the plant that holds the return pressure may be the idle one" with scenari
 }
 
 test "when no water moves, the strongest plant holds its settings" with scenarios {
-  expect_report(ring(lift: 380, hospital: 0, school: 0), """
+  expect run(ring(lift: 380, hospital: 0, school: 0)) == solved("""
     Solved: 0.00 kW produced, 0.00 kW delivered, 0.00 kW lost from pipes.
     Plant east stands idle, overpowered by 20.00 kPa.
 
@@ -281,7 +286,7 @@ test "idle plants are listed in the file's order" with scenarios {
     pipe r31 from=r3 to=r1 resistance=1 heat_loss=0.1
     building school supply=s1 return=r1 heat=400 return_temperature=40
     """
-  expect_report(input, """
+  expect run(input) == solved("""
     Solved: 400.00 kW produced, 400.00 kW delivered, 0.00 kW lost from pipes.
     Plant spare stands idle, overpowered by 84.00 kPa.
     Plant peak stands idle, overpowered by 1.00 kPa.
@@ -329,7 +334,7 @@ fn base_and_peak(return_pressure: Int) -> Text {
 }
 
 test "an idle plant may drain water" with scenarios {
-  expect_report(base_and_peak(202), """
+  expect run(base_and_peak(202)) == solved("""
     Solved: 520.00 kW produced, 400.00 kW delivered, 0.00 kW lost from pipes, 120.00 kW drained.
     Plant peak stands idle, overpowered by 12.00 kPa.
     To hold its pressures, plant base has to add 1.0000 kg/s of make-up water.
@@ -356,16 +361,8 @@ test "an idle plant may drain water" with scenarios {
 }
 
 test "but water can't be drawn out of it" with scenarios {
-  with_tool(() => {
-    expect run_command("-", input: base_and_peak(218)) == CommandResult {
-      exit_code: 1,
-      stderr: """
-        heatnet: no solution: a plant would run backward
-          1 kg/s would be drawn out of plant peak at its return junction
-
-        """,
-    }
-  })
+  expect run(base_and_peak(218))
+    == refused(:backward_plant, ["1 kg/s would be drawn out of plant peak at its return junction"])
 }
 
 test "a building that takes next to no heat is told to take none" with scenarios {
@@ -381,18 +378,11 @@ test "a building that takes next to no heat is told to take none" with scenarios
     building school supply=s1 return=r1 heat=500 return_temperature=45
     building shed supply=s2 return=r2 heat=1e-9 return_temperature=45
     """
-  with_tool(() => {
-    expect run_command("-", input: input) == CommandResult {
-      exit_code: 1,
-      stderr: """
-        heatnet: no solution: the calculation didn't converge
-          building shed takes too little heat to solve for. Give it heat=0
+  expect run(input) == refused(:no_convergence, [
+    "building shed takes too little heat to solve for. Give it heat=0",
+  ])
 
-        """,
-    }
-
-    expect run_command("-", input: input.replace("heat=1e-9", "heat=0")).exit_code == 0
-  })
+  expect run(input.replace("heat=1e-9", "heat=0")).exit_code == 0
 }
 
 // Adds settings to the line of the plant or building with this name.
@@ -404,7 +394,7 @@ fn with_settings(file: Str, settings: [(Str, Str)]) -> Text {
 
 test "a base plant falls below its setting to keep to its max_heat" with scenarios {
   input = with_settings(ring(lift: 380, hospital: 1200, school: 300), [("west", "max_heat=900")])
-  expect_report(input, """
+  expect run(input) == solved("""
     Solved: 1547.72 kW produced, 1500.00 kW delivered, 47.72 kW lost from pipes.
     Plant west is at its max_heat.
     Building hospital is worst placed, with 323.21 kPa to spare.
@@ -447,7 +437,7 @@ fn ring_on_demand(hospital: Int, school: Int, hospital_drop: Int, school_drop: I
 
 test "the first plant follows demand, and the second isn't needed" with scenarios {
   pool = "\nbuilding pool supply=s2 return=r2 return_temperature=30 heat=0 min_drop=300"
-  expect_report(ring_on_demand(1200, 300, hospital_drop: 70, school_drop: 120) + pool, """
+  expect run(ring_on_demand(1200, 300, hospital_drop: 70, school_drop: 120) + pool) == solved("""
     Solved: 1548.77 kW produced, 1500.00 kW delivered, 48.77 kW lost from pipes.
     Plant west follows demand, at a lift of 233.11 kPa.
     Plant east isn't needed.
@@ -493,7 +483,7 @@ test "plants are called on by their numbers, and listed in the file's order" wit
     building annex supply=s2 return=r2 return_temperature=50 heat=100 min_drop=70
     plant spare supply=s2 return=r2 temperature=95 lift=400 priority=10
     """
-  expect_report(input + more, """
+  expect run(input + more) == solved("""
     Solved: 1648.25 kW produced, 1600.00 kW delivered, 48.25 kW lost from pipes.
     Plant west follows demand, at a lift of 150.27 kPa.
     Plant east is at its max_heat.
@@ -531,7 +521,7 @@ test "plants are called on by their numbers, and listed in the file's order" wit
 
 test "the second plant follows demand once the first is at its setting" with scenarios {
   bypass = "\npipe bypass from=r3 to=s3 resistance=2000 heat_loss=0"
-  expect_report(ring_on_demand(2600, 600, hospital_drop: 70, school_drop: 70) + bypass, """
+  expect run(ring_on_demand(2600, 600, hospital_drop: 70, school_drop: 70) + bypass) == solved("""
     Solved: 3248.88 kW produced, 3200.00 kW delivered, 48.88 kW lost from pipes.
     Plant east follows demand, at a lift of 269.75 kPa.
     Building hospital is worst placed, with 0.00 kPa to spare.
@@ -571,7 +561,8 @@ test "a plant at its max_heat keeps its return pressure, and may drain water" wi
     ("school", "min_drop=70"),
   ])
   spare = "\nplant spare supply=s2 return=r2 temperature=95 lift=200 priority=1"
-  expect_report(input.replace("lift=380", "supply_pressure=595 return_pressure=210") + spare, """
+  held = input.replace("lift=380", "supply_pressure=595 return_pressure=210")
+  expect run(held + spare) == solved("""
     Solved: 1790.47 kW produced, 1500.00 kW delivered, 48.54 kW lost from pipes, 241.93 kW drained.
     Plant east is at its max_heat.
     Plant spare stands idle, overpowered by 122.78 kPa.
@@ -620,7 +611,7 @@ test "a boiler behind a heat pump follows demand by warming the water" with scen
     pipe r12 from=r1 to=r2 resistance=4 heat_loss=0.2
     building estate supply=s2 return=r2 heat=900 return_temperature=45 min_drop=70
     """
-  expect_report(input, """
+  expect run(input) == solved("""
     Solved: 924.09 kW produced, 900.00 kW delivered, 24.09 kW lost from pipes.
     Plant boiler follows demand, at a lift of 407.49 kPa.
     Building estate is worst placed, with 0.00 kPa to spare.
@@ -649,32 +640,20 @@ test "a boiler behind a heat pump follows demand by warming the water" with scen
     """)
 }
 
-fn expect_unmet(input: Str, reason: Str) {
-  stderr = "heatnet: no solution: the network can't meet demand\n  {reason}\n"
-  with_tool(() => {
-    expect run_command("-", input: input) == CommandResult { exit_code: 1, stderr }
-  })
-}
-
 test "plants that cover the buildings but not the pipes' losses can't meet demand" with scenarios {
   input = with_settings(ring_on_demand(1200, 300, hospital_drop: 70, school_drop: 70), [
     ("west", "max_heat=1000"),
     ("east", "max_heat=520"),
   ])
-  expect_unmet(input, "the plants' max_heat, 1520 kW in all, isn't enough")
+  expect run(input)
+    == refused(:unmet_demand, ["the plants' max_heat, 1520 kW in all, isn't enough"])
 }
 
 test "a lack of pressure is given with every plant flat out" with scenarios {
-  expect_unmet(
-    ring_on_demand(1200, 300, hospital_drop: 350, school_drop: 70),
+  input = ring_on_demand(1200, 300, hospital_drop: 350, school_drop: 70)
+  expect run(input) == refused(:unmet_demand, [
     "building hospital needs 6.99562 kg/s, but would then be 18.7399 kPa short of its min_drop",
-  )
-}
-
-fn expect_closed(options: Str, input: Str, report: Str) {
-  with_tool(() => {
-    expect run_command("{options} -", input: input) == CommandResult { stdout: report }
-  })
+  ])
 }
 
 fn winter_ring() -> Text { ring(lift: 380, hospital: 1200, school: 300) }
@@ -693,7 +672,7 @@ fn ring_with_branch() -> Text {
 }
 
 test "closed pipes have no rows, and are named once each in the file's order" with scenarios {
-  expect_closed("--close r31 --close s31 --close r31", winter_ring(), """
+  expect run(winter_ring(), "--close r31 --close s31 --close r31") == solved("""
     Solved: 1525.09 kW produced, 1500.00 kW delivered, 25.09 kW lost from pipes.
     Closed: s31, r31.
 
@@ -723,7 +702,7 @@ test "closed pipes have no rows, and are named once each in the file's order" wi
 }
 
 test "closing a supply pipe doesn't close its return pipe" with scenarios {
-  expect_closed("--close s12", winter_ring(), """
+  expect run(winter_ring(), "--close s12") == solved("""
     Solved: 1538.94 kW produced, 1500.00 kW delivered, 38.94 kW lost from pipes.
     Closed: s12.
 
@@ -755,7 +734,7 @@ test "closing a supply pipe doesn't close its return pipe" with scenarios {
 
 test "a branch that's cut off is left out, with its building and its bypass" with scenarios {
   bypass = "pipe bypass from=s5 to=r5 resistance=4000 heat_loss=0.001"
-  expect_closed("--close r24 --close s24", ring_with_branch() + bypass, """
+  expect run(ring_with_branch() + bypass, "--close r24 --close s24") == solved("""
     Solved: 1548.09 kW produced, 1500.00 kW delivered, 48.09 kW lost from pipes.
     Closed: s24, r24.
     Cut off: s4, s5, r4, r5.
@@ -788,7 +767,7 @@ test "a branch that's cut off is left out, with its building and its bypass" wit
 }
 
 test "a building that takes no heat is left out if just one side is cut off" with scenarios {
-  expect_closed("--close s45", ring_with_branch(), """
+  expect run(ring_with_branch(), "--close s45") == solved("""
     Solved: 1548.09 kW produced, 1500.00 kW delivered, 48.09 kW lost from pipes.
     Closed: s45.
     Cut off: s5.
@@ -828,7 +807,7 @@ test "a building that takes no heat is left out if just one side is cut off" wit
 
 test "the closed pipes are named before the plants' lines" with scenarios {
   input = with_settings(winter_ring(), [("east", "priority=1"), ("hospital", "min_drop=70")])
-  expect_closed("--close s12", input, """
+  expect run(input, "--close s12") == solved("""
     Solved: 1538.68 kW produced, 1500.00 kW delivered, 38.68 kW lost from pipes.
     Closed: s12.
     Plant east follows demand, at a lift of 269.49 kPa.
@@ -861,105 +840,69 @@ test "the closed pipes are named before the plants' lines" with scenarios {
 }
 
 test "a town that can't do without a pipe gets a diagnosis" with scenarios {
-  with_tool(() => {
-    input = with_settings(winter_ring(), [("hospital", "min_drop=150")])
-    short = run_command("--close s12 -", input: input)
-    expect short.exit_code == 1 and short.stdout == ""
-    expect short.stderr.contains("short of its min_drop")
+  input = with_settings(winter_ring(), [("hospital", "min_drop=150")])
+  short = run(input, "--close s12")
+  expect short.exit_code == 1 and short.stdout == ""
+  expect short.stderr.contains("short of its min_drop")
 
-    expect run_command("--close s12 --close s23 -", input: winter_ring()) == CommandResult {
-      exit_code: 1,
-      stderr: """
-        heatnet: no solution: the network is disconnected
-          the repair cuts off building hospital, which takes heat
-
-        """,
-    }
-  })
+  expect run(winter_ring(), "--close s12 --close s23")
+    == refused(:disconnected, ["the repair cuts off building hospital, which takes heat"])
 }
 
 test "closing a pipe doesn't excuse a junction that was never joined" with scenarios {
-  with_tool(() => {
-    input = ring_with_branch() + "junctions x"
-    expect run_command("--close s24 -", input: input) == CommandResult {
-      exit_code: 1,
-      stderr: """
-        heatnet: no solution: the network is disconnected
-          no pipes join junction x to a plant that holds its pressures
-
-        """,
-    }
-  })
+  input = ring_with_branch() + "junctions x"
+  expect run(input, "--close s24")
+    == refused(:disconnected, ["no pipes join junction x to a plant that holds its pressures"])
 }
 
 test "a name that isn't a pipe's exits with 2, whatever the others would cut off" with scenarios {
-  with_tool(() => {
-    others = each("--close s12", "--close s12 --close s23")
-    expect run_command("{others} --close school -", input: winter_ring())
-      == CommandResult { exit_code: 2, stderr: "heatnet: --close: no pipe is named \"school\"\n" }
-    expect run_command("street --close").exit_code == 2
-  })
-}
-
-// Returns the JSON without its spaces and line breaks.
-fn json_for(options: Str, input: Str) -> Text {
-  result = run_command("--json {options}", input: input)
-  expect result.exit_code == 0
-  result.stdout.words().list().join("")
+  others = each("--close s12", "--close s12 --close s23")
+  expect run(winter_ring(), "{others} --close school")
+    == bad_input("--close: no pipe is named \"school\"")
+  with_tool(() => { expect run_command("street --close").exit_code == 2 })
 }
 
 test "the JSON is that of the file without those parts, with their names added" with scenarios {
-  with_tool(() => {
-    plain = json_for("-", winter_ring())
-    expect not plain.contains("closed") and not plain.contains("cut_off")
-    expect json_for("--close r24 --close s24 --close r24 -", ring_with_branch())
-      == plain.trim_suffix("}") + `,"closed":["s24","r24"],"cut_off":["s4","s5","r4","r5"]}`
+  plain = json_for(winter_ring())
+  expect not plain.contains("closed") and not plain.contains("cut_off")
+  expect json_for(ring_with_branch(), "--close r24 --close s24 --close r24")
+    == plain.trim_suffix("}") + `,"closed":["s24","r24"],"cut_off":["s4","s5","r4","r5"]}`
 
-    deleted = json_for("-", winter_ring().replace("pipe s12", "#"))
-    expect json_for("--close s12 -", winter_ring())
-      == deleted.trim_suffix("}") + `,"closed":["s12"],"cut_off":[]}`
-  })
+  deleted = json_for(winter_ring().replace("pipe s12", "#"))
+  expect json_for(winter_ring(), "--close s12")
+    == deleted.trim_suffix("}") + `,"closed":["s12"],"cut_off":[]}`
 }
 
 test "a min_drop on a building that's left out still brings the worst placed" with scenarios {
-  with_tool(() => {
-    input = with_settings(ring_with_branch(), [("plot", "min_drop=70")])
-    expect json_for("--close s12 -", input).contains("worst_placed")
-    expect json_for("--close s45 -", input).contains("worst_placed")
-  })
+  input = with_settings(ring_with_branch(), [("plot", "min_drop=70")])
+  expect json_for(input, "--close s12").contains("worst_placed")
+  expect json_for(input, "--close s45").contains("worst_placed")
 }
 
 test "redrawing a closed pipe, or one that's cut off, changes nothing" with scenarios {
-  with_tool(() => {
-    redrawn = ring_with_branch()
-      .replace("from=s2 to=s4", "from=s4 to=s2")
-      .replace("from=s5 to=s4", "from=s4 to=s5")
-    expect json_for("--close s24 -", redrawn) == json_for("--close s24 -", ring_with_branch())
-  })
+  redrawn = ring_with_branch()
+    .replace("from=s2 to=s4", "from=s4 to=s2")
+    .replace("from=s5 to=s4", "from=s4 to=s5")
+  expect json_for(redrawn, "--close s24") == json_for(ring_with_branch(), "--close s24")
 }
 
 test "a lone carriage return ends a comment" with scenarios {
-  with_tool(() => {
-    input = winter_ring().replace("building school", "# the school\rbuilding school") + "\n"
-    result = run_command("-", input: input)
-    expect result.stdout.starts_with("Solved: 1548.09 kW produced, 1500.00 kW delivered,")
-    expect result == run_command("-", input: winter_ring())
-  })
+  input = winter_ring().replace("building school", "# the school\rbuilding school") + "\n"
+  result = run(input)
+  expect result.stdout.starts_with("Solved: 1548.09 kW produced, 1500.00 kW delivered,")
+  expect result == run(winter_ring())
 }
 
 test "every kind of line end counts once in a line's number" with scenarios {
   input = "water heat_capacity=4.19\r\nground temperature=8\r# junctions\rjunctions s0 r0\n"
     + "plant works supply=s0 return=r0 temperature=90 supply_pressure=600 return_pressure=200\r\n"
     + "building school supply=s0 return=r9 heat=500 return_temperature=45\r"
-  with_tool(() => {
-    expect run_command("-", input: input)
-      == CommandResult { exit_code: 2, stderr: "heatnet: line 6: no junctions line lists \"r9\"\n" }
-  })
+  expect run(input) == bad_input("line 6: no junctions line lists \"r9\"")
 }
 
 test "a repair that closes off a spare plant is solved without it" with scenarios {
   input = winter_ring().replace("building school", "#")
-  expect_closed("--close s23 --close s31 --close r23 --close r31", input, """
+  expect run(input, "--close s23 --close s31 --close r23 --close r31") == solved("""
     Solved: 1214.25 kW produced, 1200.00 kW delivered, 14.25 kW lost from pipes.
     Closed: s23, s31, r23, r31.
     Cut off: s3, r3.
@@ -1002,7 +945,7 @@ const spur = """
 
 test "a plant that's closed off takes its stretch along, and its priority still counts"
     with scenarios {
-  expect_closed("--close s12 --close r12", spur, """
+  expect run(spur, "--close s12 --close r12") == solved("""
     Solved: 514.20 kW produced, 500.00 kW delivered, 14.20 kW lost from pipes.
     Closed: s12, r12.
     Cut off: s2, s3, r2, r3.
@@ -1028,25 +971,16 @@ test "a plant that's closed off takes its stretch along, and its priority still 
 }
 
 test "nor has it an entry in the JSON" with scenarios {
-  with_tool(() => {
-    document = json_for("--close s12 --close r12 -", spur)
-    expect not document.contains("peak")
-    expect document.contains(`"state":"holding"`) and document.contains("worst_placed")
-  })
+  document = json_for(spur, "--close s12 --close r12")
+  expect not document.contains("peak")
+  expect document.contains(`"state":"holding"`) and document.contains("worst_placed")
 }
 
 test "closing off the only plant that holds its pressures disconnects the town" with scenarios {
-  with_tool(() => {
-    result = run_command("--close s12 --close s31 --close r12 --close r31 -", input: winter_ring())
-    expect result == CommandResult {
-      exit_code: 1,
-      stderr: """
-        heatnet: no solution: the network is disconnected
-          no pipes join junctions s2, s3, r2, r3 to a plant that holds its pressures, which cuts off buildings hospital, school
-
-        """,
-    }
-  })
+  result = run(winter_ring(), "--close s12 --close s31 --close r12 --close r31")
+  expect result == refused(:disconnected, [
+    "no pipes join junctions s2, s3, r2, r3 to a plant that holds its pressures, which cuts off buildings hospital, school",
+  ])
 }
 
 test "any optional setting brings the worst placed and the states, whatever a repair leaves out"
@@ -1060,15 +994,12 @@ test "any optional setting brings the worst placed and the states, whatever a re
     ("school", "min_drop=0"),
     ("depot", "min_drop=0"),
   )
-  options =
-    each("--close s12 --close r12 -", "--close s23 --close r23 -", "--close s12 --close s23 -")
-  with_tool(() => {
-    for (input, has_setting) in [(with_settings(plain, [setting]), true), (plain, false)] {
-      expect run_command(options, input: input).stdout.contains("worst placed") == has_setting
-      expect json_for(options, input).contains("worst_placed") == has_setting
-      expect json_for(options, input).contains("state") == has_setting
-    }
-  })
+  options = each("--close s12 --close r12", "--close s23 --close r23", "--close s12 --close s23")
+  for (input, has_setting) in [(with_settings(plain, [setting]), true), (plain, false)] {
+    expect run(input, options).stdout.contains("worst placed") == has_setting
+    expect json_for(input, options).contains("worst_placed") == has_setting
+    expect json_for(input, options).contains("state") == has_setting
+  }
 }
 
 test "a max_heat that's too low is named in the same way with or without a bypass" with scenarios {
@@ -1083,17 +1014,9 @@ test "a max_heat that's too low is named in the same way with or without a bypas
     pipe bypass from=s1 to=r1 resistance=1e5 heat_loss=0
     building school supply=s1 return=r1 heat=300 return_temperature=40
     """
-  options = "--close {each("back", "out")} {each("-", "--close bypass -")}"
-  with_tool(() => {
-    expect run_command(options, input: input) == CommandResult {
-      exit_code: 1,
-      stderr: """
-        heatnet: no solution: the network can't meet demand
-          plant local would have to make 100 kW more than its max_heat
-
-        """,
-    }
-  })
+  options = "--close {each("back", "out")} {each("", "--close bypass")}"
+  expect run(input, options)
+    == refused(:unmet_demand, ["plant local would have to make 100 kW more than its max_heat"])
 }
 
 // The ring, with the pipes to the east plant ten times as hard to get through.
@@ -1102,25 +1025,24 @@ fn narrow_ring() -> Text {
 }
 
 test "a plant at its max_heat is named before the buildings that lack pressure" with scenarios {
-  expect_unmet(
-    with_settings(narrow_ring(), [("west", "max_heat=300"), ("east", each("", "max_heat=5000"))]),
-    "plant west is at its max_heat\n"
-      + "  building hospital needs 7.93834 kg/s, but its supply would then be 616.556 kPa below its return",
-  )
+  input =
+    with_settings(narrow_ring(), [("west", "max_heat=300"), ("east", each("", "max_heat=5000"))])
+  expect run(input) == refused(:unmet_demand, [
+    "plant west is at its max_heat",
+    "building hospital needs 7.93834 kg/s, but its supply would then be 616.556 kPa below its return",
+  ])
 }
 
 test "several are named in the file's order, and before buildings that lack warmth" with scenarios {
   input = with_settings(winter_ring(), [("west", "max_heat=100")])
       .replace("temperature=80", "temperature=42")
     + "\nplant boiler supply=s2 return=r2 temperature=95 lift=400 max_heat=50"
-  with_tool(() => {
-    result = run_command("-", input: input)
-    lines = result.stderr.lines()
-    expect lines.first_items(3) == [
-      "heatnet: no solution: the network can't meet demand",
-      "  plant west is at its max_heat",
-      "  plant boiler is at its max_heat",
-    ]
-    expect lines[3].starts_with("  building hospital can't get 1200 kW")
-  })
+  result = run(input)
+  lines = result.stderr.lines()
+  expect lines.first_items(3) == [
+    "heatnet: no solution: the network can't meet demand",
+    "  plant west is at its max_heat",
+    "  plant boiler is at its max_heat",
+  ]
+  expect lines[3].starts_with("  building hospital can't get 1200 kW")
 }
