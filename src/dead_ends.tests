@@ -1,5 +1,6 @@
 import ./audit
 import ./helpers { with_plant }
+import ./planned_town { expect_as_planned, planned_town, with_dead_ends }
 import ./small_networks { small_network }
 import ./solver
 
@@ -38,4 +39,14 @@ test "a solution still obeys the laws when the dead ends are put back" {
   }
 
   expect restored >= 50
+}
+
+test "stubs with next to no resistance don't stop a town from being solved" {
+  expect_as_planned(with_dead_ends(planned_town(5, 0.02), 1e-9, is_ring: false))
+}
+
+test "dead ends change nothing else in a town's answer, whatever their resistance" {
+  town = planned_town(each(0..20), 0.02)
+  resistance = each(1e-15, 1e-12, 1e-9, 1e-6, 1.0, 1e12, 1e30)
+  expect_as_planned(with_dead_ends(town, resistance, is_ring: each(false, true)))
 }

@@ -1,7 +1,9 @@
 // Networks and comparisons that several modules' tests share.
 import random { Rng }
+import ./diagnosis { Diagnosis }
 import ./network { Network, Pipe, Plant }
 import ./network_file
+import ./solver
 
 // Adds these lines to a plant that holds s0 at 600 kPa and 90 °C, and r0 at 200 kPa. Water's heat
 // capacity is 4, to keep the sums easy, and the ground is at 10 °C.
@@ -146,4 +148,9 @@ pub fn random_town(
   var town = with_plant(lines)
   town.plants[0].pressures = :held(1e6 + 200.0, 200.0)
   town
+}
+
+pub fn diagnosis_of(network: Network) -> Diagnosis? {
+  _ = solver.solve(network) catch diagnosis { return diagnosis }
+  none
 }

@@ -1,9 +1,11 @@
 // Builds a town backward from its answer, with no solving. It picks the pressures, sends water
 // downhill by random routes, and then works out the coefficients that give just those flows.
 import random { Rng }
-import ./helpers { shift_setting, spread, with_plant }
+import ./helpers { add_stub, are_near, shift_setting, spread, with_plant }
 import ./hydraulics { Hydraulics }
 import ./network { Building, Network, Pipe, Plant }
+import ./solution { Solution }
+import ./solver
 import ./thermal
 
 // The lists are in the network's order. Junctions 2i and 2i + 1 are plant i's supply and return.
@@ -251,4 +253,55 @@ pub fn PlannedTown.hold_to_plan(edit self, edit rng: Rng, plant: Size) {
   if heat <= 0.0 { return }
   @network.plants[plant].max_heat = heat
   shift_setting(edit @network.plants[plant], spread(edit rng, 0.1, 1000.0))
+}
+
+// Hangs a dead end from every junction, as a stub or as a ring of two pipes. It changes no flow.
+pub fn with_dead_ends(take town: PlannedTown, resistance: F64, is_ring: Bool) -> PlannedTown {
+  for at in 0..town.pressures.size {
+    end = add_stub(edit town.network, at, resistance)
+    town.pressures.push(town.pressures[at])
+    town.temperatures.push(10.0)
+    if is_ring {
+      town.network.pipes.push(Pipe {
+        name: "ring{end}",
+        from: at,
+        to: end,
+        resistance: 3.0 * resistance,
+        heat_loss: 0.1,
+      })
+    }
+  }
+
+  town.flows.grow_to(town.network.pipes.size, 0.0)
+  town
+}
+
+pub fn expect_planned_flows(town: PlannedTown, answer: Solution) {
+  expect are_near(answer.pipes.map(pipe => pipe.flow), town.flows, 1e-7)
+  expect are_near(answer.junctions.map(junction => junction.pressure), town.pressures, 1e-6)
+  expect are_near(answer.buildings.map(building => building.flow), town.draws, 1e-7)
+  expect are_near(answer.plants.map(plant => plant.sent), town.sent, 1e-7)
+  expect are_near(answer.plants.map(plant => plant.received), town.received, 1e-7)
+}
+
+pub fn expect_as_planned(town: PlannedTown) {
+  answer = solver.solve(town.network)
+  expect_planned_flows(town, answer)
+  expect answer.pipes.map(pipe => pipe.flow == 0.0) == town.flows.map(flow => flow == 0.0)
+  expect are_near(answer.junctions.map(junction => junction.temperature), town.temperatures, 1e-7)
+}
+
+test "planned towns have lifts, make-up water, stagnant pipes and pipes drawn either way" {
+  towns = List.filled_by(20, seed => planned_town(seed, 0.02))
+  expect towns.any(town => town.network.plants.any(plant => plant.pressures is :lift(_)))
+  expect towns.any(town => (town.sent[0] - town.received[0]).abs() > 0.01)
+  expect towns.any(town => town.flows.has(0.0))
+  expect towns.any(
+    town => town.flows.any(flow => flow < 0.0) and town.flows.any(flow => flow > 0.0)
+  )
+}
+
+test "most planned towns are stable, even lukewarm ones" {
+  towns = List.filled_by(100, seed => planned_town(seed, 0.3, style: :lukewarm))
+  expect 90 <= towns.count(town => town.is_stable()) < 100
 }
