@@ -343,7 +343,7 @@ test "a plant with a priority sends water only if a building that takes heat has
   expect first_breach(network, village_answer()) == breach_if_over(share, "plant east")
 }
 
-test "and only once those before it are flat out" {
+test "a plant with a priority sends water only once those before it are flat out" {
   var network = village_on_demand()
   network.plants[2].priority = 11
   expect first_breach(network, village_answer()) == "plant north"
@@ -352,7 +352,7 @@ test "and only once those before it are flat out" {
   expect first_breach(network, village_answer()) is none
 }
 
-test "an overpowered plant is flat out, and one that isn't needed isn't" {
+test "an overpowered plant counts as flat out, and one that isn't needed doesn't" {
   (lift, priority, is_right) = each((300.0, 1, true), (380.0, 1, false), (380.0, 3, true))
   (plain, answer) = with_standby(:lift(lift))
   var network = plain

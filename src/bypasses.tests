@@ -16,7 +16,7 @@ test "a bypass between junctions that plants or buildings use is found, however 
   expect removed(with_plant(two_stretches + bypass)) == with_plant(two_stretches)
 }
 
-test "elsewhere, it's the narrowest pipe on a way from one side to the other" {
+test "between other junctions, a bypass is the narrowest pipe on a way from side to side" {
   expect removed(with_plant(two_stretches + "pipe bypass from=s1 to=r1 resistance=6 heat_loss=0"))
     == with_plant(two_stretches)
 }

@@ -21,7 +21,7 @@ test "parallel pipes share a flow so that their pressure drops match" {
   expect are_near(answer.flows.sent, [6.0]) and are_near(answer.flows.received, [6.0])
 }
 
-test "they do so even if the drop is too small to show in the pressures" {
+test "parallel pipes share a flow rightly even if their drop is too small to show" {
   network = with_plant(parallel.replace("=1 heat", "=1e-9 heat").replace("=4 heat", "=4e-9 heat"))
   expect are_near(settled(network, [0.003]).flows.pipes, [0.002, -0.001], 1e-12)
 }
@@ -64,12 +64,12 @@ test "a plant with a lift gets back what it sends" {
   expect are_near(answer.pressures(), [600.0, 200.0, 584.0, 596.0, 196.0])
 }
 
-test "plants that both hold their pressures need not" {
+test "plants that both hold their pressures need not get back what they send" {
   answer = settled(with_plant("{second_plant} supply_pressure=596 return_pressure=199"), [6.0])
   expect are_near(answer.flows.sent, [4.0, 2.0]) and are_near(answer.flows.received, [5.0, 1.0])
 }
 
-test "the response predicts a small change in a draw" {
+test "the flows' response predicts a small change in a draw" {
   network = with_plant("{second_plant} lift=410")
   before = settled(network, [6.0])
   after = before.resettle(network, [6.001]) else panic("it didn't converge")

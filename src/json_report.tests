@@ -30,7 +30,7 @@ test "the worst placed is given, or null, only if the file has an optional setti
   expect not document_for("heat=400").contains("worst_placed")
 }
 
-test "so is each plant's state" {
+test "each plant's state is given only if the file has an optional setting" {
   numbers = `"works":{"sent":2,"received":2,"heat":400,"drained_heat":0`
   expect document_for("heat=400 min_drop=0").contains(numbers + `,"state":"holding"}`)
   expect document_for("heat=400").contains(numbers + "}")

@@ -95,7 +95,7 @@ test "a disconnected network exits with 1, and prints only a diagnosis" {
     == refused(:disconnected, ["no pipes join junction x to a plant that holds its pressures"])
 }
 
-test "so does one that can't meet demand, or won't converge" {
+test "a network that can't meet demand or won't converge exits with 1, with only a diagnosis" {
   expect run(street.replace("heat=400", "heat=1200")) == refused(:unmet_demand, [
     "building school needs 6 kg/s, but its supply would then be 140 kPa below its return",
   ])
@@ -180,7 +180,7 @@ test "a damaged file gets a solution or a message, and never both" (position: u1
 }
 
 // A random byte nearly always makes the file unreadable, so it seldom gets as far as the solver.
-test "so does one with a wrong digit or a stray # anywhere, which can end in all three ways" {
+test "a file with a wrong digit or a stray # anywhere gets a solution or a message, never both" {
   with_tool(() => {
     var exit_codes = Set<Int>()
     for index in 0..street.size {

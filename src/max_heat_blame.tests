@@ -36,7 +36,7 @@ test "too little max_heat is the reason even if it leaves a building with a cool
   expect diagnosis_of(network)?.reasons == ["the plants' max_heat, 450 kW in all, isn't enough"]
 }
 
-test "a plant that no other can relieve is named" {
+test "a plant that's over its max_heat is named if no other can relieve it" {
   network = lossy_street(450.0, """
     junctions s2 r2
     plant east supply=s2 return=r2 temperature=90 lift=400 {each("", "max_heat=900")}
@@ -135,7 +135,7 @@ fn town_short_of_heat(seed: Int, has_standby: Bool) -> Network {
   town.network
 }
 
-test "a town that can't meet demand only because of its max_heat is told so" {
+test "a diagnosis mentions max_heat if that's all that keeps a town from meeting demand" {
   set_time_limit(120s)
   var with_buildings = 0
   for seed in 0..120 {
@@ -153,7 +153,7 @@ test "a town that can't meet demand only because of its max_heat is told so" {
 }
 
 // Flat out, the cool plant overpowers the works, which then isn't at its max_heat.
-test "so is one in which the max_heat gets a cool plant called on" {
+test "a diagnosis mentions a max_heat that gets a cool plant called on" {
   var network = with_plant("""
     junctions s1 r1
     plant cool supply=s1 return=r1 temperature=40 lift=500 priority=1

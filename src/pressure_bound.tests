@@ -13,12 +13,12 @@ const narrow_pipes = """
 
   """
 
-test "a building needs what its least flow loses both ways, and its min_drop" {
+test "the bound is what a building's least flow loses both ways, and its min_drop" {
   bypass = each("", "pipe bypass from=r1 to=s1 resistance=1 heat_loss=0")
   expect bound_from(with_plant(narrow_pipes + bypass), [0]).is_near(0.99 * 700.0, 1e-6)
 }
 
-test "neighbors that are better off don't hide it" {
+test "neighbors that are better off don't lower the bound that a building gives" {
   hall = "building hall supply=s0 return=r0 heat=40000 return_temperature=40"
   expect bound_from(with_plant(narrow_pipes + hall), [0, 1]).is_near(0.99 * 700.0, 1e-6)
 }
@@ -55,7 +55,7 @@ test "a town that was planned to work is never ruled out, even with nothing to s
   expect nearest > 0.95
 }
 
-test "nor is a small network of any shape that's solved" {
+test "a small network of any shape that's solved is never ruled out" {
   set_time_limit(120s)
   var solved = 0
   for seed in 0..2000 {

@@ -5,7 +5,7 @@ import ./network_file
 import ./small_networks { small_network }
 import ./solver
 
-test "only a pipe's name is known" {
+test "only a pipe's name can be closed" {
   network = network_file.parse(street)
   expect unknown_pipe(network, []) == none
   expect unknown_pipe(network, ["back", "out", "back"]) == none
@@ -35,7 +35,7 @@ test "a junction that was never joined to a plant isn't cut off" {
     == Repair { network: network_file.parse(strays), closure: Closure { closed: ["stray"] } }
 }
 
-test "nor is one that's still joined to any plant, on either of its sides" {
+test "a junction that's still joined to either side of any plant isn't cut off" {
   east = """
     junctions s1 r1 near
     plant east supply=s1 return=r1 temperature=80 lift=100

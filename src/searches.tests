@@ -16,7 +16,7 @@ test "a check valve that ends up open doesn't steer a town to another steady sta
   )
 }
 
-test "or away from the only one that's found to work" {
+test "a check valve that ends up open doesn't steer a town from the only state found to work" {
   expect solver.solve(planned_town(each(4954, 6181, 6458), 3.0, style: :lukewarm).network) succeeds
 }
 
@@ -43,7 +43,7 @@ test "a well insulated network isn't refused because its first steady state over
   expect answer.plants[0].sent == 0.0 and answer.buildings[0].flow.is_near(0.2357, 1e-4)
 }
 
-test "nor is it refused with 1,000 dead ends" {
+test "1,000 dead ends don't get a network refused whose first steady state overpowers a plant" {
   var network = cool_and_hot()
   for _ in 0..1000 { _ = add_stub(edit network, 2) }
   expect solver.solve(network) succeeds
@@ -88,7 +88,7 @@ test "a steady state that thermostats would leave doesn't replace one with an id
 }
 
 // The return pipe takes 2 kg/s from r1, which the laundry brings only in the unstable state.
-test "nor does it replace a diagnosis" {
+test "a steady state that thermostats would leave doesn't replace a diagnosis" {
   network = with_plant(laundry + "pipe back from=r1 to=r0 resistance=1 heat_loss=0")
   expect diagnosis_of(network)?.fault == :backward_plant
 }

@@ -43,7 +43,7 @@ test "water cools toward the ground's temperature, and slow water cools more" {
   expect mixed(two_plants(1e6), sharing(2.0, 1.0)).warmths[2] == 0.0
 }
 
-test "the response predicts a small change in the flows" {
+test "the temperatures' response predicts a small change in the flows" {
   network = two_plants(3.0)
   east = each(1.0, -1.0)
   before = mixed(network, sharing(3.0, east))

@@ -191,7 +191,7 @@ test "an idle plant may drain water" {
     """)
 }
 
-test "but water can't be drawn out of it" {
+test "water can't be drawn out of an idle plant" {
   expect run(base_and_peak(218))
     == refused(:backward_plant, ["1 kg/s would be drawn out of plant peak at its return junction"])
 }

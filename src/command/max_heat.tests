@@ -123,7 +123,7 @@ test "a plant at its max_heat is named before the buildings that lack pressure" 
   ])
 }
 
-test "several are named in the file's order, and before buildings that lack warmth" {
+test "plants at their max_heat are named in the file's order, before buildings that lack warmth" {
   input = with_settings(winter_ring(), [("west", "max_heat=100")])
       .replace("temperature=80", "temperature=42")
     + "\nplant boiler supply=s2 return=r2 temperature=95 lift=400 max_heat=50"

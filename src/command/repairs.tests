@@ -193,7 +193,7 @@ test "a building that takes no heat is left out if just one side is cut off" {
     """)
 }
 
-test "the JSON is that of the file without those parts, with their names added" {
+test "a repair's JSON is that of the file without what it leaves out, with those names added" {
   plain = json_for(winter_ring())
   expect not plain.contains("closed") and not plain.contains("cut_off")
   expect json_for(ring_with_branch(), "--close r24 --close s24 --close r24")
@@ -296,7 +296,7 @@ test "a plant that's closed off takes its stretch along, and its priority still 
     """)
 }
 
-test "nor has it an entry in the JSON" {
+test "a plant that's closed off has no entry in the JSON" {
   document = json_for(spur, "--close s12 --close r12")
   expect not document.contains("peak")
   expect document.contains(`"state":"holding"`) and document.contains("worst_placed")
