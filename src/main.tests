@@ -105,6 +105,14 @@ test "a network that can't meet demand or won't converge exits with 1, with only
   ])
 }
 
+test "a town with a bypass and far too little pressure is told what its building lacks" {
+  bypass = "pipe bypass from=s0 to=r0 resistance=10000 heat_loss=0\n"
+  input = bypass + street.replace("heat=400", "heat=1600").replace("from=r0 to=r1", "from=r1 to=r0")
+  expect run(input) == refused(:unmet_demand, [
+    "building school needs 8 kg/s, but its supply would then be 560 kPa below its return",
+  ])
+}
+
 test "a building that takes next to no heat is told to take none" {
   input = """
     water heat_capacity=4.19

@@ -136,3 +136,70 @@ test "plants at their max_heat are named in the file's order, before buildings t
   ]
   expect lines[3].starts_with("  building hospital can't get 1200 kW")
 }
+
+test "a building may take more than the max_heat, if the ground warms its cold return water" {
+  input = """
+    water heat_capacity=4
+    ground temperature=10
+    junctions s0 s1 r0 r1
+    plant works supply=s0 return=r0 temperature=90 supply_pressure=600 return_pressure=200 max_heat=690
+    pipe out from=s0 to=s1 resistance=4 heat_loss=0
+    pipe back from=r1 to=r0 resistance=4 heat_loss=3
+    building rink supply=s1 return=r1 heat=704 return_temperature=2
+    """
+  expect run(input) == solved("""
+    Solved: 683.99 kW produced, 704.00 kW delivered, -20.01 kW lost from pipes.
+    Building rink is worst placed, with 368.00 kPa to spare.
+
+    Plant  Sent kg/s  Received kg/s  Lift kPa  Supply °C  Return °C  Heat kW
+    works     2.0000         2.0000    400.00      90.00       4.50   683.99
+
+    Building  Flow kg/s  Drop kPa  Supply °C  Return °C  Heat kW
+    rink         2.0000    368.00      90.00       2.00   704.00
+
+    Pipe  From  To  Flow kg/s  Drop kPa  In °C  Out °C  Loss kW
+    out   s0    s1     2.0000     16.00  90.00   90.00     0.00
+    back  r1    r0     2.0000     16.00   2.00    4.50   -20.01
+
+    Junction  Pressure kPa  Temperature °C
+    s0              600.00           90.00
+    s1              584.00           90.00
+    r0              200.00            4.50
+    r1              216.00            2.00
+
+    """)
+}
+
+test "a town that's solved only without its max_heat is told how much more the plant makes" {
+  input = """
+    water heat_capacity=4
+    ground temperature=10
+    junctions s0 s1 r0 r1
+    plant works supply=s0 return=r0 temperature=90 supply_pressure=600 return_pressure=200 max_heat=450
+    plant cool supply=s1 return=r1 temperature=40 lift=500 priority=1
+    pipe out from=s0 to=s1 resistance=5 heat_loss=0
+    pipe back from=r1 to=r0 resistance=5 heat_loss=0
+    building school supply=s1 return=r1 heat=600 return_temperature=40
+    """
+  expect run(input) == refused(:unmet_demand, [
+    "demand is met with no max_heat, but plant works then makes 150 kW more than its max_heat",
+    "building school can't get 600 kW: even at 600000 kg/s, its water would arrive at 40 °C, and it returns water at 40 °C",
+  ])
+}
+
+test "a building that's called max_heat doesn't keep a plant at its max_heat from being named" {
+  input = """
+    water heat_capacity=4
+    ground temperature=10
+    junctions s0 s1 r0 r1
+    plant works supply=s0 return=r0 temperature=90 supply_pressure=600 return_pressure=200 max_heat=200
+    plant east supply=s1 return=r1 temperature=90 lift=400
+    pipe out from=s1 to=s0 resistance=60 heat_loss=0
+    pipe back from=r0 to=r1 resistance=60 heat_loss=0
+    building max_heat supply=s0 return=r0 heat=600 return_temperature=40
+    """
+  expect run(input) == refused(:unmet_demand, [
+    "plant works is at its max_heat",
+    "building max_heat needs 3 kg/s, but its supply would then be 80 kPa below its return",
+  ])
+}

@@ -172,3 +172,56 @@ test "a lack of pressure is given with every plant flat out" {
     "building hospital needs 6.99562 kg/s, but would then be 18.7399 kPa short of its min_drop",
   ])
 }
+
+test "a booster in series is shown following demand at a negative lift" {
+  input = """
+    water heat_capacity=4
+    ground temperature=10
+    junctions s0 s1 s2 r0 r1
+    plant works supply=s0 return=r0 temperature=90 supply_pressure=600 return_pressure=200
+    plant booster supply=s2 return=s1 temperature=95 lift=150 priority=1
+    pipe out from=s0 to=s1 resistance=10 heat_loss=0.2
+    pipe back from=r1 to=r0 resistance=5 heat_loss=0.2
+    building school supply=s2 return=r1 heat=440 return_temperature=40 min_drop=70
+    """
+  expect run(input) == solved("""
+    Solved: 461.73 kW produced, 440.00 kW delivered, 21.73 kW lost from pipes.
+    Plant booster follows demand, at a lift of -270.00 kPa.
+    Building school is worst placed, with 0.00 kPa to spare.
+
+    Plant    Sent kg/s  Received kg/s  Lift kPa  Supply °C  Return °C  Heat kW
+    works       2.0000         2.0000    400.00      90.00      39.26   405.93
+    booster     2.0000         2.0000   -270.00      95.00      88.02    55.80
+
+    Building  Flow kg/s  Drop kPa  Supply °C  Return °C  Heat kW
+    school       2.0000     70.00      95.00      40.00   440.00
+
+    Pipe  From  To  Flow kg/s  Drop kPa  In °C  Out °C  Loss kW
+    out   s0    s1     2.0000     40.00  90.00   88.02    15.80
+    back  r1    r0     2.0000     20.00  40.00   39.26     5.93
+
+    Junction  Pressure kPa  Temperature °C
+    s0              600.00           90.00
+    s1              560.00           88.02
+    s2              290.00           95.00
+    r0              200.00           39.26
+    r1              220.00           40.00
+
+    """)
+}
+
+test "a plant that's needed only for its warmth is said to be unable to follow demand" {
+  input = """
+    water heat_capacity=4
+    ground temperature=10
+    junctions s0 s1 r0 r1
+    plant works supply=s0 return=r0 temperature=90 supply_pressure=600 return_pressure=200
+    plant boiler supply=s1 return=r1 temperature=130 lift=450 priority=1
+    pipe out from=s1 to=s0 resistance=1 heat_loss=0
+    pipe back from=r0 to=r1 resistance=1 heat_loss=0
+    building laundry supply=s0 return=r0 heat=200 return_temperature=100 min_drop=100
+    """
+  expect run(input) == refused(:no_convergence, [
+    "plant boiler can't follow demand: it leaves 300 kPa to spare, and no lower lift was found to work",
+  ])
+}

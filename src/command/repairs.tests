@@ -332,3 +332,44 @@ test "any optional setting brings the worst placed and the states, whatever a re
     expect json_for(input, options).contains("state") == has_setting
   }
 }
+
+// A lane leads on from the school to a plot, which has the file's only optional setting.
+const lane = """
+  water heat_capacity=4
+  ground temperature=10
+  junctions s0 s1 s2 r0 r1 r2
+  plant works supply=s0 return=r0 temperature=90 supply_pressure=600 return_pressure=200
+  pipe out from=s0 to=s1 resistance=10 heat_loss=0
+  pipe back from=r0 to=r1 resistance=5 heat_loss=0
+  pipe lane from=s1 to=s2 resistance=3 heat_loss=0.1
+  pipe drain from=r2 to=r1 resistance=3 heat_loss=0.1
+  building school supply=s1 return=r1 heat=400 return_temperature=40
+  building plot supply=s2 return=r2 heat=0 return_temperature=40 min_drop=70
+  """
+
+test "a repair's JSON keeps a stagnant return pipe, and counts the min_drop that it leaves out" {
+  expect json_for(lane, "--close lane")
+    == [
+      `{"heat":{"produced":400,"delivered":400,"lost":0,"drained":0},`,
+      `"plants":{"works":{"sent":2,"received":2,"heat":400,"drained_heat":0,"state":"holding"}},`,
+      `"buildings":{"school":{"flow":2,"heat":400}},`,
+      `"pipes":{`,
+      `"out":{"flow":2,"pressure_drop":40,"inlet_temperature":90,"outlet_temperature":90,"heat_loss":0},`,
+      `"back":{"flow":-2,"pressure_drop":20,"inlet_temperature":40,"outlet_temperature":40,"heat_loss":0},`,
+      `"drain":{"flow":0,"pressure_drop":0,"inlet_temperature":10,"outlet_temperature":10,"heat_loss":0}},`,
+      `"junctions":{`,
+      `"s0":{"pressure":600,"temperature":90,"is_stagnant":false},`,
+      `"s1":{"pressure":560,"temperature":90,"is_stagnant":false},`,
+      `"r0":{"pressure":200,"temperature":40,"is_stagnant":false},`,
+      `"r1":{"pressure":220,"temperature":40,"is_stagnant":false},`,
+      `"r2":{"pressure":220,"temperature":10,"is_stagnant":true}},`,
+      `"worst_placed":{"building":"school","spare":340},`,
+      `"closed":["lane"],`,
+      `"cut_off":["s2"]}`,
+    ].join("")
+}
+
+test "cutting off the return side names the building that takes heat, and not the one that doesn't" {
+  expect run(lane, "--close back")
+    == refused(:disconnected, ["the repair cuts off building school, which takes heat"])
+}
