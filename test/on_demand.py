@@ -1,9 +1,8 @@
 #!/usr/bin/env python3
 """Runs a town of 2,000 pipes and five plants on demand with $PROGRAM, and checks what it prints."""
-import json
-import os
 import random
-import subprocess
+
+from harness import Town, grid_streets, run, solve
 
 WIDTH = 23
 COUNT = WIDTH * WIDTH
@@ -12,39 +11,31 @@ MIN_DROP = 70
 PLANTS = {0: 95, COUNT - 1: 85, WIDTH - 1: 80, COUNT - WIDTH: 90, COUNT // 2: 75}  # by priority
 
 
-def run(max_heat, narrowness=1, bypasses=0):
+def grid(max_heat, narrowness=1, bypasses=0):
+    """The buildings take 26,450 kW, and the pipes lose about 1,000. Each plant has this max_heat."""
     rng = random.Random(1)
-    lines = ["water heat_capacity=4.19", "ground temperature=8"]
-    streets = [(i, i + 1) for i in range(COUNT) if (i + 1) % WIDTH]
-    streets += [(i, i + WIDTH) for i in range(COUNT - WIDTH)]
-    for a, b in streets:
+    town = Town(range(COUNT))
+    for a, b in grid_streets(WIDTH):
         for side in "sr":
-            lines.append(
-                f"pipe {side}{a}-{b} from={side}{a} to={side}{b} heat_loss=0.01"
-                f" resistance={narrowness * rng.uniform(0.005, 0.05)}"
-            )
-    for i in range(COUNT):
-        lines.append(f"junctions s{i} r{i}")
-        lines.append(
-            f"building {i} supply=s{i} return=r{i} heat=50 min_drop={MIN_DROP}"
-            f" return_temperature={rng.uniform(30, 55)}"
+            resistance = narrowness * rng.uniform(0.005, 0.05)
+            town.add_pipe(f"{side}{a}-{b}", f"{side}{a}", f"{side}{b}", resistance, heat_loss=0.01)
+    for at in range(COUNT):
+        back = rng.uniform(30, 55)
+        town.add_building(at, at, heat=50, min_drop=MIN_DROP, return_temperature=back)
+    for at in rng.sample(range(COUNT), bypasses):
+        town.add_pipe(f"bypass{at}", f"s{at}", f"r{at}", resistance=5000, heat_loss=0)
+    for priority, (at, temperature) in enumerate(PLANTS.items(), start=1):
+        held = {"supply_pressure": 200 + LIFT, "return_pressure": 200}
+        pressures = held if priority == 1 else {"lift": LIFT}
+        town.add_plant(
+            at, at, temperature=temperature, **pressures, max_heat=max_heat, priority=priority
         )
-    for i in rng.sample(range(COUNT), bypasses):
-        lines.append(f"pipe bypass{i} from=s{i} to=r{i} resistance=5000 heat_loss=0")
-    for turn, (at, temperature) in enumerate(PLANTS.items()):
-        pressures = f"lift={LIFT}" if turn else f"supply_pressure={200 + LIFT} return_pressure=200"
-        lines.append(
-            f"plant {at} supply=s{at} return=r{at} temperature={temperature} {pressures}"
-            f" max_heat={max_heat} priority={turn + 1}"
-        )
-    command = [os.environ["PROGRAM"], "--json", "-"]
-    return subprocess.run(command, input="\n".join(lines), text=True, capture_output=True)
+    return town
 
 
-def check(max_heat, states, **town):
-    result = run(max_heat, **town)
-    assert result.returncode == 0, result.stderr
-    answer = json.loads(result.stdout)
+def assert_plants_stand(states, max_heat, **layout):
+    """Checks that the plants have these states, and that the answer's numbers bear them out."""
+    answer = solve(grid(max_heat, **layout))
     pressure = {name: state["pressure"] for name, state in answer["junctions"].items()}
     drops = [pressure[f"s{i}"] - pressure[f"r{i}"] for i in range(COUNT)]
     assert abs(min(drops) - MIN_DROP) < 1e-6
@@ -60,16 +51,31 @@ def check(max_heat, states, **town):
         assert (plant["state"] == "not_needed") == (plant["sent"] == 0), at
 
 
-def check_refused(max_heat, reason, **town):
-    result = run(max_heat, **town)
-    assert (result.returncode, result.stdout) == (1, "")
-    assert "can't meet demand" in result.stderr and reason in result.stderr, result.stderr
+def check_one_large_plant_serves_the_town():
+    assert_plants_stand("following not_needed not_needed not_needed not_needed", max_heat=40000)
 
 
-# The buildings take 26,450 kW, and the pipes lose about 1,000.
-check(40000, "following not_needed not_needed not_needed not_needed")
-check(10000, "max_heat max_heat following not_needed not_needed")
-check(6700, "max_heat max_heat max_heat max_heat following", bypasses=10)
-check(40000, "holding holding holding holding following", narrowness=30)
-check_refused(5300, "the plants' max_heat, 26500 kW in all, isn't enough", bypasses=10)
-check_refused(8000, "short of its min_drop", narrowness=100)
+def check_plants_are_called_on_for_heat():
+    assert_plants_stand("max_heat max_heat following not_needed not_needed", max_heat=10000)
+    assert_plants_stand("max_heat max_heat max_heat max_heat following", max_heat=6700, bypasses=10)
+
+
+def check_plants_are_called_on_for_pressure():
+    assert_plants_stand("holding holding holding holding following", max_heat=40000, narrowness=30)
+
+
+def check_too_little_heat_for_the_losses_is_refused():
+    reasons = run(grid(max_heat=5300, bypasses=10), as_json=True).unmet_demand_reasons()
+    assert "the plants' max_heat, 26500 kW in all, isn't enough" in reasons, reasons[:3]
+
+
+def check_too_little_pressure_is_refused():
+    reasons = run(grid(max_heat=8000, narrowness=100), as_json=True).unmet_demand_reasons()
+    assert any("short of its min_drop" in reason for reason in reasons), reasons[:3]
+
+
+check_one_large_plant_serves_the_town()
+check_plants_are_called_on_for_heat()
+check_plants_are_called_on_for_pressure()
+check_too_little_heat_for_the_losses_is_refused()
+check_too_little_pressure_is_refused()
