@@ -1,29 +1,88 @@
 # heatnet
 
-Solves the steady flows, pressures and temperatures of a looped district heating network. It works
-out which way each pipe flows, and prints either a solution in which mass and energy balance, or a
-diagnosis of why there's none.
+A district heating network pipes hot water from plants to buildings, and brings it back cooler. You
+describe one in a text file, and heatnet works out its steady flows, pressures and temperatures,
+including which way the water runs around each loop. If the network can't do its job, heatnet says why,
+and prints no solution. You can use it to see whether a town's plants and pipes are large enough, or
+whether it can do without a pipe during a repair.
 
-    stet build -o tmp/heatnet
-    tmp/heatnet examples/ring.net           # tables
-    tmp/heatnet --json examples/ring.net    # JSON, with every digit
-    tmp/heatnet --close s12 examples/ring.net    # without that pipe
-    sed 's/heat=1200/heat=6000/' examples/ring.net | tmp/heatnet -    # a diagnosis
+Every solution is checked against the physical laws before it's printed, and it's proved that one which
+breaks them can't pass. Finding a solution is only tested, and heatnet sometimes misses one.
+[Limits](#limits) and [How sure it is](#how-sure-it-is) have the details.
 
-It exits with 0 for a solution, 1 for a diagnosis, 2 for a mistake in the file or the command line,
-and 3 if the output couldn't be written. Diagnoses and mistakes go to standard error.
+## Solving a network
+
+The file examples/ring.net describes two plants that heat a hospital and a school:
+
+    # Two plants feed a ring. Supply junctions begin with s, and return junctions with r.
+    water heat_capacity=4.19
+    ground temperature=8
+
+    junctions s1 s2 s3 r1 r2 r3
+
+    plant west supply=s1 return=r1 temperature=90 supply_pressure=600 return_pressure=200
+    plant east supply=s3 return=r3 temperature=80 lift=380
+
+    pipe s12 from=s1 to=s2 resistance=2 heat_loss=0.12
+    pipe s23 from=s2 to=s3 resistance=3 heat_loss=0.10
+    pipe s31 from=s3 to=s1 resistance=9 heat_loss=0.20
+    pipe r12 from=r1 to=r2 resistance=2 heat_loss=0.12
+    pipe r23 from=r2 to=r3 resistance=3 heat_loss=0.10
+    pipe r31 from=r3 to=r1 resistance=9 heat_loss=0.20
+
+    building hospital supply=s2 return=r2 heat=1200 return_temperature=45
+    building school   supply=s3 return=r3 heat=300  return_temperature=40
+
+Build the program, and give it the file:
+
+    $ stet build -o tmp/heatnet
+    $ tmp/heatnet examples/ring.net
+    Solved: 1548.09 kW produced, 1500.00 kW delivered, 48.09 kW lost from pipes.
+
+    Plant  Sent kg/s  Received kg/s  Lift kPa  Supply °C  Return °C  Heat kW
+    west      5.1996         5.1996    400.00      90.00      44.06  1000.81
+    east      3.5227         3.5227    380.00      80.00      42.92   547.28
+
+    Building  Flow kg/s  Drop kPa  Supply °C  Return °C  Heat kW
+    hospital     6.9956    331.26      85.94      45.00  1200.00
+    school       1.7267    380.00      81.47      40.00   300.00
+
+    Pipe  From  To  Flow kg/s  Drop kPa  In °C  Out °C  Loss kW
+    s12   s1    s2     4.1455     34.37  90.00   89.44     9.81
+    s23   s2    s3    -2.8501     24.37  81.47   80.85     7.32
+    s31   s3    s1    -1.0541     10.00  90.00   86.37    16.03
+    r12   r1    r2    -4.1455     34.37  45.00   44.75     4.42
+    r23   r2    r3     2.8501     24.37  45.00   44.69     3.68
+    r31   r3    r1     1.0541     10.00  42.92   41.38     6.83
+
+    Junction  Pressure kPa  Temperature °C
+    s1              600.00           90.00
+    s2              565.63           85.94
+    s3              590.00           81.47
+    r1              200.00           44.06
+    r2              234.37           45.00
+    r3              210.00           42.92
+
+A negative flow runs against the way that its pipe was drawn. So the water in s23 goes from s3 to s2,
+and the hospital gets some from each plant.
+
+If the hospital takes five times the heat, the pipes can't carry enough water, and you get a diagnosis
+instead. The `-` tells heatnet to read standard input.
+
+    $ sed 's/heat=1200/heat=6000/' examples/ring.net | tmp/heatnet -
+    heatnet: no solution: the network can't meet demand
+      building hospital needs 35.2903 kg/s, but its supply would then be 1118.75 kPa below its return
+
+Add `--json` to get the solution as JSON, with every digit. Add `--close s12` to solve the network
+without the pipe s12.
+
+The program exits with 0 for a solution, 1 for a diagnosis, 2 for a mistake in the file or the command
+line, and 3 if the output couldn't be written. Diagnoses and mistakes go to standard error.
 
 ## The file
 
-Describe both the supply side and the return side. This is a whole network:
-
-    water heat_capacity=4.19
-    ground temperature=8
-    junctions s0 s1 r0 r1
-    plant works supply=s0 return=r0 temperature=90 supply_pressure=600 return_pressure=200
-    pipe out  from=s0 to=s1 resistance=2 heat_loss=0.12
-    pipe back from=r1 to=r0 resistance=2 heat_loss=0.12
-    building school supply=s1 return=r1 heat=500 return_temperature=45
+A file describes both the supply side, which carries hot water out, and the return side, which brings
+it back. It has one `water` line and one `ground` line, and a line for each plant, pipe and building.
 
 Lines and settings may come in any order, and `#` begins a comment. A name is one word. Every
 junction has to be on a `junctions` line, so that a misspelling can't silently break a loop. A line
@@ -144,72 +203,78 @@ counts as stagnant. The diagnosis then says to give it `heat=0`.
 
 ## Limits
 
-- **A network can be refused though it has a state that works.** That happens to 90 of 60,000 small
-  towns that were planned to work, nearly all with lukewarm plants or very light loads. The search
-  starts from the buildings' least flows. If that fails, it may try with their valves wide open, and
-  then, for a network of up to 1,000 pipes and buildings, from 64 scattered starts, which count only
-  if thermostats could hold the state that they reach. Dead ends don't count toward the 1,000, and
-  where they moved those starts, it also tries the network without them. If all fail, it diagnoses
-  the first.
-- **With `max_heat` or `priority`, that happens more often:** to about 4 in 1,000 small towns whose
-  settings were fitted tightly to a known state, many with cool plants. The 64 starts are divided by one
-  more than the number of priorities.
-- **Plants are called on until one serves the buildings flat out.** Only if that gives no solution
-  does the program look for a plant that serves them at some lower lift, as a cool one may.
+### A town that works may be refused
+- **The program can miss a state that works.** That happens to 90 of 60,000 small towns that were
+  planned to work, nearly all with lukewarm plants or very light loads. It looks less hard in a network
+  of more than 1,000 pipes and buildings, not counting dead ends. The diagnosis then describes the first
+  state that it tried.
+- **With `max_heat` or `priority`, that happens more often.** It refuses about 4 in 1,000 small towns
+  whose settings were fitted tightly to a known state, many with cool plants. The more priorities there
+  are, the fewer other states it tries.
 - **A plant with a priority runs only while a building has nothing to spare.** If it's needed for its
   warmth, and leaves pressure to spare at any lift that works, the diagnosis says that it "can't follow
   demand". Take its priority away.
-- **It doesn't look for a second steady state.** A network can have several, mostly under a light load
-  or where hot and cool plants' water meets, and a plant may be idle in only some of them. The program
-  reports the first that it finds to work.
-- **Several plants may hold both pressures,** and then nothing keeps the network closed. It's solved as
-  stated, with the make-up water reported.
+- **A plant that isn't needed still holds its `return_pressure`.** So if several plants hold both
+  pressures, priorities can get a town refused because water would be drawn out of one of them.
 - **Two networks in one file are disconnected,** even if each has its own plant.
+
+### A solution may not be the only one
+- **The program doesn't look for a second steady state.** A network can have several, mostly under a
+  light load or where hot and cool plants' water meets, and a plant may be idle in only some of them.
+  The program reports the first that it finds to work.
+- **A later plant can be called on when earlier ones would do.** Plants are called on until one serves
+  the buildings flat out. Only if that gives no solution does the program look for a plant that serves
+  them at some lower lift, as a cool one may.
+
+### "Solved" doesn't rule these out
+- **The network may not be closed.** If several plants hold both pressures, one may add water that
+  another drains. It's solved as stated, with the make-up water reported.
 - **Nothing checks for freezing or boiling.** Water at −20 °C, or at 180 °C and no pressure, is "Solved".
-- **Nothing checks for a pressure below 0.** It's "Solved", and shows only in the junctions' table.
+- **Nothing checks for a pressure below 0.** It shows only in the junctions' table.
 - **Nothing checks for a file that's cut short.** If what's left is a valid network, that's solved.
 
-The method is Newton's, for the pipes' flows (src/hydraulics.stet) and with damping for the
-buildings' (src/draws.stet). Without bypasses, a grid of 25,000 pipes takes a few seconds at most, and
-one of 250,000 takes under a minute and 400 MB. A very light load takes several times as long, and a second search can
-double that. So can an idle plant, since each search is first made without check valves
-(src/check_valves.stet), and that grid then needs 700 MB. Many idle plants take longer still. The
-scattered starts can hold up a diagnosis by several seconds.
+### A large town can take minutes
+A *bypass* is a pipe that joins the supply side to the return side. Without any, a grid of 25,000 pipes
+is solved in a few seconds at most, and one of 250,000 in under a minute and 400 MB. These things add to
+the time:
+- A very light load takes several times as long, and twice that if the first state that's tried doesn't
+  work.
+- An idle plant can double the time, and the larger grid then needs 700 MB. Many idle plants take longer
+  still.
+- Each plant with a priority adds to the time.
+- Bypasses make a dense grid take 3 to 10 times as long, though they matter little in a town of
+  branching streets.
+- A refusal can take much longer than a solution, and several seconds even for a small town. With a
+  `max_heat`, the town may also be solved again without it, to see whether that's to blame.
+- **With bypasses, a town that misses narrowly can take 4 to 10 times as long to refuse as without.** A
+  town *misses by far* if its buildings need more pressure than all its plants' lifts added up, and it's
+  then spared that delay. Any smaller miss is *narrow*.
 
-Plants on demand take a search for each priority, and a few more to turn the last one down
-(src/dispatch.stet). If "can't meet demand" wouldn't otherwise mention a network's `max_heat`, it's
-searched again without them.
+The table gives times that were measured on two kinds of town. In a *grid*, streets join every crossing
+to its four neighbors, and the bypasses are at every tenth building. In a *branching* town, streets fork
+like a tree, with a few loops, and the bypasses are at half of the streets' ends.
 
-Bypasses add to the time in two ways. They tie the two sides together, which makes every step in a
-dense grid 3 to 10 times as long, though it matters little in a town of branching streets. And where
-buildings lack pressure, return water runs back through them, and searches take more steps. So a network
-with a bypass or a `max_heat` gets just one search if some buildings need more pressure than its plants
-have between them, with all their lifts added up (src/pressure_bound.stet). **A narrower miss still gets the
-later searches, and with bypasses can take 4 to 10 times as long as without.**
-
-These times are in seconds. The grids have a bypass at every tenth building, and the branching town,
-which is test/refusal.py's, at half of its street ends.
-
-| Network | Pipes | Outcome | No bypasses | With them |
-|-|-|-|-|-|
-| Grid, two plants | 25,000 | Solved | 1 | 2 |
-| | | Refused narrowly | 1 | 8 |
-| | 250,000 | Solved | 20 | 170, and 600 MB |
-| Grid, five plants on demand | 2,000 | Solved | under 1 | under 1 |
-| | | Refused narrowly | 3 | 4 |
-| | 25,000 | Solved | 2 | 13 |
-| | | Refused by far | 1 | 3 |
-| | | Refused for too little `max_heat` | 18 | 110 |
-| | | Refused narrowly | 90 | 380 |
-| | 100,000 | Solved | 17 | 170 |
-| Branching town, three plants on demand | 9,500 | Refused by far | 3 | 2 |
-| | 25,000 | Solved | 3 | 7 |
-| | | Refused by far | 23 | 9 |
-| | | Refused narrowly | 8 | 35 |
+| Town | Plants | Pipes | Outcome | Without bypasses | With bypasses |
+|-|-|-|-|-|-|
+| Grid | 2 | 25,000 | Solved | 1 s | 2 s |
+| Grid | 2 | 25,000 | Refused for a narrow miss | 1 s | 8 s |
+| Grid | 2 | 250,000 | Solved | 20 s | 170 s, in 600 MB |
+| Grid | 5, with priorities | 2,000 | Solved | under 1 s | under 1 s |
+| Grid | 5, with priorities | 2,000 | Refused for a narrow miss | 3 s | 4 s |
+| Grid | 5, with priorities | 25,000 | Solved | 2 s | 13 s |
+| Grid | 5, with priorities | 25,000 | Refused for missing by far | 1 s | 3 s |
+| Grid | 5, with priorities | 25,000 | Refused for too little `max_heat` | 18 s | 110 s |
+| Grid | 5, with priorities | 25,000 | Refused for a narrow miss | 90 s | 380 s |
+| Grid | 5, with priorities | 100,000 | Solved | 17 s | 170 s |
+| Branching | 3, with priorities | 9,500 | Refused for missing by far | 3 s | 2 s |
+| Branching | 3, with priorities | 25,000 | Solved | 3 s | 7 s |
+| Branching | 3, with priorities | 25,000 | Refused for missing by far | 23 s | 9 s |
+| Branching | 3, with priorities | 25,000 | Refused for a narrow miss | 8 s | 35 s |
 
 ## How sure it is
 
-src/laws.stet states these laws, sharing no code with the solver or with the audit that checks them:
+A solution has to obey the laws below. They're stated in src/laws.stet, which shares no code with the
+solver or with the audit that checks them.
 - Mass balances at every junction, and water leaves at the flow-weighted temperature of what arrives.
 - Every pipe's pressure drop and heat loss follow the formulas above, and the heat that's produced is
   all accounted for.
@@ -227,10 +292,10 @@ the largest pipe's or 1 kg/s, whichever is most. A stagnant pipe may also have t
 such a flow would give it. Each comparison has its own tolerance, so a pipe's printed drop or a
 building's printed heat may be twice that from its formula.
 
-**Checked on every run:** those laws, by src/audit.stet. Nothing is proved about how the search finds
-an answer. If none passes the audit, the network gets a diagnosis.
+**Those laws are checked on every run,** by the *audit* in src/audit.stet. Nothing is proved about how
+the search finds an answer. If none passes the audit, the network gets a diagnosis.
 
-**Proved,** in the floating-point arithmetic that the program uses, for runs that don't crash:
+**These are proved,** in the floating-point arithmetic that the program uses, for runs that don't crash:
 - The audit passes an answer if it obeys those laws, and only then.
 - Every solution that the solver returns obeys them, with the pipes drawn as they were in the file.
 - Redrawing pipes changes the signs of their flows, and not a bit of anything else in the solver's
@@ -252,29 +317,51 @@ into text. A solver that refused every network would satisfy them. The tolerance
 things open: how flow is shared around a loop whose pressure drops are all under 10⁻⁶ kPa, and the
 pressure behind closed valves, whose leaks are under the mass tolerance.
 
-**Only tested:**
-- That src/laws.stet has the physics right. The audit is tried on two answers that were worked out by
-  hand, with each number spoiled, and with single laws broken by just under and over their tolerances.
-- That a solution is found when there is one. The tests use random looped networks, a grid of 14,000
-  pipes, and towns planned backward from their answers, with lifts, make-up water, bypasses, standby
-  plants and dead ends. As "Limits" says, this isn't always so.
-- That every junction's pressure comes from a plant, which is tried only on files with no optional
-  settings. The laws only ask that some plant holds its settings or sends water.
-- That plants with a priority send nothing if the others could serve every building. The laws judge
-  one state, and can't see what another would have been.
-- Which junctions `--close` cuts off and that a closed-off plant is left out, however the pipes were
-  drawn, the two lists of names, and that everything else keeps its settings and is joined as it was.
-  On 4,000 small networks, that's compared with deleting lines from the file.
-- That a network which gets just one search has no state that works. The bound that shows that is tried
-  on towns that are known to work with nothing to spare.
-- That a diagnosis mentions a `max_heat` that's its cause, with or without bypasses, on random towns.
-- Which building is named as the worst placed, and which line and `state` each plant gets.
-- The two things that the tolerances leave open, against answers that are known beforehand.
-- That diagnoses are true. "Disconnected" is compared with a plain model on 3,000 small networks, and
+**These are only tested:**
+- The laws in src/laws.stet have the physics right. The audit is tried on two answers that were worked
+  out by hand, with each number spoiled, and with single laws broken by just under and over their
+  tolerances.
+- A solution is found when there is one. The tests use random looped networks, a grid of 14,000 pipes,
+  and towns planned backward from their answers, with lifts, make-up water, bypasses, standby plants
+  and dead ends. As "Limits" says, this isn't always so.
+- Every junction's pressure comes from a plant. This is tried only on files with no optional settings.
+  The laws only ask that some plant holds its settings or sends water.
+- Plants with a priority send nothing if the others could serve every building. The laws judge one
+  state, and can't see what another would have been.
+- `--close` cuts off the right junctions and leaves out a closed-off plant, however the pipes were
+  drawn. Its two lists of names are right, and everything else keeps its settings and is joined as it
+  was. On 4,000 small networks, that's compared with deleting lines from the file.
+- A town that's found to miss by far has no state that works. The bound that shows this is tried on
+  towns that are known to work with nothing to spare.
+- A diagnosis mentions a `max_heat` that's its cause, with or without bypasses. This is tried on random
+  towns.
+- The right building is named as the worst placed, and each plant gets the right line and `state`.
+- The two things that the tolerances leave open come out right, where the answers are known beforehand.
+- Diagnoses are true. "Disconnected" is compared with a plain model on 3,000 small networks, and
   planned towns are tried with just enough pressure and just too little. Whether water has nowhere to go
   but backward is compared with a plain model too, and the advice for tiny buildings is followed until
   their towns are solved. The rest have examples.
-- Which flows are rounded to none: those under a hundredth of the mass tolerance, and a plant's
-  backward flow of under half of it.
-- Reading the command line and the file, with any mix of line ends, printing the report and the JSON, and that no input crashes
-  the program.
+- A flow is rounded to none if it's under a hundredth of the mass tolerance, or if it's a plant's
+  backward flow of under half of that tolerance.
+- The command line and the file are read correctly, with any mix of line ends. The report and the JSON
+  are printed correctly, and no input crashes the program.
+
+## For programmers
+
+Start at src/solver.stet. Each of these files begins by describing its method.
+
+| File | What it does |
+|-|-|
+| src/searches.stet | It decides which searches are made, in what order, and which one is diagnosed. |
+| src/draws.stet | It makes one search for the buildings' flows, by Newton's method with damping. |
+| src/hydraulics.stet | It finds the pipes' flows and the pressures for those, by Newton's method. |
+| src/check_valves.stet | It finds which plants stand idle. |
+| src/dispatch.stet | It calls on plants, with a search for each priority and a few to turn the last down. |
+| src/pressure_bound.stet | It shows that a town with a bypass or a `max_heat` misses by far, so that one search will do. |
+| src/acceptance.stet | It turns a search's result into a solution, if that passes the audit. |
+| src/shortfalls.stet | It says what's wrong with a result that doesn't. |
+| src/max_heat_blame.stet | It decides whether a `max_heat` is to blame for a refusal. |
+
+NOTES.md has the rules that a change must keep. A module's tests are beside it, those of the whole
+command are in src/main.tests and src/command/, and the scripts in test/ run the built program on large
+towns. To check a change, run `stet prove --thorough` and then `stet test --thorough --scripts`.

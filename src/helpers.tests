@@ -30,8 +30,8 @@ pub const street = """
 
   """
 
-// Lines for `with_plant`: one pipe leads to a school, which returns its water straight to the
-// plant.
+// Returns lines for `with_plant`, in which one pipe leads to a school. Its water goes straight back
+// to the plant.
 pub fn school_on_main(resistance: F64, heat_loss: F64 = 0.0, heat: F64 = 400.0) -> Text {
   """
     junctions s1

@@ -13,6 +13,10 @@
 // `Start.finish` says when a search uses the plants' check valves, and `Outcome.is_last_resort`
 // when that makes a solution wait for a better one. If all fail, the trial that's diagnosed is
 // always the last of search 1.
+//
+// Bypasses slow every search. They tie the two sides together, so each step in a dense grid takes
+// longer, and where buildings lack pressure, return water runs back through them and there are more
+// steps. So searches are skipped where src/pressure_bound.stet shows that they'd be in vain.
 import random
 import ./acceptance { accepted, audited }
 import ./dead_ends
